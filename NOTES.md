@@ -1,0 +1,22 @@
+# Notes
+
+## Open questions
+SPEC.md is a short brief. These are the readings that were chosen, for the owner to confirm.
+- **How long is a study's "required recovery period"?** It's taken to be the longest recovery time among the study's own treatments. All of its plots, comparison plots too, stay protected until that has passed.
+- **Does a treatment still reach its neighbors after its study ends?** Yes, until its own recovery time has passed. That's how it rules out later work.
+- **May a comparison plot have been disturbed in the past?** Yes. "Untouched" is taken to mean that no treatment reaches it while it's protected. Plots in a set needn't have the same history.
+- **May two studies share a comparison plot?** No. A plot belongs to one study at a time.
+- **What if existing experiments already spoil each other?** They can't be moved, so the clash is reported and the proposals are decided as usual.
+
+## Rules that must always hold
+1. No treatment's buffer or downhill reach touches another study's plot during that study or its recovery period.
+2. No plot is granted while another study holds it.
+3. A proposal gets its full number of plot sets, or none.
+4. The plots in a set match, and a study's own treatments never reach its comparison plots.
+5. Existing experiments are never moved.
+6. A proposal never loses ground to one of lower priority.
+7. A refusal names the studies in the way, and no study that isn't.
+
+## Other rules
+- A study's plots that get the same treatment may be within each other's reach. Plots that get different treatments may not.
+- A grant is never rearranged to make room for a proposal of lower priority.
