@@ -1,0 +1,32 @@
+// Small forests for the tests of several modules.
+
+import ./forest { Forest, Habitat, Plot, Treatment }
+import ./geometry { Rectangle }
+
+// In a row, `thin` reaches no other plot, `burn` reaches the next plot on each side, and
+// `fertilize` reaches the next two plots to the east.
+pub const thin = 0
+pub const burn = 1
+pub const fertilize = 2
+
+pub fn treatments() -> List<Treatment> {
+  [
+    Treatment { name: "thin", buffer_m: 0, downhill_m: 0, recovery_years: 2 },
+    Treatment { name: "burn", buffer_m: 20, downhill_m: 0, recovery_years: 5 },
+    Treatment { name: "fertilize", buffer_m: 0, downhill_m: 140, recovery_years: 10 },
+  ]
+}
+
+// A row of 100 m plots, 20 m apart, that drains to the east. Each letter is a plot and names its
+// soil. A capital marks disturbed ground.
+pub fn row(letters: Str) -> Forest {
+  plots = List.filled_by(letters.size, at => Plot {
+    name: "p{at}",
+    bounds: Rectangle { west: at * 120, south: 0, east: at * 120 + 100, north: 100 },
+    habitat: Habitat { soil: letters[at..at + 1].lower_ascii(), trees: "oak", drainage: "good" },
+    drains_to: if at + 1 < letters.size { [at + 1] } else { [] },
+    is_disturbed: letters[at] is 'A'..='Z',
+  })
+
+  Forest.new(plots, treatments())
+}

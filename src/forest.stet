@@ -1,0 +1,93 @@
+// The manager's map and treatments, and which plots each treatment reaches from where.
+
+import bitset { BitSet }
+import ./geometry { Meters, Rectangle }
+
+// Positions in a Forest's lists.
+pub type PlotId = Size
+pub type TreatmentId = Size
+
+pub type YearCount = Int where 0 <= it <= 9999
+
+// Plots match when they have the same habitat.
+pub data Habitat { soil: Text, trees: Text, drainage: Text }
+
+pub data Plot {
+  name: Text,
+  bounds: Rectangle,
+  habitat: Habitat,
+  drains_to: List<PlotId>,
+  is_disturbed: Bool,
+}
+
+pub data Treatment { name: Text, buffer_m: Meters, downhill_m: Meters, recovery_years: YearCount }
+
+pub type Forest {
+  pub readonly plots: List<Plot>,
+  pub readonly treatments: List<Treatment>,
+  // For each plot, itself and every plot that its water gets to.
+  pub readonly downhill: List<BitSet>,
+}
+  claim @downhill.size == @plots.size
+  claim every source in 0..@plots.size { holds_runoff(@downhill[source], @plots, source) }
+
+// Water that starts at `source` never drains out of the set.
+pub spec fn holds_runoff(set: BitSet, plots: [Plot], source: Int) -> Bool {
+  set.has(source) and every id in 0..plots.size {
+    if set.has(id) {
+      every next in plots[id].drains_to { set.has(next) }
+    }
+  }
+}
+
+pub spec fn has_outlets(set: BitSet, plot: Plot) -> Bool {
+  every next in plot.drains_to { set.has(next) }
+}
+
+fn runoff(plots: [Plot], source: PlotId) -> BitSet {
+  claim holds_runoff(result, plots, source)
+
+  var wet = BitSet.of([source])
+  var pending: List<PlotId> = [source]
+  while pending.pop() is some(id) {
+    invariant wet.has(source)
+    invariant every other in 0..plots.size {
+      if wet.has(other) and not pending.has(other) { has_outlets(wet, plots[other]) }
+    }
+
+    for at, next in plots[id].drains_to {
+      invariant wet.has(source)
+      invariant every done in 0..at { wet.has(plots[id].drains_to[done]) }
+      invariant every other in 0..plots.size {
+        if other != id and wet.has(other) and not pending.has(other) {
+          has_outlets(wet, plots[other])
+        }
+      }
+
+      if wet.add(next) { pending.push(next) }
+    }
+  }
+
+  wet
+}
+
+pub fn Forest.new(take plots: List<Plot>, take treatments: List<Treatment>) -> Forest {
+  require plots.all(plot => plot.drains_to.all(next => next < plots.size))
+  claim result.plots == plots and result.treatments == treatments
+
+  downhill = List.filled_by(plots.size, source => runoff(plots, source))
+  Forest { plots, treatments, downhill }
+}
+
+// Whether treating `source` affects `target`. A distance of 0 turns that kind of reach off, even
+// for a plot that shares an edge. Downhill reach is measured in a straight line, which is never
+// longer than the water's real path.
+pub fn Forest.reaches(self, treatment: TreatmentId, source: PlotId, target: PlotId) -> Bool {
+  buffer = @treatments[treatment].buffer_m
+  downhill = @treatments[treatment].downhill_m
+  from = @plots[source].bounds
+  to = @plots[target].bounds
+  source == target
+    or (buffer > 0 and from.is_within(buffer, to))
+    or (downhill > 0 and @downhill[source].has(target) and from.is_within(downhill, to))
+}
