@@ -1,7 +1,8 @@
 // Small forests for the tests of several modules.
 
-import ./forest { Forest, Habitat, Plot, Treatment }
+import ./forest { Forest, Habitat, Plot, PlotId, Treatment, TreatmentId }
 import ./geometry { Rectangle }
+import ./studies { Booking, Year, Years }
 
 // In a row, `thin` reaches no other plot, `burn` reaches the next plot on each side, and
 // `fertilize` reaches the next two plots to the east.
@@ -29,4 +30,13 @@ pub fn row(letters: Str) -> Forest {
   })
 
   Forest.new(plots, treatments())
+}
+
+pub fn treated(plot: PlotId, treatment: TreatmentId, first: Year, last: Year) -> Booking {
+  protected_until = last + treatments()[treatment].recovery_years
+  Booking { plot, treatment, years: Years { first, last }, protected_until }
+}
+
+pub fn control(plot: PlotId, first: Year, last: Year) -> Booking {
+  Booking { plot, treatment: none, years: Years { first, last }, protected_until: last }
 }

@@ -1,0 +1,83 @@
+// What a study holds and for how long, and the rule for when two holdings clash.
+
+import ./forest { Forest, PlotId, TreatmentId }
+
+pub type Year = Int where 1 <= it <= 9999
+type RecoveryYear = Int where 1 <= it <= 2 * 9999
+
+// Whole calendar years, with both ends included.
+pub data Years { first: Year, last: Year } where first <= last, "ends before it starts"
+
+// One plot in one study. A comparison plot has no treatment.
+pub data Booking {
+  plot: PlotId,
+  treatment: TreatmentId?,
+  years: Years,
+  protected_until: RecoveryYear,
+} where years.last <= protected_until
+
+pub data Study { name: Text, bookings: List<Booking> }
+
+// The last year in which a study with these treatments has its plots protected.
+pub fn end_of_recovery(forest: Forest, years: Years, treatments: [TreatmentId]) -> RecoveryYear {
+  claim every id in treatments { result >= years.last + forest.treatments[id].recovery_years }
+  claim result == years.last
+    or any id in treatments { result == years.last + forest.treatments[id].recovery_years }
+
+  years.last + (treatments.map(id => forest.treatments[id].recovery_years).max() else 0)
+}
+
+pub fn Booking.is_in(self, forest: Forest) -> Bool {
+  @plot < forest.plots.size and (@treatment is not some(id) or id < forest.treatments.size)
+}
+
+// Whether this booking's treatment reaches the other's plot while that is protected.
+fn Booking.spoils(self, other: Booking, forest: Forest) -> Bool {
+  treatment = @treatment else return false
+  recovered = @years.last + forest.treatments[treatment].recovery_years
+  @years.first <= other.protected_until
+    and other.years.first <= recovered
+    and forest.reaches(treatment, @plot, other.plot)
+}
+
+fn Booking.shares_plot(self, other: Booking) -> Bool {
+  @plot == other.plot
+    and @years.first <= other.protected_until
+    and other.years.first <= @protected_until
+}
+
+// Whether two bookings can't both be made, if they're for different studies.
+pub fn clash(forest: Forest, a: Booking, b: Booking) -> Bool {
+  claim if a.is_in(forest) and b.is_in(forest) { result == not are_compatible(forest, a, b) }
+
+  clashes = a.shares_plot(b) or a.spoils(b, forest) or b.spoils(a, forest)
+  prove if a.is_in(forest) and b.is_in(forest) and clashes {
+    is_harmful(forest, a, b, max(a.years.first, b.years.first))
+  }
+
+  clashes
+}
+
+// The rest restates that rule a year at a time, as the harm that must never happen.
+
+pub spec fn are_compatible(forest: Forest, a: Booking, b: Booking) -> Bool {
+  a.is_in(forest) and b.is_in(forest) and every year: Int { not is_harmful(forest, a, b, year) }
+}
+
+pub spec fn is_harmful(forest: Forest, a: Booking, b: Booking, year: Int) -> Bool {
+  (is_protected(a, year) and is_protected(b, year) and a.plot == b.plot)
+    or (is_protected(b, year) and affects(forest, a, b.plot, year))
+    or (is_protected(a, year) and affects(forest, b, a.plot, year))
+}
+
+pub spec fn is_protected(booking: Booking, year: Int) -> Bool {
+  booking.years.first <= year <= booking.protected_until
+}
+
+pub spec fn affects(forest: Forest, booking: Booking, plot: PlotId, year: Int) -> Bool {
+  booking.is_in(forest)
+    and plot < forest.plots.size
+    and booking.treatment is some(id)
+    and booking.years.first <= year <= booking.years.last + forest.treatments[id].recovery_years
+    and forest.reaches(id, booking.plot, plot)
+}
