@@ -91,3 +91,32 @@ pub fn Forest.reaches(self, treatment: TreatmentId, source: PlotId, target: Plot
     or (buffer > 0 and from.is_within(buffer, to))
     or (downhill > 0 and @downhill[source].has(target) and from.is_within(downhill, to))
 }
+
+// Whether some treatment on either plot could matter to the other. A plot is linked to itself.
+pub fn Forest.are_linked(self, a: PlotId, b: PlotId) -> Bool {
+  require a < @plots.size, b < @plots.size
+  claim never panics
+  claim result
+    == (a == b or any id in 0..@treatments.size { @reaches(id, a, b) or @reaches(id, b, a) })
+
+  for id in 0..@treatments.size {
+    if @reaches(id, a, b) or @reaches(id, b, a) { return true }
+  }
+
+  a == b
+}
+
+pub fn Forest.linked_plots(self, plot: PlotId) -> List<PlotId> {
+  claim every other in 0..@plots.size {
+    if @are_linked(plot, other) { result.has(other) }
+  }
+
+  claim every other in result { other < @plots.size }
+
+  var linked = List<PlotId>()
+  for other in 0..@plots.size {
+    if @are_linked(plot, other) { linked.push(other) }
+  }
+
+  linked
+}
