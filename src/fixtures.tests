@@ -2,6 +2,7 @@
 
 import ./forest { Forest, Habitat, Plot, PlotId, Treatment, TreatmentId }
 import ./geometry { Rectangle }
+import ./proposals { Positive, Proposal }
 import ./studies { Booking, Year, Years }
 
 // In a row, `thin` reaches no other plot, `burn` reaches the next plot on each side, and
@@ -39,4 +40,9 @@ pub fn treated(plot: PlotId, treatment: TreatmentId, first: Year, last: Year) ->
 
 pub fn control(plot: PlotId, first: Year, last: Year) -> Booking {
   Booking { plot, treatment: none, years: Years { first, last }, protected_until: last }
+}
+
+// A proposal for the year 2030.
+pub fn proposal(treatments: [TreatmentId], sets: Positive = 1) -> Proposal {
+  Proposal { name: "new", priority: 1, years: Years { first: 2030, last: 2030 }, sets, treatments }
 }

@@ -1,0 +1,84 @@
+// What a proposal asks for, and what it takes to fill it.
+
+import ./forest { Forest, Habitat, TreatmentId }
+import ./studies { Booking, Years, end_of_recovery }
+
+pub type Positive = Int where it >= 1
+
+// Each set has one plot for each treatment, and `controls_per_set` comparison plots.
+pub data Proposal {
+  name: Text,
+  priority: Positive,  // 1 goes first.
+  years: Years,
+  sets: Positive,
+  treatments: List<TreatmentId>,
+  controls_per_set: ControlCount = 1,
+  // An empty list accepts anything.
+  soils: List<Text> = [],
+  trees: List<Text> = [],
+  drainages: List<Text> = [],
+} where not treatments.is_empty()
+
+// No map could hold more.
+pub type ControlCount = Int where 1 <= it <= 1 << 48
+
+pub fn Proposal.set_size(self) -> Int { @treatments.size + @controls_per_set }
+
+pub fn Proposal.accepts(self, habitat: Habitat) -> Bool {
+  (@soils.is_empty() or @soils.has(habitat.soil))
+    and (@trees.is_empty() or @trees.has(habitat.trees))
+    and (@drainages.is_empty() or @drainages.has(habitat.drainage))
+}
+
+// Every booking that the proposal could use in an empty forest, in order of plot. A habitat with
+// too few plots for one set is left out.
+pub fn Proposal.candidates(self, forest: Forest) -> List<Booking> {
+  var plot_counts = Map<Habitat, Int>()
+  for plot in forest.plots { plot_counts.increment(plot.habitat) }
+
+  protected_until = end_of_recovery(forest, @years, @treatments)
+  var bookings = List<Booking>()
+  for plot, details in forest.plots {
+    if not @accepts(details.habitat) or plot_counts[details.habitat] < @set_size() { continue }
+    for treatment in @treatments {
+      bookings.push(Booking { plot, treatment, years: @years, protected_until })
+    }
+
+    bookings.push(Booking { plot, treatment: none, years: @years, protected_until })
+  }
+
+  bookings
+}
+
+// Whether two bookings can't both be in one study. Plots that get the same treatment may reach
+// each other.
+pub fn interfere(forest: Forest, a: Booking, b: Booking) -> Bool {
+  a.plot == b.plot
+    or (a.treatment != b.treatment and (reaches(forest, a, b) or reaches(forest, b, a)))
+}
+
+fn reaches(forest: Forest, from: Booking, to: Booking) -> Bool {
+  from.treatment is some(id) and forest.reaches(id, from.plot, to.plot)
+}
+
+// Whether these bookings are all that the proposal asks for. They go a set at a time, and each set
+// lists its treated plots in the proposal's order and then its comparison plots.
+pub fn Proposal.is_filled_by(self, forest: Forest, bookings: [Booking]) -> Bool {
+  claim if result { bookings.size == @sets * @set_size() }
+
+  size = @set_size()
+  if bookings.size % size != 0 or bookings.size / size != @sets { return false }
+  protected_until = end_of_recovery(forest, @years, @treatments)
+  for at, booking in bookings {
+    habitat = forest.plots[booking.plot].habitat
+    is_right = booking.years == @years
+      and booking.protected_until == protected_until
+      and booking.treatment == @treatments.get(at % size)
+      and @accepts(habitat)
+      and habitat == forest.plots[bookings[at - at % size].plot].habitat
+      and bookings[..at].all(earlier => not interfere(forest, earlier, booking))
+    if not is_right { return false }
+  }
+
+  true
+}

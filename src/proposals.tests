@@ -1,0 +1,42 @@
+import ./fixtures { burn, fertilize, proposal, row, thin, treated }
+
+fn fire(plot: Size) -> Booking { treated(plot, burn, 2030, 2030) }
+fn unburned(plot: Size) -> Booking { Booking { ..fire(plot), treatment: none } }
+
+test "candidates are on accepted ground that has enough plots for a set" {
+  wanted = Proposal { ..proposal([burn]), soils: ["a", "b"] }
+  expect wanted.candidates(row("abcca")) == [fire(0), unburned(0), fire(4), unburned(4)]
+  expect Proposal { ..wanted, trees: ["pine"] }.candidates(row("aa")).is_empty()
+  expect Proposal { ..wanted, drainages: ["poor"] }.candidates(row("aa")).is_empty()
+}
+
+test "only plots with the same treatment may reach each other" {
+  forest = row("aaaa")
+  expect not interfere(forest, fire(0), fire(1))
+  expect interfere(forest, fire(0), fire(0))
+  expect interfere(forest, unburned(0), fire(1))
+  expect interfere(forest, fire(0), treated(1, thin, 2030, 2030))
+  expect not interfere(forest, unburned(0), treated(1, fertilize, 2030, 2030))
+}
+
+test "the check accepts full sets, and rejects each kind of fault" {
+  forest = row("abcab")
+  wanted = proposal([burn], sets: 2)
+  good = [fire(0), unburned(3), fire(1), unburned(4)]
+  expect wanted.is_filled_by(forest, good)
+
+  expect not wanted.is_filled_by(forest, good[..2])
+  expect not wanted.is_filled_by(forest, good[..3])
+  expect not wanted.is_filled_by(forest, [fire(0), unburned(4), fire(1), unburned(3)])
+  expect not wanted.is_filled_by(forest, [fire(0), unburned(3), fire(4), unburned(1)])
+  expect not wanted.is_filled_by(forest, [fire(0), unburned(3), fire(0), unburned(3)])
+  expect not wanted.is_filled_by(forest, [fire(0), unburned(3), unburned(4), fire(1)])
+  expect not Proposal { ..wanted, soils: ["a"] }.is_filled_by(forest, good)
+  expect not Proposal { ..wanted, years: Years { first: 2029, last: 2030 } }.is_filled_by(
+    forest, good,
+  )
+  expect not wanted.is_filled_by(forest, good.map(booking => Booking {
+    ..booking,
+    protected_until: 2030,
+  }))
+}
