@@ -21,11 +21,15 @@ fn gap(low: Coordinate, high: Coordinate, other_low: Coordinate, other_high: Coo
   max(0, max(other_low - high, low - other_high))
 }
 
-// Whether the nearest edges of the two are no more than `distance` apart.
-pub fn Rectangle.is_within(self, distance: Meters, other: Rectangle) -> Bool {
+// The square of the distance between the nearest edges of the two.
+pub fn Rectangle.squared_distance(self, other: Rectangle) -> Int {
   across = gap(@west, @east, other.west, other.east)
   along = gap(@south, @north, other.south, other.north)
-  across * across + along * along <= distance * distance
+  across * across + along * along
+}
+
+pub fn Rectangle.is_within(self, distance: Meters, other: Rectangle) -> Bool {
+  @squared_distance(other) <= distance * distance
 }
 
 // Two rectangles that aren't within a distance have no two points that are.

@@ -1,0 +1,70 @@
+// One proposal's candidate bookings, laid out for the search.
+
+import ./forest { Habitat, PlotId }
+import ./geometry { Rectangle }
+import ./proposals { Proposal, interfere }
+import ./schedule { Schedule }
+import ./studies { Booking }
+
+// A position in the list of candidates.
+pub type ChoiceId = Size
+
+pub data Choice {
+  plot: PlotId,
+  bounds: Rectangle,
+  habitat: Size,  // Habitats are numbered from 0.
+  role: Size,  // Its treatment's position in the proposal. Comparison plots come after those.
+  rivals: List<ChoiceId>,  // The choices that can't be made along with this one.
+}
+
+pub data Puzzle {
+  choices: List<Choice>,  // In order of plot.
+  habitat_count: Size,
+  sets: Int,
+  treated_per_set: Size,
+  controls_per_set: Int,
+}
+
+pub fn Puzzle.new(schedule: Schedule, proposal: Proposal, candidates: [Booking]) -> Puzzle {
+  require candidates.map(booking => booking.plot).is_sorted()
+
+  forest = schedule.forest
+  var on_plot = List.filled(forest.plots.size, List<ChoiceId>())
+  for id, booking in candidates { on_plot[booking.plot].push(id) }
+
+  var habitats = Map<Habitat, Size>(), choices = List<Choice>()
+  for id, booking in candidates {
+    var rivals = List<ChoiceId>()
+    for near in schedule.linked[booking.plot] {
+      for other in on_plot[near] {
+        if other != id and interfere(forest, booking, candidates[other]) { rivals.push(other) }
+      }
+    }
+
+    plot = forest.plots[booking.plot]
+    unused_number = habitats.size
+    choices.push(Choice {
+      plot: booking.plot,
+      bounds: plot.bounds,
+      habitat: habitats.get_or_insert(plot.habitat, unused_number),
+      role: role_of(booking, proposal),
+      rivals,
+    })
+  }
+
+  Puzzle {
+    choices,
+    habitat_count: habitats.size,
+    sets: proposal.sets,
+    treated_per_set: proposal.treatments.size,
+    controls_per_set: proposal.controls_per_set,
+  }
+}
+
+fn role_of(booking: Booking, proposal: Proposal) -> Size {
+  treatment = booking.treatment else return proposal.treatments.size
+  proposal.treatments.find(treatment) else panic("a candidate has one of its proposal's treatments")
+}
+
+pub fn Puzzle.control_role(self) -> Size { @treated_per_set }
+pub fn Puzzle.set_size(self) -> Int { @treated_per_set + @controls_per_set }
