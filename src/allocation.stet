@@ -1,0 +1,94 @@
+// Decides proposals one at a time, in order of priority.
+
+import ./forest { Forest }
+import ./proposals { Proposal }
+import ./puzzle { Puzzle }
+import ./schedule { Schedule, leaves_alone }
+import ./search { WorkLimit }
+import ./studies { Study }
+
+pub type Refusal = no_room | undecided
+pub type Verdict = granted(Study) | refused(Refusal)
+pub data Decision { proposal: Proposal, verdict: Verdict }
+
+// Proposals with the same priority keep the order that they came in.
+pub fn by_priority(proposals: [Proposal]) -> List<Proposal> {
+  claim is_permutation(result, proposals)
+  claim every at in 1..result.size { result[at - 1].priority <= result[at].priority }
+
+  proposals.sorted_by(proposal => proposal.priority)
+}
+
+// Returns a decision for each proposal, in the order that the decisions were made.
+pub fn allocate(
+  forest: Forest,
+  experiments: [Study],
+  proposals: [Proposal],
+  limit: WorkLimit = search.default_work_limit,
+) -> List<Decision> {
+  claim result.map(decision => decision.proposal) == by_priority(proposals)
+  claim every at in 0..result.size { is_sound(forest, experiments, result, at) }
+
+  var schedule = Schedule.new(forest)
+  for at, experiment in experiments {
+    invariant identical(schedule.forest, forest) and schedule.studies == experiments[..at]
+
+    schedule.add(experiment)
+  }
+
+  queue = by_priority(proposals)
+  var decisions = List<Decision>()
+  for at, proposal in queue {
+    invariant identical(schedule.forest, forest) and decisions.size == at
+    invariant every experiment in experiments { schedule.studies.has(experiment) }
+    invariant every done in 0..at { decisions[done].proposal == queue[done] }
+    invariant every done in 0..at { is_sound(forest, experiments, decisions, done) }
+    invariant every decision in decisions {
+      if decision.verdict is :granted(study) { schedule.studies.has(study) }
+    }
+
+    verdict = decide(schedule, proposal, limit)
+    if verdict is :granted(study) { schedule.add(study) }
+    decisions.push(Decision { proposal, verdict })
+  }
+
+  decisions
+}
+
+// A grant fills its proposal. It neither harms nor is harmed by any existing experiment, where the
+// manager said that is, or any earlier grant.
+pub spec fn is_sound(forest: Forest, experiments: [Study], decisions: [Decision], at: Int) -> Bool {
+  :granted(study) = decisions[at].verdict else return true
+  decisions[at].proposal.is_filled_by(forest, study.bookings)
+    and (every experiment in experiments { coexist(forest, study, experiment) })
+    and every earlier in 0..at {
+      if decisions[earlier].verdict is :granted(other) { coexist(forest, study, other) }
+    }
+}
+
+pub spec fn coexist(forest: Forest, a: Study, b: Study) -> Bool {
+  every booking in a.bookings { leaves_alone(forest, booking, b) }
+}
+
+fn decide(schedule: Schedule, proposal: Proposal, limit: WorkLimit) -> Verdict {
+  claim if result is :granted(study) {
+    proposal.is_filled_by(schedule.forest, study.bookings)
+      and every other in schedule.studies { coexist(schedule.forest, study, other) }
+  }
+
+  // The search only sees bookings that no study rules out, so no mistake in it could harm one.
+  free =
+    proposal.candidates(schedule.forest).filter(booking => schedule.blockers(booking).is_empty())
+  match search.fit(Puzzle.new(schedule, proposal, free), limit) {
+    :found(ids) => {
+      bookings = ids.map(id => free[id])
+      if not proposal.is_filled_by(schedule.forest, bookings) {
+        panic("the search's answer is wrong")
+      }
+
+      :granted(Study { name: proposal.name, bookings })
+    }
+    :impossible => :refused(:no_room)
+    :gave_up => :refused(:undecided)
+  }
+}

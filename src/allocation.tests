@@ -1,0 +1,52 @@
+import ./fixtures { burn, control, fertilize, proposal, row, thin, treated }
+import ./studies { Years }
+
+fn plots_of(decision: Decision) -> List<Int>? {
+  :granted(study) = decision.verdict else return none
+  study.bookings.map(booking => Int(booking.plot))
+}
+
+fn in_year(year: Int, wanted: Proposal) -> Proposal {
+  Proposal { ..wanted, years: Years { first: year, last: year } }
+}
+
+test "priority decides who gets scarce ground, and then the order of arrival" {
+  low = Proposal { ..proposal([thin]), name: "low", priority: 2 }
+  first = Proposal { ..proposal([thin]), name: "z" }
+  second = Proposal { ..proposal([thin]), name: "a" }
+  decisions = allocate(row("aa"), [], [low, first, second])
+  expect decisions.map(decision => decision.proposal) == [first, second, low]
+  expect decisions.map(decision => plots_of(decision) is not none) == [true, false, false]
+}
+
+test "a refused proposal holds nothing" {
+  decisions = allocate(row("aaaaa"), [], [proposal([thin], sets: 3), proposal([thin], sets: 2)])
+  expect plots_of(decisions[0]) is none
+  expect plots_of(decisions[1]) == [0, 2, 1, 3]
+}
+
+test "a grant keeps its treatment away from an experiment, and its plots out of one's reach" {
+  birds = Study { name: "birds", bookings: [control(0, 2020, 2040)] }
+  expect plots_of(allocate(row("aaaa"), [birds], [proposal([burn])])[0]) == [3, 1]
+
+  runoff = Study { name: "runoff", bookings: [treated(0, fertilize, 2020, 2020)] }
+  expect plots_of(allocate(row("aaaaa"), [runoff], [proposal([thin])])[0]) == [3, 4]
+}
+
+test "ground is granted again only after its recovery" {
+  decisions =
+    allocate(row("aa"), [], [2030, 2032, 2033].map(year => in_year(year, proposal([thin]))))
+  expect decisions.map(decision => plots_of(decision) is not none) == [true, false, true]
+}
+
+test "a treatment is refused if its effect would last into a later study" {
+  later = Study { name: "later", bookings: [control(2, 2040, 2041)] }
+  expect plots_of(allocate(row("aab"), [later], [proposal([fertilize])])[0]) is none
+  expect plots_of(allocate(row("aab"), [later], [in_year(2029, proposal([fertilize]))])[0])
+    == [1, 0]
+}
+
+test "an empty forest grants nothing" {
+  expect allocate(row(""), [], []).is_empty()
+  expect plots_of(allocate(row(""), [], [proposal([thin])])[0]) is none
+}
