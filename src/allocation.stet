@@ -5,10 +5,15 @@ import ./proposals { Proposal }
 import ./puzzle { Puzzle }
 import ./schedule { Schedule, leaves_alone }
 import ./search { WorkLimit }
+import ./stock { Cost }
 import ./studies { Study }
 
 pub type Refusal = no_room | undecided
-pub type Verdict = granted(Study) | refused(Refusal)
+
+// `is_best` is false if the search gave up while a grant of less undisturbed ground was possible.
+pub data Grant { study: Study, undisturbed: Cost, is_best: Bool }
+
+pub type Verdict = granted(Grant) | refused(Refusal)
 pub data Decision { proposal: Proposal, verdict: Verdict }
 
 // Proposals with the same priority keep the order that they came in.
@@ -44,11 +49,11 @@ pub fn allocate(
     invariant every done in 0..at { decisions[done].proposal == queue[done] }
     invariant every done in 0..at { is_sound(forest, experiments, decisions, done) }
     invariant every decision in decisions {
-      if decision.verdict is :granted(study) { schedule.studies.has(study) }
+      if decision.verdict is :granted(grant) { schedule.studies.has(grant.study) }
     }
 
     verdict = decide(schedule, proposal, limit)
-    if verdict is :granted(study) { schedule.add(study) }
+    if verdict is :granted(grant) { schedule.add(grant.study) }
     decisions.push(Decision { proposal, verdict })
   }
 
@@ -58,11 +63,12 @@ pub fn allocate(
 // A grant fills its proposal. It neither harms nor is harmed by any existing experiment, where the
 // manager said that is, or any earlier grant.
 pub spec fn is_sound(forest: Forest, experiments: [Study], decisions: [Decision], at: Int) -> Bool {
-  :granted(study) = decisions[at].verdict else return true
+  :granted(grant) = decisions[at].verdict else return true
+  study = grant.study
   decisions[at].proposal.is_filled_by(forest, study.bookings)
     and (every experiment in experiments { coexist(forest, study, experiment) })
     and every earlier in 0..at {
-      if decisions[earlier].verdict is :granted(other) { coexist(forest, study, other) }
+      if decisions[earlier].verdict is :granted(other) { coexist(forest, study, other.study) }
     }
 }
 
@@ -71,24 +77,23 @@ pub spec fn coexist(forest: Forest, a: Study, b: Study) -> Bool {
 }
 
 fn decide(schedule: Schedule, proposal: Proposal, limit: WorkLimit) -> Verdict {
-  claim if result is :granted(study) {
-    proposal.is_filled_by(schedule.forest, study.bookings)
-      and every other in schedule.studies { coexist(schedule.forest, study, other) }
+  claim if result is :granted(grant) {
+    proposal.is_filled_by(schedule.forest, grant.study.bookings)
+      and every other in schedule.studies { coexist(schedule.forest, grant.study, other) }
   }
 
   // The search only sees bookings that no study rules out, so no mistake in it could harm one.
   free =
     proposal.candidates(schedule.forest).filter(booking => schedule.blockers(booking).is_empty())
-  match search.fit(Puzzle.new(schedule, proposal, free), limit) {
-    :found(ids) => {
-      bookings = ids.map(id => free[id])
-      if not proposal.is_filled_by(schedule.forest, bookings) {
-        panic("the search's answer is wrong")
-      }
-
-      :granted(Study { name: proposal.name, bookings })
-    }
-    :impossible => :refused(:no_room)
-    :gave_up => :refused(:undecided)
+  puzzle = Puzzle.new(schedule, proposal, free)
+  improved = match search.fit(puzzle, limit) {
+    :found(answer) => search.improve(puzzle, answer, limit)
+    :impossible => return :refused(:no_room)
+    :gave_up => return :refused(:undecided)
   }
+
+  bookings = improved.answer.map(id => free[id])
+  if not proposal.is_filled_by(schedule.forest, bookings) { panic("the search's answer is wrong") }
+  study = Study { name: proposal.name, bookings }
+  :granted(Grant { study, undisturbed: improved.cost, is_best: improved.is_best })
 }

@@ -2,8 +2,8 @@ import ./fixtures { burn, control, fertilize, proposal, row, thin, treated }
 import ./studies { Years }
 
 fn plots_of(decision: Decision) -> List<Int>? {
-  :granted(study) = decision.verdict else return none
-  study.bookings.map(booking => Int(booking.plot))
+  :granted(grant) = decision.verdict else return none
+  grant.study.bookings.map(booking => Int(booking.plot))
 }
 
 fn in_year(year: Int, wanted: Proposal) -> Proposal {
@@ -49,4 +49,29 @@ test "a treatment is refused if its effect would last into a later study" {
 test "an empty forest grants nothing" {
   expect allocate(row(""), [], []).is_empty()
   expect plots_of(allocate(row(""), [], [proposal([thin])])[0]) is none
+}
+
+test "disturbed ground is treated first, and then used for comparison" {
+  expect plots_of(allocate(row("aaAaa"), [], [proposal([burn])])[0]) == [2, 0]
+  expect plots_of(allocate(row("AaaBbbB"), [], [proposal([burn])])[0]) is some(plots)
+    and plots.sorted() == [3, 6]
+}
+
+test "a preference for disturbed ground never costs a proposal its grant" {
+  expect plots_of(allocate(row("aAa"), [], [proposal([burn])])[0]) == [0, 2]
+}
+
+test "a plot counts as disturbed once an earlier study has treated it" {
+  past = Study { name: "past", bookings: [control(2, 2000, 2001), treated(3, thin, 2000, 2001)] }
+  expect plots_of(allocate(row("aaaaa"), [past], [proposal([thin])])[0]) == [3, 2]
+
+  future = Study { name: "future", bookings: [treated(3, thin, 2050, 2051)] }
+  expect plots_of(allocate(row("aaaaa"), [future], [proposal([thin])])[0]) == [0, 1]
+}
+
+test "a grant says if the search for less undisturbed ground was cut short" {
+  // The disturbed plot can't be burned, but finding that out takes a step back.
+  wanted = [proposal([burn])]
+  expect allocate(row("aAa"), [], wanted)[0].verdict is :granted(Grant { is_best: true, .. })
+  expect allocate(row("aAa"), [], wanted, 0)[0].verdict is :granted(Grant { is_best: false, .. })
 }

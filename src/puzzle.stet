@@ -12,6 +12,7 @@ pub type ChoiceId = Size
 pub data Choice {
   plot: PlotId,
   bounds: Rectangle,
+  is_disturbed: Bool,
   habitat: Size,  // Habitats are numbered from 0.
   role: Size,  // Its treatment's position in the proposal. Comparison plots come after those.
   rivals: List<ChoiceId>,  // The choices that can't be made along with this one.
@@ -46,6 +47,7 @@ pub fn Puzzle.new(schedule: Schedule, proposal: Proposal, candidates: [Booking])
     choices.push(Choice {
       plot: booking.plot,
       bounds: plot.bounds,
+      is_disturbed: schedule.is_disturbed(booking.plot, proposal.years.first),
       habitat: habitats.get_or_insert(plot.habitat, unused_number),
       role: role_of(booking, proposal),
       rivals,

@@ -1,7 +1,7 @@
 // The studies that hold ground, indexed by plot so that a clash is found by looking only nearby.
 
 import ./forest { Forest, PlotId }
-import ./studies { Booking, Study, are_compatible, clash }
+import ./studies { Booking, Study, Year, are_compatible, clash }
 
 // A position in a Schedule's list of studies.
 pub type StudyId = Size
@@ -61,6 +61,14 @@ pub fn Schedule.add(edit self, take study: Study) {
   }
 
   @studies.push(study)
+}
+
+// Whether the map marks a plot as disturbed, or a study that began before `year` treated it.
+pub fn Schedule.is_disturbed(self, plot: PlotId, year: Year) -> Bool {
+  @forest.plots[plot].is_disturbed
+    or @holdings[plot].any(
+      held => held.booking.treatment is not none and held.booking.years.first < year
+    )
 }
 
 // The studies that rule out a booking, each once.

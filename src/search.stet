@@ -4,6 +4,7 @@
 // enough to count those that are still open, and hand them out at the end.
 
 import ./puzzle { ChoiceId, Puzzle }
+import ./stock { Cost, Stock, has_room, least_cost }
 
 // The problem is NP-hard, so a search may give up. Its limit is on wasted work, counted in looks
 // at a choice, so that a large proposal isn't cut off just for being large.
@@ -19,14 +20,48 @@ pub type Outcome =
 pub fn fit(puzzle: Puzzle, limit: WorkLimit) -> Outcome {
   var search = Search.new(puzzle)
   loop {
-    if search.has_room(search.take_stock()) {
+    if has_room(puzzle, search.take_stock()) {
       if search.is_complete() { return :found(search.answer()) }
-      if search.step_forward() { continue }
+      if search.step_forward(prefers_disturbed: false) { continue }
     }
 
     if not search.step_back() { return :impossible }
     if search.wasted_work > limit { return :gave_up }
   }
+}
+
+// `is_best` is false if the limit was reached while a cheaper answer was still possible.
+pub data Improved { answer: List<ChoiceId>, cost: Cost, is_best: Bool }
+
+// Looks for an answer that uses less undisturbed ground. This is apart from `fit`, because
+// disturbed plots may be scattered, and trying them first can waste the limit in a tight forest.
+pub fn improve(puzzle: Puzzle, take answer: List<ChoiceId>, limit: WorkLimit) -> Improved {
+  var best = Improved { cost: cost_of(puzzle, answer), answer, is_best: true }
+  var search = Search.new(puzzle)
+  ideal = least_cost(puzzle, search.take_stock())
+  while best.cost > ideal {
+    stocks = search.take_stock()
+    if has_room(puzzle, stocks) and least_cost(puzzle, stocks) < best.cost {
+      if search.is_complete() {
+        best.answer = search.answer()
+        best.cost = cost_of(puzzle, best.answer)
+        continue
+      }
+
+      if search.step_forward(prefers_disturbed: true) { continue }
+    }
+
+    if not search.step_back() { break }
+    if search.wasted_work > limit { return Improved { ..best, is_best: false } }
+  }
+
+  best
+}
+
+fn cost_of(puzzle: Puzzle, answer: [ChoiceId]) -> Cost {
+  undisturbed = answer.filter(id => not puzzle.choices[id].is_disturbed)
+  treated = undisturbed.count(id => puzzle.choices[id].role != puzzle.control_role())
+  Cost { treated, in_all: undisturbed.size }
 }
 
 type State = open | picked | closed
@@ -66,17 +101,18 @@ fn Search.reopen(edit self, id: ChoiceId) {
 
 // Picks the next treated plot, or returns false if none is open. The one that closes the fewest
 // others goes first, which keeps a study compact and leaves the most room for its other sets.
-fn Search.step_forward(edit self) -> Bool {
+fn Search.step_forward(edit self, prefers_disturbed: Bool) -> Bool {
   role = @picks.size % @puzzle.treated_per_set
   habitat = @picks.get(@picks.size - role).map(first => @puzzle.choices[first.id].habitat)
-  var best: ChoiceId? = none
+  var best: (Bool, Int, ChoiceId)? = none
   for id, choice in @puzzle.choices {
     if @states[id] is not :open or choice.role != role { continue }
     if habitat is some(needed) and choice.habitat != needed { continue }
-    if best is not some(other) or @open_rivals[id] < @open_rivals[other] { best = id }
+    rank = (prefers_disturbed and not choice.is_disturbed, @open_rivals[id], id)
+    if best is not some(other) or rank < other { best = rank }
   }
 
-  id = best else return false
+  (_, _, id) = best else return false
   @picks.push(Pick { id, closed_before: @closed.size })
   @states[id] = :picked
   for rival in @puzzle.choices[id].rivals { @close(rival) }
@@ -95,38 +131,19 @@ fn Search.step_back(edit self) -> Bool {
 
 fn Search.is_complete(self) -> Bool { @picks.size / @puzzle.treated_per_set == @puzzle.sets }
 
-// What one habitat still has to offer, counting what's been picked there.
-type Stock { sets_begun: Int = 0, plots: Int = 0, by_role: List<Int> }
-
 fn Search.take_stock(self) -> List<Stock> {
-  empty = Stock { by_role: List.filled(@puzzle.control_role() + 1, 0) }
-  var stocks = List.filled(@puzzle.habitat_count, empty), last_plot: Int? = none
+  var stocks = List.filled(@puzzle.habitat_count, Stock.new(@puzzle))
   for id, choice in @puzzle.choices {
-    if @states[id] is :closed { continue }
-    edit stock = stocks[choice.habitat]
-    stock.by_role[choice.role] += 1
-    if @states[id] is :picked and choice.role == 0 { stock.sets_begun += 1 }
-    if last_plot != choice.plot { stock.plots += 1 }
-    last_plot = choice.plot
+    if @states[id] is not :closed {
+      stocks[choice.habitat].add(choice, @states[id] is :picked, @puzzle)
+    }
   }
 
   stocks
 }
 
-// The most sets that the habitat could hold if no more choices were closed.
-fn Stock.most_sets(self, puzzle: Puzzle) -> Int {
-  controls = @by_role[puzzle.control_role()]
-  var most = min(@plots / puzzle.set_size(), controls / puzzle.controls_per_set)
-  for count in @by_role[..puzzle.treated_per_set] { most = min(most, count) }
-  most
-}
-
-fn Search.has_room(self, stocks: [Stock]) -> Bool {
-  stocks.all(stock => stock.sets_begun <= stock.most_sets(@puzzle))
-    and stocks.sum(stock => stock.most_sets(@puzzle)) >= @puzzle.sets
-}
-
-// Completes each set with the nearest comparison plots that are left.
+// Completes each set from the comparison plots that are left: disturbed ones first, and then
+// nearest.
 fn Search.answer(self) -> List<ChoiceId> {
   choices = @puzzle.choices
   var controls = List.filled(@puzzle.habitat_count, List<ChoiceId>())
@@ -142,9 +159,10 @@ fn Search.answer(self) -> List<ChoiceId> {
     first = choices[treated[0].id]
     edit left = controls[first.habitat]
     for _ in 0..@puzzle.controls_per_set {
-      nearest = left.find_min_by(id => choices[id].bounds.squared_distance(first.bounds))
-        else panic("has_room counted enough comparison plots")
-      answer.push(left.remove(nearest))
+      best = left.find_min_by(
+        id => (not choices[id].is_disturbed, choices[id].bounds.squared_distance(first.bounds))
+      ) else panic("has_room counted enough comparison plots")
+      answer.push(left.remove(best))
     }
   }
 
