@@ -3,12 +3,11 @@
 import ./forest { Forest }
 import ./proposals { Proposal }
 import ./puzzle { Puzzle }
+import ./refusals { Refusal, explain }
 import ./schedule { Schedule, leaves_alone }
 import ./search { WorkLimit }
 import ./stock { Cost }
 import ./studies { Study }
-
-pub type Refusal = no_room | undecided
 
 // `is_best` is false if the search gave up while a grant of less undisturbed ground was possible.
 pub data Grant { study: Study, undisturbed: Cost, is_best: Bool }
@@ -88,8 +87,8 @@ fn decide(schedule: Schedule, proposal: Proposal, limit: WorkLimit) -> Verdict {
   puzzle = Puzzle.new(schedule, proposal, free)
   improved = match search.fit(puzzle, limit) {
     :found(answer) => search.improve(puzzle, answer, limit)
-    :impossible => return :refused(:no_room)
-    :gave_up => return :refused(:undecided)
+    :impossible => return :refused(explain(schedule, proposal, is_certain: true, limit: limit))
+    :gave_up => return :refused(explain(schedule, proposal, is_certain: false, limit: limit))
   }
 
   bookings = improved.answer.map(id => free[id])

@@ -16,9 +16,10 @@ pub type Outcome =
   | impossible
   | gave_up
 
-// Looks for any answer.
-pub fn fit(puzzle: Puzzle, limit: WorkLimit) -> Outcome {
+// Looks for any answer that uses none of the choices in `without`.
+pub fn fit(puzzle: Puzzle, limit: WorkLimit, without: [ChoiceId] = []) -> Outcome {
   var search = Search.new(puzzle)
+  for id in without { search.close(id) }
   loop {
     if has_room(puzzle, search.take_stock()) {
       if search.is_complete() { return :found(search.answer()) }
