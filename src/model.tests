@@ -1,0 +1,247 @@
+// Compares `allocate` with a model that tries every way to use every plot of a small forest. The
+// model shares the program's data types, and none of its rules.
+
+import random { Rng }
+import ./allocation { Decision, allocate }
+import ./forest { Forest, Habitat, Plot, Treatment }
+import ./geometry { Rectangle }
+import ./proposals { Proposal }
+import ./refusals { Refusal }
+import ./studies { Booking, Study, Years }
+
+data World { plots: List<Plot>, treatments: List<Treatment> }
+
+// Plots are 10 m squares, 10 m apart, in rows of three. Water may drain anywhere, even in a loop.
+fn random_world(edit rng: Rng) -> World {
+  count = 5 + rng.below(4)
+  plots = List.filled_by(count, at => Plot {
+    name: "p{at}",
+    bounds: Rectangle {
+      west: at % 3 * 20,
+      south: at / 3 * 20,
+      east: at % 3 * 20 + 10,
+      north: at / 3 * 20 + 10,
+    },
+    habitat: Habitat {
+      soil: if rng.below(4) == 0 { "clay" } else { "loam" },
+      trees: "oak",
+      drainage: "",
+    },
+    drains_to: List.filled_by(rng.below(3), _ => rng.below(count)),
+    is_disturbed: rng.below(3) == 0,
+  })
+
+  treatments = List.filled_by(3, at => Treatment {
+    name: "t{at}",
+    buffer_m: [0, 0, 9, 10, 15][rng.below(5)],
+    downhill_m: [0, 0, 10, 30, 99][rng.below(5)],
+    recovery_years: rng.below(4),
+  })
+
+  World { plots, treatments }
+}
+
+fn random_years(edit rng: Rng) -> Years {
+  first = 1 + rng.below(14)
+  Years { first, last: first + rng.below(3) }
+}
+
+fn random_experiment(edit rng: Rng, world: World, name: Str) -> Study {
+  treatment = if rng.below(2) == 0 { none } else { some(rng.below(3)) }
+  years = random_years(edit rng)
+  booking =
+    world.booking(rng.below(world.plots.size), treatment, years, [treatment].filter_map(id => id))
+  Study { name, bookings: [booking] }
+}
+
+fn random_proposal(edit rng: Rng, name: Str) -> Proposal {
+  treatment = rng.below(3)
+  Proposal {
+    name,
+    priority: 1 + rng.below(3),
+    years: random_years(edit rng),
+    sets: [1, 1, 2, 2, 3][rng.below(5)],
+    treatments: if rng.below(4) == 0 { [treatment, (treatment + 1) % 3] } else { [treatment] },
+    controls_per_set: if rng.below(4) == 0 { 2 } else { 1 },
+    soils: if rng.below(5) == 0 { ["loam"] } else { [] },
+  }
+}
+
+fn World.booking(self, plot: Size, treatment: Size?, years: Years, used: [Size]) -> Booking {
+  var recovery = 0
+  for id in used { recovery = max(recovery, @treatments[id].recovery_years) }
+  Booking { plot, treatment, years, protected_until: years.last + recovery }
+}
+
+fn World.is_downhill(self, from: Size, to: Size) -> Bool {
+  var wet = Set.of([from])
+  for _ in @plots {
+    for plot in wet.keys() { wet.extend(@plots[plot].drains_to) }
+  }
+
+  wet.has(to)
+}
+
+fn World.touches(self, booking: Booking, plot: Size) -> Bool {
+  treatment = @treatments[booking.treatment else return false]
+  across = max(0, (booking.plot % 3 - plot % 3).abs() * 20 - 10)
+  along = max(0, (booking.plot / 3 - plot / 3).abs() * 20 - 10)
+  distance = F64(across * across + along * along).sqrt()
+  distance <= F64(treatment.buffer_m)
+    or (distance <= F64(treatment.downhill_m) and @is_downhill(booking.plot, plot))
+}
+
+fn World.harms(self, a: Booking, b: Booking) -> Bool {
+  for year in b.years.first..=b.protected_until {
+    if year < a.years.first { continue }
+    if a.plot == b.plot and year <= a.protected_until { return true }
+    treatment = @treatments[a.treatment else continue]
+    if year <= a.years.last + treatment.recovery_years and @touches(a, b.plot) { return true }
+  }
+
+  false
+}
+
+fn World.is_blocked_by(self, booking: Booking, study: Study) -> Bool {
+  study.bookings.any(other => @harms(booking, other) or @harms(other, booking))
+}
+
+fn World.uses_of(self, plot: Size, proposal: Proposal) -> List<Booking> {
+  if proposal.soils.any(soil => soil != @plots[plot].habitat.soil) { return [] }
+  var roles: List<Size?> = [none]
+  for id in proposal.treatments { roles.push(id) }
+  roles.map(role => @booking(plot, role, proposal.years, proposal.treatments))
+}
+
+fn World.makes_sets(self, bookings: [Booking], proposal: Proposal) -> Bool {
+  var sets = 0
+  for soil in ["clay", "loam"] {
+    here = bookings.filter(booking => @plots[booking.plot].habitat.soil == soil)
+    count = here.count(booking => booking.treatment == proposal.treatments[0])
+    if proposal.treatments.any(id => here.count(booking => booking.treatment == id) != count) {
+      return false
+    }
+
+    if here.count(booking => booking.treatment is none) != count * proposal.controls_per_set {
+      return false
+    }
+
+    sets += count
+  }
+
+  sets == proposal.sets
+}
+
+// Every grant that could be made, with its bookings in order of plot.
+fn World.possible_grants(self, proposal: Proposal, studies: [Study]) -> List<List<Booking>> {
+  size = proposal.sets * (proposal.treatments.size + proposal.controls_per_set)
+  var partial: List<List<Booking>> = [[]]
+  for plot in 0..@plots.size {
+    var longer = List<List<Booking>>()
+    for booking in @uses_of(plot, proposal) {
+      if studies.any(study => @is_blocked_by(booking, study)) { continue }
+      for chosen in partial {
+        fits = chosen.size < size
+          and chosen.all(
+            other => other.treatment == booking.treatment
+              or not (@touches(other, plot) or @touches(booking, other.plot))
+          )
+        if fits { longer.push(copy chosen + [booking]) }
+      }
+    }
+
+    partial.append(longer)
+  }
+
+  partial.filter(bookings => @makes_sets(bookings, proposal))
+}
+
+fn World.cost(self, bookings: [Booking], studies: [Study]) -> (Int, Int) {
+  held = studies.flat_map(study => study.bookings)
+  fresh = bookings.filter(
+    booking => not @plots[booking.plot].is_disturbed
+      and not held.any(
+        other => other.plot == booking.plot
+          and other.treatment is not none
+          and other.years.first < booking.years.first
+      )
+  )
+  (fresh.count(booking => booking.treatment is not none), fresh.size)
+}
+
+fn World.check_refusal(self, refusal: Refusal, proposal: Proposal, studies: [Study]) {
+  expect @possible_grants(proposal, studies).is_empty()
+  in_empty_forest = @possible_grants(proposal, [])
+  if in_empty_forest.is_empty() {
+    expect refusal == Refusal { reason: :no_suitable_ground }
+    return
+  }
+
+  expect refusal.reason == :blocked
+  for study in studies {
+    listed = refusal.blocked_by
+      .filter(blocker => blocker.study == study.name)
+      .flat_map(blocker => blocker.plots)
+    for plot in listed {
+      expect @uses_of(plot, proposal).any(use => @is_blocked_by(use, study))
+    }
+
+    for grant in in_empty_forest {
+      expect grant.all(booking => listed.has(booking.plot) or not @is_blocked_by(booking, study))
+    }
+  }
+
+  // Those that it would fit without are enough, and each of them is needed.
+  others = studies.filter(study => not refusal.would_fit_without.has(study.name))
+  expect not @possible_grants(proposal, others).is_empty()
+  for study in studies {
+    if not others.has(study) {
+      expect @possible_grants(proposal, copy others + [study]).is_empty()
+    }
+  }
+}
+
+fn World.check(self, decision: Decision, edit studies: List<Study>) {
+  match decision.verdict {
+    :refused(refusal) => @check_refusal(refusal, decision.proposal, studies)
+    :granted(grant) => {
+      possible = @possible_grants(decision.proposal, studies)
+      expect possible.has(grant.study.bookings.sorted_by(booking => booking.plot))
+
+      cost = @cost(grant.study.bookings, studies)
+      expect possible.all(other => @cost(other, studies) >= cost)
+      expect grant.is_best and (grant.undisturbed.treated, grant.undisturbed.in_all) == cost
+      studies.push(grant.study)
+    }
+  }
+}
+
+fn checked_round(seed: u64) -> List<Decision> {
+  var rng = random.new(seed)
+  world = random_world(edit rng)
+  var studies = List.filled_by(rng.below(4), at => random_experiment(edit rng, world, "old {at}"))
+  proposals = List.filled_by(4, at => random_proposal(edit rng, "new {at}"))
+  decisions = allocate(Forest.new(world.plots, world.treatments), studies, proposals)
+  expect decisions.map(decision => decision.proposal)
+    == [1, 2, 3].flat_map(priority => proposals.filter(proposal => proposal.priority == priority))
+
+  for decision in decisions { world.check(decision, edit studies) }
+  decisions
+}
+
+test "every decision agrees with the model" (seed: u64) { _ = checked_round(seed) }
+
+test "the model's forests often lead to each kind of decision" {
+  set_time_limit(120s)
+  var counts = Map<Text, Int>()
+  for seed in 0..300 {
+    for decision in checked_round(u64(seed)) {
+      counts.increment(match decision.verdict {
+        :granted(_) => "granted"
+        :refused(refusal) => refusal.reason.name
+      })
+    }
+  }
+
+  for kind in ["granted", "blocked", "no_suitable_ground"] { expect counts[kind] >= 150 }
+}
