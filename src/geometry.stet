@@ -1,11 +1,15 @@
 // Outlines and distances on a flat map, in whole meters, so that no comparison is ever rounded.
 
+import json { Json }
+
 // These ranges cover any map of the Earth, and let a squared distance fit in an Int.
 pub type Coordinate = Int where -100_000_000 <= it <= 100_000_000
 pub type Meters = Int where 0 <= it <= 100_000_000
 
 pub data Rectangle { west: Coordinate, south: Coordinate, east: Coordinate, north: Coordinate }
   where west < east and south < north, "needs west < east and south < north"
+
+Rectangle is Json
 
 pub spec fn Rectangle.has_point(self, x: Int, y: Int) -> Bool {
   @west <= x <= @east and @south <= y <= @north

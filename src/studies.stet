@@ -1,5 +1,6 @@
 // What a study holds and for how long, and the rule for when two holdings clash.
 
+import json { Json }
 import ./forest { Forest, PlotId, TreatmentId }
 
 pub type Year = Int where 1 <= it <= 9999
@@ -7,6 +8,7 @@ type RecoveryYear = Int where 1 <= it <= 2 * 9999
 
 // Whole calendar years, with both ends included.
 pub data Years { first: Year, last: Year } where first <= last, "ends before it starts"
+Years is Json
 
 // One plot in one study. A comparison plot has no treatment.
 pub data Booking {
