@@ -1,0 +1,18 @@
+// The library's entry point: grants forest plots to competing studies. It uses no ports.
+
+import json
+import ./allocation { allocate, existing_clashes }
+import ./report { Report }
+import ./request { Request }
+import ./search { WorkLimit }
+
+// Fails with a `json.Error`. An unknown field is an error too, since a misspelled `drains_to` or
+// `controls` would otherwise leave plots unprotected.
+pub fn parse(text: [u8]) -> Request { json.decode_strict<Request>(text) }
+
+// Decides every proposal. Fails with a `request.Invalid` if the request is inconsistent.
+pub fn decide(request: Request, limit: WorkLimit = search.default_work_limit) -> Report {
+  resolved = request.resolve()
+  decisions = allocate(resolved.forest, resolved.experiments, resolved.proposals, limit)
+  Report.new(resolved.forest, decisions, existing_clashes(resolved.forest, resolved.experiments))
+}
