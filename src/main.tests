@@ -1,0 +1,64 @@
+// These tests run the real main on a simulated machine.
+import server/scenarios { CommandResult, run_command }
+import ./report { Report }
+
+const creek: [u8] = embed "../examples/creek.json"
+
+fn with_tool(scene: fn()) {
+  files: [(Str, [u8])] = [("creek.json", creek)]
+  scenarios.run(main, autostart: false, files: files, scene)
+}
+
+test "the example is decided as the README shows" with scenarios {
+  expected = """
+    GRANTED pine fire, 2027-2029, protected until the end of 2035
+      set 1 (sand, pine, dry): burn R5; compare with R2
+      set 2 (sand, pine, dry): burn R4; compare with R1
+      treats 1 undisturbed plot
+    GRANTED oak gaps, 2028-2032, protected until the end of 2036
+      set 1 (loam, oak, moist): thin S2; compare with S1
+      treats only ground that's already disturbed
+    REFUSED oak nitrogen: other studies are in the way
+      blocked by salamanders at S1, S2, S3, S4, S5
+      blocked by pine fire at S4, S5
+      would fit without salamanders and pine fire
+    REFUSED alder fire: it wouldn't fit even in an empty forest
+    2 granted, 2 not granted
+    """
+
+  with_tool(() => {
+    expect run_command("creek.json") == CommandResult { stdout: "{expected}\n" }
+  })
+}
+
+test "--json prints the library's report" with scenarios {
+  with_tool(() => {
+    result = run_command("creek.json --json")
+    expect result.exit_code == 0
+    expect json.decode_strict<Report>(result.stdout) == plots.decide(plots.parse(creek))
+  })
+}
+
+test "each kind of trouble has its exit code" with scenarios {
+  with_tool(() => {
+    expect run_command("-", input: `{"plots": [], "treatments": []}`)
+      == CommandResult { stdout: "0 granted, 0 not granted\n" }
+    expect run_command("-", input: `{"plots": [], "treatment": []}`) == CommandResult {
+      exit_code: 1,
+      stderr: "plots: line 1: treatment isn't allowed here. Did you mean treatments?\n",
+    }
+
+    expect run_command("-", input: creek.utf8_lossy().replace(`["burn"]`, `["mow"]`))
+      == CommandResult {
+        exit_code: 1,
+        stderr: "plots: 'pine fire' names the treatment 'mow', which isn't listed\n",
+      }
+
+    expect run_command("none")
+      == CommandResult { exit_code: 2, stderr: "plots: \"none\": no such file or folder\n" }
+    expect run_command("creek.json --search-limit -1").exit_code == 2
+
+    hurried = run_command("creek.json --search-limit 0")
+    expect hurried.exit_code == 3 and hurried.stdout.contains("UNDECIDED alder fire")
+  })
+}

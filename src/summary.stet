@@ -1,0 +1,72 @@
+// Writes a report for people to read.
+
+import printf
+import ./report { GrantEntry, PlotSet, RefusalEntry, Report }
+
+pub fn of(report: Report) -> Text {
+  var lines = List<Text>()
+  for grant in report.grants { lines.append(grant_lines(grant)) }
+  for refusal in report.refusals { lines.append(refusal_lines(refusal)) }
+  for (a, b) in report.existing_clashes {
+    lines.push("WARNING the existing experiments {a} and {b} already clash")
+  }
+
+  lines.push("{report.grants.size} granted, {report.refusals.size} not granted")
+
+  // A name comes from a proposal's author, and mustn't be able to forge a line.
+  lines.map(line => printf.replace_control_chars(line)).join("\n")
+}
+
+fn grant_lines(grant: GrantEntry) -> List<Text> {
+  var lines: List<Text> = [
+    "GRANTED {grant.study}, {grant.years.first}-{grant.years.last}, protected until the end of {grant.protected_until}",
+  ]
+
+  for at, set in grant.sets { lines.push("  set {at + 1} {set_text(set)}") }
+  lines.push(
+    if grant.undisturbed_plots_treated == 0 {
+      "  treats only ground that's already disturbed"
+    } else {
+      "  treats {grant.undisturbed_plots_treated.with_noun("undisturbed plot")}"
+    }
+  )
+
+  if not grant.is_least_disturbing {
+    lines.push("  a higher search limit might find a grant that uses less undisturbed ground")
+  }
+
+  lines
+}
+
+fn set_text(set: PlotSet) -> Text {
+  treated = set.treated.map(entry => "{entry.treatment} {entry.plot}").join(", ")
+  "({set.soil}, {set.trees}, {set.drainage}): {treated}; compare with {set.controls.join(", ")}"
+}
+
+fn refusal_lines(refusal: RefusalEntry) -> List<Text> {
+  var lines: List<Text> = [
+    match refusal.reason {
+      :no_suitable_ground => "REFUSED {refusal.study}: it wouldn't fit even in an empty forest"
+      :blocked => "REFUSED {refusal.study}: other studies are in the way"
+      :undecided => "UNDECIDED {refusal.study}: the search reached its limit, so it holds no plots"
+    },
+  ]
+
+  for blocker in refusal.blocked_by {
+    lines.push("  blocked by {blocker.study} at {shortened(blocker.plots)}")
+  }
+
+  if not refusal.would_fit_without.is_empty() {
+    lines.push("  would fit without {refusal.would_fit_without.join(" and ")}")
+  } else if refusal.reason is :blocked {
+    lines.push("  the search reached its limit before finding whether it would fit without them")
+  }
+
+  lines
+}
+
+// A blocker may rule out hundreds of plots. The JSON report has them all.
+fn shortened(plots: [Text]) -> Text {
+  shown = plots.first_items(8).join(", ")
+  if plots.size > 8 { "{shown} and {plots.size - 8} more" } else { shown }
+}

@@ -1,0 +1,39 @@
+import ./report { BlockerEntry }
+import ./studies { Years }
+
+test "what a search left open is said" {
+  grant = GrantEntry {
+    study: "a",
+    years: Years { first: 2030, last: 2031 },
+    protected_until: 2033,
+    sets: [],
+    undisturbed_plots_treated: 2,
+    is_least_disturbing: false,
+  }
+
+  blocker = BlockerEntry { study: "a", plots: List.filled_by(10, at => "p{at}") }
+  refusal = RefusalEntry {
+    study: "b",
+    reason: :blocked,
+    blocked_by: [blocker],
+    would_fit_without: [],
+  }
+
+  expect of(Report { grants: [grant], refusals: [refusal], existing_clashes: [] }) == """
+    GRANTED a, 2030-2031, protected until the end of 2033
+      treats 2 undisturbed plots
+      a higher search limit might find a grant that uses less undisturbed ground
+    REFUSED b: other studies are in the way
+      blocked by a at p0, p1, p2, p3, p4, p5, p6, p7 and 2 more
+      the search reached its limit before finding whether it would fit without them
+    1 granted, 1 not granted
+    """
+}
+
+test "a name can't forge a line" {
+  report = Report { grants: [], refusals: [], existing_clashes: [("a", "b\nGRANTED c")] }
+  expect of(report).lines() == [
+    "WARNING the existing experiments a and b\u{fffd}GRANTED c already clash",
+    "0 granted, 0 not granted",
+  ]
+}
