@@ -1,7 +1,7 @@
 // The manager's map and treatments, and which plots each treatment reaches from where.
 
 import bitset { BitSet }
-import ./geometry { Meters, Rectangle }
+import ./geometry { Meters, Point, Rectangle, any_near_points_count, are_near }
 
 // Positions in a Forest's lists.
 pub type PlotId = Size
@@ -119,4 +119,73 @@ pub fn Forest.linked_plots(self, plot: PlotId) -> List<PlotId> {
   }
 
   linked
+}
+
+// The rules about harm all rest on `reaches`, so these two tie it to points on the ground.
+
+pub proof fn a_buffer_reaches_every_point(
+  forest: Forest,
+  treatment: TreatmentId,
+  source: PlotId,
+  target: PlotId,
+  from: Point,
+  to: Point,
+) {
+  require treatment < forest.treatments.size, source < forest.plots.size, target < forest.plots.size
+
+  spec distance = forest.treatments[treatment].buffer_m
+  spec is_near =
+    are_near(forest.plots[source].bounds, from, forest.plots[target].bounds, to, distance)
+  claim if distance > 0 and is_near { forest.reaches(treatment, source, target) }
+
+  if is_near {
+    any_near_points_count(
+      forest.plots[source].bounds,
+      from,
+      forest.plots[target].bounds,
+      to,
+      distance,
+    )
+  }
+}
+
+pub proof fn runoff_reaches_along_every_path(
+  forest: Forest,
+  treatment: TreatmentId,
+  path: [PlotId],
+  from: Point,
+  to: Point,
+) {
+  require treatment < forest.treatments.size, is_drainage_path(forest, path)
+
+  spec source = path[0]
+  spec target = path[path.size - 1]
+  spec distance = forest.treatments[treatment].downhill_m
+  spec is_near =
+    are_near(forest.plots[source].bounds, from, forest.plots[target].bounds, to, distance)
+  claim if distance > 0 and is_near { forest.reaches(treatment, source, target) }
+
+  paths_stay_downhill(forest, path, path.size - 1)
+  if is_near {
+    any_near_points_count(
+      forest.plots[source].bounds,
+      from,
+      forest.plots[target].bounds,
+      to,
+      distance,
+    )
+  }
+}
+
+pub spec fn is_drainage_path(forest: Forest, path: [PlotId]) -> Bool {
+  path.size > 0
+    and (every plot in path { plot < forest.plots.size })
+    and every at in 1..path.size { forest.plots[path[at - 1]].drains_to.has(path[at]) }
+}
+
+proof fn paths_stay_downhill(forest: Forest, path: [PlotId], at: Int) {
+  require is_drainage_path(forest, path), 0 <= at < path.size
+  claim forest.downhill[path[0]].has(path[at])
+
+  if at > 0 { paths_stay_downhill(forest, path, at - 1) }
 }

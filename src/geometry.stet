@@ -11,10 +11,6 @@ pub data Rectangle { west: Coordinate, south: Coordinate, east: Coordinate, nort
 
 Rectangle is Json
 
-pub spec fn Rectangle.has_point(self, x: Int, y: Int) -> Bool {
-  @west <= x <= @east and @south <= y <= @north
-}
-
 // Whether the two share some ground. Sharing just an edge doesn't count.
 pub fn Rectangle.overlaps(self, other: Rectangle) -> Bool {
   @west < other.east and other.west < @east and @south < other.north and other.south < @north
@@ -36,20 +32,31 @@ pub fn Rectangle.is_within(self, distance: Meters, other: Rectangle) -> Bool {
   @squared_distance(other) <= distance * distance
 }
 
-// Two rectangles that aren't within a distance have no two points that are.
-pub proof fn no_point_is_nearer(
-  a: Rectangle,
-  b: Rectangle,
-  distance: Meters,
-  in_a: (Coordinate, Coordinate),
-  in_b: (Coordinate, Coordinate),
-) {
-  require a.has_point(in_a.0, in_a.1), b.has_point(in_b.0, in_b.1), not a.is_within(distance, b)
-  claim (in_a.0 - in_b.0) * (in_a.0 - in_b.0) + (in_a.1 - in_b.1) * (in_a.1 - in_b.1)
-    > distance * distance
+pub data Point { x: Coordinate, y: Coordinate }
 
-  squares_rise(gap(a.west, a.east, b.west, b.east), in_a.0 - in_b.0)
-  squares_rise(gap(a.south, a.north, b.south, b.north), in_a.1 - in_b.1)
+// Whether these are a point of each rectangle, no more than `distance` apart.
+pub spec fn are_near(a: Rectangle, in_a: Point, b: Rectangle, in_b: Point, distance: Int) -> Bool {
+  across = in_a.x - in_b.x
+  along = in_a.y - in_b.y
+  a.has(in_a) and b.has(in_b) and across * across + along * along <= distance * distance
+}
+
+pub spec fn Rectangle.has(self, point: Point) -> Bool {
+  @west <= point.x <= @east and @south <= point.y <= @north
+}
+
+pub proof fn any_near_points_count(
+  a: Rectangle,
+  in_a: Point,
+  b: Rectangle,
+  in_b: Point,
+  distance: Meters,
+) {
+  require are_near(a, in_a, b, in_b, distance)
+  claim a.is_within(distance, b)
+
+  squares_rise(gap(a.west, a.east, b.west, b.east), in_a.x - in_b.x)
+  squares_rise(gap(a.south, a.north, b.south, b.north), in_a.y - in_b.y)
 }
 
 proof fn squares_rise(small: Int, large: Int) {

@@ -64,7 +64,16 @@ fn reaches(forest: Forest, from: Booking, to: Booking) -> Bool {
 // Whether these bookings are all that the proposal asks for. They go a set at a time, and each set
 // lists its treated plots in the proposal's order and then its comparison plots.
 pub fn Proposal.is_filled_by(self, forest: Forest, bookings: [Booking]) -> Bool {
-  claim if result { bookings.size == @sets * @set_size() }
+  claim if result {
+    bookings.size == @sets * (@treatments.size + @controls_per_set)
+  }
+
+  claim if result {
+    every booking in bookings {
+      booking.years == @years
+        and booking.protected_until == end_of_recovery(forest, @years, @treatments)
+    }
+  }
 
   size = @set_size()
   if bookings.size % size != 0 or bookings.size / size != @sets { return false }
