@@ -7,6 +7,7 @@ SPEC.md is a short brief. These are the readings that were chosen, for the owner
 - **May a comparison plot have been disturbed in the past?** Yes. "Untouched" is taken to mean that no treatment reaches it while it's protected. Plots in a set needn't have the same history.
 - **May two studies share a comparison plot?** No. A plot belongs to one study at a time.
 - **What if existing experiments already spoil each other?** They can't be moved, so the clash is reported and the proposals are decided as usual.
+- **What if the search can't tell whether a proposal fits?** It's reported as undecided, and lower priorities are still decided, so they may take ground that it could have used. That's the one exception to rule 6. The command exits with 3, so that the manager can run it again with a higher limit.
 
 ## Rules that must always hold
 1. No treatment's buffer or downhill reach touches another study's plot during that study or its recovery period.
@@ -20,3 +21,6 @@ SPEC.md is a short brief. These are the readings that were chosen, for the owner
 ## Other rules
 - A study's plots that get the same treatment may be within each other's reach. Plots that get different treatments may not.
 - A grant is never rearranged to make room for a proposal of lower priority.
+- Among equally disturbed plots, the search favors treated plots that rule out the fewest others, and the nearest comparison plots. Nothing is random, so the same request gives the same report.
+- Where several groups of blockers would each make room, the one named spares existing experiments first, and then higher priorities.
+- Names, soils, trees and drainages are compared exactly, so "Loam" isn't "loam". An experiment and a proposal can't share a name.
