@@ -44,9 +44,11 @@ pub fn allocate(
   var decisions = List<Decision>()
   for at, proposal in queue {
     invariant identical(schedule.forest, forest) and decisions.size == at
-    invariant every experiment in experiments { schedule.studies.has(experiment) }
     invariant every done in 0..at { decisions[done].proposal == queue[done] }
     invariant every done in 0..at { is_sound(forest, experiments, decisions, done) }
+
+    // The schedule holds every study that the next grant has to leave alone.
+    invariant every experiment in experiments { schedule.studies.has(experiment) }
     invariant every decision in decisions {
       if decision.verdict is :granted(grant) { schedule.studies.has(grant.study) }
     }

@@ -50,7 +50,6 @@ fn runoff(plots: [Plot], source: PlotId) -> BitSet {
   var wet = BitSet.of([source])
   var pending: List<PlotId> = [source]
   while pending.pop() is some(id) {
-    invariant wet.has(source)
     invariant every other in 0..plots.size {
       if wet.has(other) and not pending.has(other) { has_outlets(wet, plots[other]) }
     }

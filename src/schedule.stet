@@ -53,10 +53,6 @@ pub fn Schedule.add(edit self, take study: Study) {
       })
     }
 
-    invariant every plot in 0..@holdings.size {
-      every holding in (old @holdings)[plot] { @holdings[plot].has(holding) }
-    }
-
     @holdings[booking.plot].push(Holding { study: @studies.size, booking })
   }
 
@@ -79,7 +75,6 @@ pub fn Schedule.blockers(self, wanted: Booking) -> List<StudyId> {
 
   var found = List<StudyId>()
   for at, plot in @linked[wanted.plot] {
-    invariant every id in found { @is_blocker(id, wanted) }
     invariant every done in @linked[wanted.plot][..at] { @has_blockers_on(found, done, wanted) }
 
     @add_blockers_on(edit found, plot, wanted)
@@ -89,10 +84,6 @@ pub fn Schedule.blockers(self, wanted: Booking) -> List<StudyId> {
     every other in study.bookings { found.has(id) or are_compatible(@forest, wanted, other) }
   } by {
     only_linked_plots_clash(@forest, wanted, other)
-    prove @holdings[other.plot].has(Holding { study: id, booking: other })
-    prove if @forest.are_linked(wanted.plot, other.plot) {
-      @has_blockers_on(found, other.plot, wanted)
-    }
   }
 
   found
