@@ -2,7 +2,7 @@
 // model shares the program's data types, and none of its rules.
 
 import random { Rng }
-import ./allocation { Decision, allocate }
+import ./allocation { Decision, allocate, existing_clashes }
 import ./forest { Forest, Habitat, Plot, Treatment }
 import ./geometry { Rectangle }
 import ./proposals { Proposal }
@@ -11,9 +11,18 @@ import ./studies { Booking, Study, Years }
 
 data World { plots: List<Plot>, treatments: List<Treatment> }
 
+// The first is the usual one, and each of the others differs from it in just one way.
+const habitats: List<Habitat> = [
+  Habitat { soil: "loam", trees: "oak", drainage: "dry" },
+  Habitat { soil: "clay", trees: "oak", drainage: "dry" },
+  Habitat { soil: "loam", trees: "ash", drainage: "dry" },
+  Habitat { soil: "loam", trees: "oak", drainage: "wet" },
+]
+
 // Plots are 10 m squares, 10 m apart, in rows of three. Water may drain anywhere, even in a loop.
 fn random_world(edit rng: Rng) -> World {
   count = 5 + rng.below(4)
+  unusual = [1 + rng.below(3), 1 + rng.below(3)]
   plots = List.filled_by(count, at => Plot {
     name: "p{at}",
     bounds: Rectangle {
@@ -22,11 +31,7 @@ fn random_world(edit rng: Rng) -> World {
       east: at % 3 * 20 + 10,
       north: at / 3 * 20 + 10,
     },
-    habitat: Habitat {
-      soil: if rng.below(4) == 0 { "clay" } else { "loam" },
-      trees: "oak",
-      drainage: "",
-    },
+    habitat: habitats[if rng.below(4) == 0 { unusual[rng.below(2)] } else { 0 }],
     drains_to: List.filled_by(rng.below(3), _ => rng.below(count)),
     is_disturbed: rng.below(3) == 0,
   })
@@ -46,12 +51,16 @@ fn random_years(edit rng: Rng) -> Years {
   Years { first, last: first + rng.below(3) }
 }
 
+// An experiment has up to three plots, and each may have a different treatment.
 fn random_experiment(edit rng: Rng, world: World, name: Str) -> Study {
-  treatment = if rng.below(2) == 0 { none } else { some(rng.below(3)) }
+  roles: List<Size?> =
+    List.filled_by(1 + rng.below(3), _ => if rng.below(2) == 0 { none } else { some(rng.below(3)) })
   years = random_years(edit rng)
-  booking =
-    world.booking(rng.below(world.plots.size), treatment, years, [treatment].filter_map(id => id))
-  Study { name, bookings: [booking] }
+  used = roles.filter_map(role => role)
+  Study {
+    name,
+    bookings: roles.map(role => world.booking(rng.below(world.plots.size), role, years, used)),
+  }
 }
 
 fn random_proposal(edit rng: Rng, name: Str) -> Proposal {
@@ -61,9 +70,23 @@ fn random_proposal(edit rng: Rng, name: Str) -> Proposal {
     priority: 1 + rng.below(3),
     years: random_years(edit rng),
     sets: [1, 1, 2, 2, 3][rng.below(5)],
-    treatments: if rng.below(4) == 0 { [treatment, (treatment + 1) % 3] } else { [treatment] },
+    treatments: List.filled_by(
+      [1, 1, 1, 1, 1, 1, 2, 2, 3][rng.below(9)],
+      at => (treatment + at) % 3,
+    ),
     controls_per_set: if rng.below(4) == 0 { 2 } else { 1 },
-    soils: if rng.below(5) == 0 { ["loam"] } else { [] },
+    soils: random_filter(edit rng, "loam", "clay"),
+    trees: random_filter(edit rng, "oak", "ash"),
+    drainages: random_filter(edit rng, "dry", "wet"),
+  }
+}
+
+fn random_filter(edit rng: Rng, usual: Str, unusual: Str) -> List<Text> {
+  match rng.below(24) {
+    0 => [unusual]
+    1 | 2 => [unusual, usual]
+    3..=5 => [usual]
+    else => []
   }
 }
 
@@ -106,8 +129,31 @@ fn World.is_blocked_by(self, booking: Booking, study: Study) -> Bool {
   study.bookings.any(other => @harms(booking, other) or @harms(other, booking))
 }
 
+fn World.clashing_pairs(self, studies: [Study]) -> List<(Text, Text)> {
+  var pairs = List<(Text, Text)>()
+  for at, later in studies {
+    for earlier in studies[..at] {
+      if later.bookings.any(booking => @is_blocked_by(booking, earlier)) {
+        pairs.push((earlier.name, later.name))
+      }
+    }
+  }
+
+  pairs
+}
+
+fn excludes(accepted: [Text], word: Str) -> Bool {
+  accepted.size > 0 and accepted.all(other => other != word)
+}
+
 fn World.uses_of(self, plot: Size, proposal: Proposal) -> List<Booking> {
-  if proposal.soils.any(soil => soil != @plots[plot].habitat.soil) { return [] }
+  habitat = @plots[plot].habitat
+  if excludes(proposal.soils, habitat.soil)
+      or excludes(proposal.trees, habitat.trees)
+      or excludes(proposal.drainages, habitat.drainage) {
+    return []
+  }
+
   var roles: List<Size?> = [none]
   for id in proposal.treatments { roles.push(id) }
   roles.map(role => @booking(plot, role, proposal.years, proposal.treatments))
@@ -115,8 +161,8 @@ fn World.uses_of(self, plot: Size, proposal: Proposal) -> List<Booking> {
 
 fn World.makes_sets(self, bookings: [Booking], proposal: Proposal) -> Bool {
   var sets = 0
-  for soil in ["clay", "loam"] {
-    here = bookings.filter(booking => @plots[booking.plot].habitat.soil == soil)
+  for habitat in habitats {
+    here = bookings.filter(booking => @plots[booking.plot].habitat == habitat)
     count = here.count(booking => booking.treatment == proposal.treatments[0])
     if proposal.treatments.any(id => here.count(booking => booking.treatment == id) != count) {
       return false
@@ -208,6 +254,10 @@ fn World.check(self, decision: Decision, edit studies: List<Study>) {
       possible = @possible_grants(decision.proposal, studies)
       expect possible.has(grant.study.bookings.sorted_by(booking => booking.plot))
 
+      for set in grant.study.bookings.chunks(grant.study.bookings.size / decision.proposal.sets) {
+        expect @makes_sets(set, Proposal { ..decision.proposal, sets: 1 })
+      }
+
       cost = @cost(grant.study.bookings, studies)
       expect possible.all(other => @cost(other, studies) >= cost)
       expect grant.is_best and (grant.undisturbed.treated, grant.undisturbed.in_all) == cost
@@ -221,7 +271,10 @@ fn checked_round(seed: u64) -> List<Decision> {
   world = random_world(edit rng)
   var studies = List.filled_by(rng.below(4), at => random_experiment(edit rng, world, "old {at}"))
   proposals = List.filled_by(4, at => random_proposal(edit rng, "new {at}"))
-  decisions = allocate(Forest.new(world.plots, world.treatments), studies, proposals)
+  forest = Forest.new(world.plots, world.treatments)
+  expect existing_clashes(forest, studies) == world.clashing_pairs(studies)
+
+  decisions = allocate(forest, studies, proposals)
   expect decisions.map(decision => decision.proposal)
     == [1, 2, 3].flat_map(priority => proposals.filter(proposal => proposal.priority == priority))
 

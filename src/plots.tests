@@ -1,5 +1,6 @@
+import ./geometry { Rectangle }
 import ./report { BlockerEntry, GrantEntry, PlotSet, RefusalEntry }
-import ./request { ExperimentEntry, TreatedPlot }
+import ./request { ExperimentEntry, PlotEntry, ProposalEntry, TreatedPlot, TreatmentEntry }
 import ./studies { Years }
 
 const creek: [u8] = embed "../examples/creek.json"
@@ -70,4 +71,65 @@ test "experiments that already clash are reported, and change no other decision"
   })
 
   expect decide(request) == Report { ..before, existing_clashes: [("salamanders", "spill")] }
+}
+
+// Plots are 100 m squares in a row, given by their west edges and drainages, and named A, B and so
+// on. Only `burn` reaches other plots, and it recovers more slowly than `thin`.
+fn request_for(row: [(Int, Str)]) -> Request {
+  Request {
+    plots: List.filled_by(row.size, at => PlotEntry {
+      name: "ABCDEFGH"[at..at + 1],
+      bounds: Rectangle { west: row[at].0, south: 0, east: row[at].0 + 100, north: 100 },
+      soil: "loam",
+      trees: "oak",
+      drainage: row[at].1,
+    }),
+    treatments: [
+      TreatmentEntry { name: "thin", buffer_m: 0, downhill_m: 0, recovery_years: 2 },
+      TreatmentEntry { name: "burn", buffer_m: 50, downhill_m: 0, recovery_years: 9 },
+    ],
+  }
+}
+
+fn only(year: Int) -> Years { Years { first: year, last: year } }
+
+fn asking(treatment: Str, sets: Int = 1, year: Int = 2030) -> ProposalEntry {
+  ProposalEntry { name: "new", priority: 1, years: only(year), sets, treatments: [treatment] }
+}
+
+test "all of an experiment's plots are protected until its slowest treatment has recovered" {
+  var request = request_for([(0, "dry"), (500, "dry"), (1000, "dry"), (1500, "dry")])
+  var treated: List<TreatedPlot> = [
+    TreatedPlot { plot: "A", treatment: "thin" },
+    TreatedPlot { plot: "B", treatment: "burn" },
+  ]
+
+  if each(false, true) { treated.reverse() }
+  request.experiments = [
+    ExperimentEntry { name: "old", years: only(2020), treated, controls: ["C"] },
+  ]
+
+  request.proposals = [asking("thin", year: 2029)]
+  expect decide(request).refusals.map(refusal => refusal.blocked_by)
+    == [[BlockerEntry { study: "old", plots: ["A", "B", "C"] }]]
+
+  request.proposals = [asking("thin", sets: 2, year: 2030)]
+  expect decide(request).grants.size == 1
+}
+
+test "plots that differ only in drainage don't match" {
+  var request = request_for([(0, "dry"), (120, "wet")])
+  request.proposals = [asking("thin")]
+  expect decide(request).refusals.map(refusal => refusal.reason) == [:no_suitable_ground]
+
+  request.plots = request_for([(0, "dry"), (120, "wet"), (240, "dry")]).plots
+  expect decide(request).grants[0].sets == [
+    PlotSet {
+      soil: "loam",
+      trees: "oak",
+      drainage: "dry",
+      treated: [TreatedPlot { plot: "A", treatment: "thin" }],
+      controls: ["C"],
+    },
+  ]
 }
