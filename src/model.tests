@@ -7,6 +7,7 @@ import ./forest { Forest, Habitat, Plot, Treatment }
 import ./geometry { Rectangle }
 import ./proposals { Proposal }
 import ./refusals { Refusal }
+import ./search { WorkLimit, default_work_limit }
 import ./studies { Booking, Study, Years }
 
 data World { plots: List<Plot>, treatments: List<Treatment> }
@@ -215,15 +216,27 @@ fn World.cost(self, bookings: [Booking], studies: [Study]) -> (Int, Int) {
   (fresh.count(booking => booking.treatment is not none), fresh.size)
 }
 
-fn World.check_refusal(self, refusal: Refusal, proposal: Proposal, studies: [Study]) {
-  expect @possible_grants(proposal, studies).is_empty()
+// What a refusal says has to be true whatever the limit was. It may say less only if `is_hurried`.
+fn World.check_refusal(
+  self,
+  refusal: Refusal,
+  proposal: Proposal,
+  studies: [Study],
+  is_hurried: Bool,
+) {
   in_empty_forest = @possible_grants(proposal, [])
-  if in_empty_forest.is_empty() {
-    expect refusal == Refusal { reason: :no_suitable_ground }
-    return
+  fits = not @possible_grants(proposal, studies).is_empty()
+  match refusal.reason {
+    :no_suitable_ground => { expect in_empty_forest.is_empty() }
+    :blocked => { expect not fits and not in_empty_forest.is_empty() }
+    :unexplained => { expect not fits and is_hurried }
+    :undecided => { expect is_hurried }
   }
 
-  expect refusal.reason == :blocked
+  if in_empty_forest.is_empty() or refusal.reason is :unexplained {
+    expect refusal.blocked_by.is_empty()
+  }
+
   for study in studies {
     listed = refusal.blocked_by
       .filter(blocker => blocker.study == study.name)
@@ -232,24 +245,34 @@ fn World.check_refusal(self, refusal: Refusal, proposal: Proposal, studies: [Stu
       expect @uses_of(plot, proposal).any(use => @is_blocked_by(use, study))
     }
 
+    if refusal.reason is not :blocked { continue }
     for grant in in_empty_forest {
       expect grant.all(booking => listed.has(booking.plot) or not @is_blocked_by(booking, study))
     }
   }
 
-  // Those that it would fit without are enough, and each of them is needed.
+  if refusal.reason is not :blocked {
+    expect refusal.would_fit_without.is_empty()
+    return
+  }
+
+  // Those that it would fit without are blockers, they are enough, and each of them is needed.
+  for name in refusal.would_fit_without {
+    expect refusal.blocked_by.any(blocker => blocker.study == name)
+  }
+
   others = studies.filter(study => not refusal.would_fit_without.has(study.name))
   expect not @possible_grants(proposal, others).is_empty()
   for study in studies {
-    if not others.has(study) {
+    if not is_hurried and not others.has(study) {
       expect @possible_grants(proposal, copy others + [study]).is_empty()
     }
   }
 }
 
-fn World.check(self, decision: Decision, edit studies: List<Study>) {
+fn World.check(self, decision: Decision, edit studies: List<Study>, is_hurried: Bool) {
   match decision.verdict {
-    :refused(refusal) => @check_refusal(refusal, decision.proposal, studies)
+    :refused(refusal) => @check_refusal(refusal, decision.proposal, studies, is_hurried)
     :granted(grant) => {
       possible = @possible_grants(decision.proposal, studies)
       expect possible.has(grant.study.bookings.sorted_by(booking => booking.plot))
@@ -259,14 +282,15 @@ fn World.check(self, decision: Decision, edit studies: List<Study>) {
       }
 
       cost = @cost(grant.study.bookings, studies)
-      expect possible.all(other => @cost(other, studies) >= cost)
-      expect grant.is_best and (grant.undisturbed.treated, grant.undisturbed.in_all) == cost
+      expect (grant.undisturbed.treated, grant.undisturbed.in_all) == cost
+      expect grant.is_best or is_hurried
+      if grant.is_best { expect possible.all(other => @cost(other, studies) >= cost) }
       studies.push(grant.study)
     }
   }
 }
 
-fn checked_round(seed: u64) -> List<Decision> {
+fn checked_round(seed: u64, limit: WorkLimit = default_work_limit) -> List<Decision> {
   var rng = random.new(seed)
   world = random_world(edit rng)
   var studies = List.filled_by(rng.below(4), at => random_experiment(edit rng, world, "old {at}"))
@@ -274,27 +298,50 @@ fn checked_round(seed: u64) -> List<Decision> {
   forest = Forest.new(world.plots, world.treatments)
   expect existing_clashes(forest, studies) == world.clashing_pairs(studies)
 
-  decisions = allocate(forest, studies, proposals)
+  decisions = allocate(forest, studies, proposals, limit)
   expect decisions.map(decision => decision.proposal)
     == [1, 2, 3].flat_map(priority => proposals.filter(proposal => proposal.priority == priority))
 
-  for decision in decisions { world.check(decision, edit studies) }
+  for decision in decisions {
+    world.check(decision, edit studies, limit < default_work_limit)
+  }
+
   decisions
 }
 
 test "every decision agrees with the model" (seed: u64) { _ = checked_round(seed) }
 
-test "the model's forests often lead to each kind of decision" {
-  set_time_limit(120s)
+// A search of these forests wastes up to a few thousand, so these limits stop it at any point.
+type LowLimit = Int where 0 <= it <= 300
+
+test "a search that's cut short leads to no false statement" (seed: u64, limit: LowLimit) {
+  _ = checked_round(seed, limit)
+}
+
+fn count_kinds(limit: WorkLimit) -> Map<Text, Int> {
   var counts = Map<Text, Int>()
   for seed in 0..300 {
-    for decision in checked_round(u64(seed)) {
+    for decision in checked_round(u64(seed), limit) {
       counts.increment(match decision.verdict {
-        :granted(_) => "granted"
+        :granted(grant) => if grant.is_best { "granted" } else { "granted in a hurry" }
         :refused(refusal) => refusal.reason.name
       })
     }
   }
 
+  counts
+}
+
+test "the model's forests often lead to each kind of decision" {
+  set_time_limit(120s)
+  counts = count_kinds(default_work_limit)
   for kind in ["granted", "blocked", "no_suitable_ground"] { expect counts[kind] >= 150 }
+}
+
+test "with no work to spare, they lead to each way of being cut short" {
+  set_time_limit(120s)
+  counts = count_kinds(0)
+  for kind in ["granted in a hurry", "blocked", "unexplained", "undecided"] {
+    expect counts[kind] >= 10
+  }
 }

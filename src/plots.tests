@@ -133,3 +133,22 @@ test "plots that differ only in drainage don't match" {
     },
   ]
 }
+
+fn watching(name: Str, plot: Str) -> ExperimentEntry {
+  ExperimentEntry { name, years: only(2030), controls: [plot] }
+}
+
+test "no study is blamed if the search can't tell whether the proposal could ever fit" {
+  var request = request_for(List.filled_by(6, at => (at * 120, "dry")))
+  request.experiments = [watching("owls", "A")]
+  request.proposals = [asking("burn", sets: 3)]
+  refusal = RefusalEntry {
+    study: "new",
+    reason: :unexplained,
+    blocked_by: [],
+    would_fit_without: [],
+  }
+
+  expect decide(request, 0).refusals == [refusal]
+  expect decide(request).refusals == [RefusalEntry { ..refusal, reason: :no_suitable_ground }]
+}

@@ -8,8 +8,9 @@ import ./search { WorkLimit }
 
 pub type Reason =
   | no_suitable_ground  // It wouldn't fit even in an empty forest.
-  | blocked             // It doesn't fit beside the studies that hold ground.
-  | undecided           // The search reached its limit.
+  | blocked  // It would fit in an empty forest, but not beside the other studies.
+  | unexplained  // It's one of those two, and the search reached its limit before telling which.
+  | undecided  // The search reached its limit.
 
 // A study, and the suitable plots on which it rules out some use.
 pub data Blocker { study: Text, plots: List<PlotId> }
@@ -17,7 +18,7 @@ pub data Blocker { study: Text, plots: List<PlotId> }
 pub data Refusal {
   reason: Reason,
   blocked_by: List<Blocker> = [],
-  // Some blockers that together are enough to make room. It's empty if none were found.
+  // Some blockers that together are enough to make room. It's empty unless the reason is `blocked`.
   would_fit_without: List<Text> = [],
 }
 
@@ -30,8 +31,12 @@ pub fn explain(
 ) -> Refusal {
   candidates = proposal.candidates(schedule.forest)
   puzzle = Puzzle.new(schedule, proposal, candidates)
-  in_empty_forest = search.fit(puzzle, limit)
-  if in_empty_forest is :impossible { return Refusal { reason: :no_suitable_ground } }
+  answer = match search.fit(puzzle, limit) {
+    :found(answer) => answer
+    :impossible => return Refusal { reason: :no_suitable_ground }
+    // It may not fit even in an empty forest, so no study can be blamed.
+    :gave_up => return Refusal { reason: if is_certain { :unexplained } else { :undecided } }
+  }
 
   var obstacles = schedule.studies.map(study => Obstacle { study: study.name })
   for id, booking in candidates {
@@ -41,7 +46,6 @@ pub fn explain(
   obstacles.retain(obstacle => not obstacle.rules_out.is_empty())
   blocked_by = obstacles.map(obstacle => obstacle.blocker(puzzle))
   if not is_certain { return Refusal { reason: :undecided, blocked_by } }
-  :found(answer) = in_empty_forest else return Refusal { reason: :blocked, blocked_by }
   Refusal {
     reason: :blocked,
     blocked_by,

@@ -48,6 +48,7 @@ fn refusal_lines(refusal: RefusalEntry) -> List<Text> {
     match refusal.reason {
       :no_suitable_ground => "REFUSED {refusal.study}: it wouldn't fit even in an empty forest"
       :blocked => "REFUSED {refusal.study}: other studies are in the way"
+      :unexplained => "REFUSED {refusal.study}: it doesn't fit, and the search reached its limit before finding why"
       :undecided => "UNDECIDED {refusal.study}: the search reached its limit, so it holds no plots"
     },
   ]
@@ -58,8 +59,6 @@ fn refusal_lines(refusal: RefusalEntry) -> List<Text> {
 
   if not refusal.would_fit_without.is_empty() {
     lines.push("  would fit without {refusal.would_fit_without.join(" and ")}")
-  } else if refusal.reason is :blocked {
-    lines.push("  the search reached its limit before finding whether it would fit without them")
   }
 
   lines

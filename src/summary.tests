@@ -16,18 +16,27 @@ test "what a search left open is said" {
     study: "b",
     reason: :blocked,
     blocked_by: [blocker],
+    would_fit_without: ["a"],
+  }
+
+  unexplained = RefusalEntry {
+    study: "c",
+    reason: :unexplained,
+    blocked_by: [],
     would_fit_without: [],
   }
 
-  expect of(Report { grants: [grant], refusals: [refusal], existing_clashes: [] }) == """
-    GRANTED a, 2030-2031, protected until the end of 2033
-      treats 2 undisturbed plots
-      a higher search limit might find a grant that uses less undisturbed ground
-    REFUSED b: other studies are in the way
-      blocked by a at p0, p1, p2, p3, p4, p5, p6, p7 and 2 more
-      the search reached its limit before finding whether it would fit without them
-    1 granted, 1 not granted
-    """
+  expect of(Report { grants: [grant], refusals: [refusal, unexplained], existing_clashes: [] })
+    == """
+      GRANTED a, 2030-2031, protected until the end of 2033
+        treats 2 undisturbed plots
+        a higher search limit might find a grant that uses less undisturbed ground
+      REFUSED b: other studies are in the way
+        blocked by a at p0, p1, p2, p3, p4, p5, p6, p7 and 2 more
+        would fit without a
+      REFUSED c: it doesn't fit, and the search reached its limit before finding why
+      1 granted, 2 not granted
+      """
 }
 
 test "a name can't forge a line" {
