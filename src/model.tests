@@ -6,7 +6,7 @@ import ./allocation { Decision, allocate, existing_clashes }
 import ./forest { Forest, Habitat, Plot, Treatment }
 import ./geometry { Rectangle }
 import ./proposals { Proposal }
-import ./refusals { Refusal }
+import ./refusals { Blocker, Refusal }
 import ./search { WorkLimit, default_work_limit }
 import ./studies { Booking, Study, Years }
 
@@ -233,22 +233,24 @@ fn World.check_refusal(
     :undecided => { expect is_hurried }
   }
 
-  if in_empty_forest.is_empty() or refusal.reason is :unexplained {
-    expect refusal.blocked_by.is_empty()
+  if refusal.reason is :unexplained { expect refusal.blocked_by.is_empty() }
+
+  // A study is in the way exactly where it spoils a grant that could be made in an empty forest.
+  usable = Set.of(in_empty_forest.flat_map(grant => grant)).keys()
+  var blockers = List<Blocker>()
+  for study in studies {
+    spoiled = usable.filter(booking => @is_blocked_by(booking, study))
+    plots = Set.of(spoiled.map(booking => booking.plot)).keys().sorted()
+    if not plots.is_empty() { blockers.push(Blocker { study: study.name, plots }) }
   }
 
-  for study in studies {
-    listed = refusal.blocked_by
-      .filter(blocker => blocker.study == study.name)
-      .flat_map(blocker => blocker.plots)
-    for plot in listed {
-      expect @uses_of(plot, proposal).any(use => @is_blocked_by(use, study))
-    }
-
-    if refusal.reason is not :blocked { continue }
-    for grant in in_empty_forest {
-      expect grant.all(booking => listed.has(booking.plot) or not @is_blocked_by(booking, study))
-    }
+  expect refusal.lists_every_blocker or is_hurried
+  if refusal.lists_every_blocker { expect refusal.blocked_by == blockers }
+  for listed in refusal.blocked_by {
+    expect not listed.plots.is_empty()
+    expect blockers.any(
+      blocker => blocker.study == listed.study and listed.plots.all(plot => blocker.plots.has(plot))
+    )
   }
 
   if refusal.reason is not :blocked {

@@ -33,12 +33,14 @@ test "a grant names its plots, and a refusal its blockers" {
         BlockerEntry { study: "salamanders", plots: ["S1", "S2", "S3", "S4", "S5"] },
         BlockerEntry { study: "pine fire", plots: ["S4", "S5"] },
       ],
+      lists_every_blocker: true,
       would_fit_without: ["salamanders", "pine fire"],
     },
     RefusalEntry {
       study: "alder fire",
       reason: :no_suitable_ground,
       blocked_by: [],
+      lists_every_blocker: true,
       would_fit_without: [],
     },
   ]
@@ -146,9 +148,27 @@ test "no study is blamed if the search can't tell whether the proposal could eve
     study: "new",
     reason: :unexplained,
     blocked_by: [],
+    lists_every_blocker: false,
     would_fit_without: [],
   }
 
   expect decide(request, 0).refusals == [refusal]
-  expect decide(request).refusals == [RefusalEntry { ..refusal, reason: :no_suitable_ground }]
+  expect decide(request).refusals
+    == [RefusalEntry { ..refusal, reason: :no_suitable_ground, lists_every_blocker: true }]
+}
+
+test "a study isn't named for ground on which no set could go" {
+  var request = request_for([(0, "dry"), (500, "dry"), (5000, "dry"), (5110, "dry")])
+  for edit plot in request.plots[2..] { plot.soil = "clay" }
+  request.experiments = [watching("owls", "A"), watching("moss", "C")]
+  request.proposals = [asking("burn")]
+  expect decide(request).refusals == [
+    RefusalEntry {
+      study: "new",
+      reason: :blocked,
+      blocked_by: [BlockerEntry { study: "owls", plots: ["A"] }],
+      lists_every_blocker: true,
+      would_fit_without: ["owls"],
+    },
+  ]
 }

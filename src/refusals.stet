@@ -1,9 +1,10 @@
 // Works out why a proposal couldn't be granted, and which studies are in its way.
 
 import ./forest { PlotId }
+import ./obstacles { Survey }
 import ./proposals { Proposal }
-import ./puzzle { ChoiceId, Puzzle }
-import ./schedule { Schedule }
+import ./puzzle { Puzzle }
+import ./schedule { Schedule, StudyId }
 import ./search { WorkLimit }
 
 pub type Reason =
@@ -12,12 +13,14 @@ pub type Reason =
   | unexplained  // It's one of those two, and the search reached its limit before telling which.
   | undecided  // The search reached its limit.
 
-// A study, and the suitable plots on which it rules out some use.
+// A study, and the plots at which it spoils a grant that could be made in an empty forest.
 pub data Blocker { study: Text, plots: List<PlotId> }
 
 pub data Refusal {
   reason: Reason,
   blocked_by: List<Blocker> = [],
+  // False if the search gave up while more blockers, or more of their plots, were possible.
+  lists_every_blocker: Bool = true,
   // Some blockers that together are enough to make room. It's empty unless the reason is `blocked`.
   would_fit_without: List<Text> = [],
 }
@@ -35,53 +38,31 @@ pub fn explain(
     :found(answer) => answer
     :impossible => return Refusal { reason: :no_suitable_ground }
     // It may not fit even in an empty forest, so no study can be blamed.
-    :gave_up => return Refusal { reason: if is_certain { :unexplained } else { :undecided } }
-  }
-
-  var obstacles = schedule.studies.map(study => Obstacle { study: study.name })
-  for id, booking in candidates {
-    for study in schedule.blockers(booking) { obstacles[study].rules_out.push(id) }
-  }
-
-  obstacles.retain(obstacle => not obstacle.rules_out.is_empty())
-  blocked_by = obstacles.map(obstacle => obstacle.blocker(puzzle))
-  if not is_certain { return Refusal { reason: :undecided, blocked_by } }
-  Refusal {
-    reason: :blocked,
-    blocked_by,
-    would_fit_without: narrow(puzzle, obstacles, answer, limit),
-  }
-}
-
-type Obstacle { study: Text, rules_out: List<ChoiceId> = [] }
-
-fn Obstacle.blocker(self, puzzle: Puzzle) -> Blocker {
-  var plots = @rules_out.map(id => puzzle.choices[id].plot)
-  plots.dedup()
-  Blocker { study: @study, plots }
-}
-
-// Starts from an answer for the empty forest, and puts back each study that still leaves one.
-// Returns those that it couldn't put back. Experiments are tried first, and then grants by
-// priority, so that the studies it names are the ones with the least right to stay.
-fn narrow(
-  puzzle: Puzzle,
-  obstacles: [Obstacle],
-  answer: [ChoiceId],
-  limit: WorkLimit,
-) -> List<Text> {
-  var in_use = Set.of(answer), ruled_out = List<ChoiceId>(), left_out = List<Text>()
-  for obstacle in obstacles {
-    size_before = ruled_out.size
-    ruled_out.extend(obstacle.rules_out)
-    if not obstacle.rules_out.any(id => in_use.has(id)) { continue }
-    if search.fit(puzzle, limit, without: ruled_out) is :found(another) {
-      in_use = Set.of(another)
-    } else {
-      ruled_out.truncate(size_before)
-      left_out.push(obstacle.study)
+    :gave_up => return Refusal {
+      reason: if is_certain { :unexplained } else { :undecided },
+      lists_every_blocker: false,
     }
   }
 
-  left_out
+  ruled_out_by = candidates.map(booking => schedule.blockers(booking))
+  var survey = Survey.new(puzzle, schedule.studies.size, ruled_out_by)
+  survey.note(answer)
+  left_out: List<StudyId> = if is_certain { survey.narrow(answer, limit) } else { [] }
+  lists_every_blocker = survey.complete(limit)
+
+  var blocked_by = List<Blocker>()
+  for id, obstacle in survey.obstacles {
+    if obstacle.blocks.is_empty() { continue }
+    blocked_by.push(Blocker {
+      study: schedule.studies[id].name,
+      plots: obstacle.blocks.keys().sorted(),
+    })
+  }
+
+  Refusal {
+    reason: if is_certain { :blocked } else { :undecided },
+    blocked_by,
+    lists_every_blocker,
+    would_fit_without: left_out.map(id => schedule.studies[id].name),
+  }
 }

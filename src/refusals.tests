@@ -36,3 +36,9 @@ test "an undecided proposal still learns who is in its way" {
   expect refusal("aa", [watched(0)], proposal([thin]), is_certain: false)
     == Refusal { reason: :undecided, blocked_by: [Blocker { study: "s0", plots: [0] }] }
 }
+
+test "a plot isn't named if one set could use it, but no whole grant" {
+  // Two burns fit only at one end, with their comparison plots at the other.
+  expect refusal("aaaaa", [watched(2)], proposal([burn], sets: 2)).blocked_by
+    == [Blocker { study: "s0", plots: [1, 3] }]
+}

@@ -39,6 +39,8 @@ pub data RefusalEntry {
   study: Text,
   reason: Reason,
   blocked_by: List<BlockerEntry>,
+  // False if the search gave up while more blockers, or more of their plots, were possible.
+  lists_every_blocker: Bool,
   would_fit_without: List<Text>,
 }
 
@@ -100,6 +102,7 @@ fn refusal_entry(forest: Forest, proposal: Proposal, refusal: Refusal) -> Refusa
       study: blocker.study,
       plots: blocker.plots.map(id => forest.plots[id].name),
     }),
+    lists_every_blocker: refusal.lists_every_blocker,
     would_fit_without: refusal.would_fit_without,
   }
 }

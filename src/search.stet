@@ -20,15 +20,23 @@ pub type Outcome =
 pub fn fit(puzzle: Puzzle, limit: WorkLimit, without: [ChoiceId] = []) -> Outcome {
   var search = Search.new(puzzle)
   for id in without { search.close(id) }
-  loop {
-    if has_room(puzzle, search.take_stock()) {
-      if search.is_complete() { return :found(search.answer()) }
-      if search.step_forward(prefers_disturbed: false) { continue }
-    }
+  search.run(limit)
+}
 
-    if not search.step_back() { return :impossible }
-    if search.wasted_work > limit { return :gave_up }
-  }
+// Looks for an answer that uses `wanted`. A refusal may need thousands of these searches, so they
+// share one limit, and each takes all of its work from `work_left`, wasted or not.
+pub fn fit_around(puzzle: Puzzle, wanted: ChoiceId, edit work_left: Int) -> Outcome {
+  limit = WorkLimit.of(work_left) else return :gave_up
+  choice = puzzle.choices[wanted]
+  var search = Search.new(puzzle)
+  search.first_habitat = choice.habitat
+  for id in choice.rivals { search.close(id) }
+  var outcome = search.run(limit)
+  work_left -= search.wasted_work + (search.picks.size + 1) * puzzle.choices.size
+
+  // The answer has none of its rivals, so it can take its role's place in the first set.
+  if edit outcome is :found(answer) and not answer.has(wanted) { answer[choice.role] = wanted }
+  outcome
 }
 
 // `is_best` is false if the limit was reached while a cheaper answer was still possible.
@@ -76,6 +84,7 @@ type Search {
   open_rivals: List<Int>,       // For each choice, how many of its rivals aren't closed.
   picks: List<Pick> = [],       // Treated plots, a set at a time.
   closed: List<ChoiceId> = [],  // In the order that they were closed, for undoing.
+  first_habitat: Size? = none,  // Where the first set has to be.
   wasted_work: Int = 0,
 }
 
@@ -84,6 +93,18 @@ fn Search.new(puzzle: Puzzle) -> Search {
     puzzle,
     states: List.filled(puzzle.choices.size, State.open),
     open_rivals: puzzle.choices.map(choice => Int(choice.rivals.size)),
+  }
+}
+
+fn Search.run(edit self, limit: WorkLimit) -> Outcome {
+  loop {
+    if has_room(@puzzle, @take_stock()) {
+      if @is_complete() { return :found(@answer()) }
+      if @step_forward(prefers_disturbed: false) { continue }
+    }
+
+    if not @step_back() { return :impossible }
+    if @wasted_work > limit { return :gave_up }
   }
 }
 
@@ -104,7 +125,12 @@ fn Search.reopen(edit self, id: ChoiceId) {
 // others goes first, which keeps a study compact and leaves the most room for its other sets.
 fn Search.step_forward(edit self, prefers_disturbed: Bool) -> Bool {
   role = @picks.size % @puzzle.treated_per_set
-  habitat = @picks.get(@picks.size - role).map(first => @puzzle.choices[first.id].habitat)
+  habitat = if @picks.is_empty() {
+    @first_habitat
+  } else {
+    @picks.get(@picks.size - role).map(first => @puzzle.choices[first.id].habitat)
+  }
+
   var best: (Bool, Int, ChoiceId)? = none
   for id, choice in @puzzle.choices {
     if @states[id] is not :open or choice.role != role { continue }

@@ -57,6 +57,10 @@ fn refusal_lines(refusal: RefusalEntry) -> List<Text> {
     lines.push("  blocked by {blocker.study} at {shortened(blocker.plots)}")
   }
 
+  if not refusal.lists_every_blocker {
+    lines.push("  a higher search limit might find more that's in its way")
+  }
+
   if not refusal.would_fit_without.is_empty() {
     lines.push("  would fit without {refusal.would_fit_without.join(" and ")}")
   }

@@ -16,6 +16,7 @@ test "what a search left open is said" {
     study: "b",
     reason: :blocked,
     blocked_by: [blocker],
+    lists_every_blocker: false,
     would_fit_without: ["a"],
   }
 
@@ -23,6 +24,7 @@ test "what a search left open is said" {
     study: "c",
     reason: :unexplained,
     blocked_by: [],
+    lists_every_blocker: false,
     would_fit_without: [],
   }
 
@@ -33,8 +35,10 @@ test "what a search left open is said" {
         a higher search limit might find a grant that uses less undisturbed ground
       REFUSED b: other studies are in the way
         blocked by a at p0, p1, p2, p3, p4, p5, p6, p7 and 2 more
+        a higher search limit might find more that's in its way
         would fit without a
       REFUSED c: it doesn't fit, and the search reached its limit before finding why
+        a higher search limit might find more that's in its way
       1 granted, 2 not granted
       """
 }

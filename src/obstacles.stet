@@ -1,0 +1,85 @@
+// Finds the studies that are in a proposal's way. It isn't enough for a study to rule out a choice,
+// since no answer may be able to use that choice. So a study is only named along with an answer for
+// the empty forest that it spoils.
+
+import ./forest { PlotId }
+import ./puzzle { ChoiceId, Puzzle }
+import ./schedule { StudyId }
+import ./search { WorkLimit }
+
+pub data Obstacle {
+  rules_out: List<ChoiceId> = [],
+  // The plots on which it rules out a choice that some answer is known to use.
+  blocks: Set<PlotId> = Set(),
+}
+
+pub type Survey {
+  puzzle: read Puzzle,
+  pub readonly obstacles: List<Obstacle>,  // One for each study.
+  // These two have an entry for each choice.
+  ruled_out_by: List<List<StudyId>>,
+  is_usable: List<Bool>,
+}
+
+pub fn Survey.new(
+  puzzle: Puzzle,
+  study_count: Size,
+  take ruled_out_by: List<List<StudyId>>,
+) -> Survey {
+  var obstacles = List.filled(study_count, Obstacle {})
+  for id, studies in ruled_out_by {
+    for study in studies { obstacles[study].rules_out.push(id) }
+  }
+
+  Survey { puzzle, obstacles, ruled_out_by, is_usable: List.filled(puzzle.choices.size, false) }
+}
+
+// Records which studies spoil this answer, and where.
+pub fn Survey.note(edit self, answer: [ChoiceId]) {
+  for id in answer {
+    if replace(edit @is_usable[id], true) { continue }
+    for study in @ruled_out_by[id] { @obstacles[study].blocks.add(@puzzle.choices[id].plot) }
+  }
+}
+
+// Whether an answer that used this choice would show anything new.
+fn Survey.is_in_doubt(self, id: ChoiceId) -> Bool {
+  plot = @puzzle.choices[id].plot
+  not @is_usable[id] and @ruled_out_by[id].any(study => not @obstacles[study].blocks.has(plot))
+}
+
+// Looks for an answer with each choice that's in doubt. Returns false if the limit left some so.
+pub fn Survey.complete(edit self, limit: WorkLimit) -> Bool {
+  var work_left = Int(limit), unsettled = List<ChoiceId>()
+  for id in 0..@puzzle.choices.size {
+    if not @is_in_doubt(id) { continue }
+    match search.fit_around(@puzzle, id, edit work_left) {
+      :found(answer) => @note(answer)
+      :impossible => {}
+      :gave_up => unsettled.push(id)
+    }
+  }
+
+  not unsettled.any(id => @is_in_doubt(id))
+}
+
+// Starts from an answer for the empty forest, and puts back each study that still leaves one.
+// Returns those that it couldn't put back. Experiments are tried first, and then grants by
+// priority, so that the studies it names are the ones with the least right to stay.
+pub fn Survey.narrow(edit self, answer: [ChoiceId], limit: WorkLimit) -> List<StudyId> {
+  var in_use = Set.of(answer), ruled_out = List<ChoiceId>(), left_out = List<StudyId>()
+  for study in 0..@obstacles.size {
+    size_before = ruled_out.size
+    ruled_out.extend(@obstacles[study].rules_out)
+    if not @obstacles[study].rules_out.any(id => in_use.has(id)) { continue }
+    if search.fit(@puzzle, limit, without: ruled_out) is :found(another) {
+      @note(another)
+      in_use = Set.of(another)
+    } else {
+      ruled_out.truncate(size_before)
+      left_out.push(study)
+    }
+  }
+
+  left_out
+}
