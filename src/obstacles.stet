@@ -2,6 +2,7 @@
 // since no answer may be able to use that choice. So a study is only named along with an answer for
 // the empty forest that it spoils.
 
+import ./draft { Draft }
 import ./forest { PlotId }
 import ./puzzle { ChoiceId, Puzzle }
 import ./schedule { StudyId }
@@ -48,8 +49,14 @@ fn Survey.is_in_doubt(self, id: ChoiceId) -> Bool {
   not @is_usable[id] and @ruled_out_by[id].any(study => not @obstacles[study].blocks.has(plot))
 }
 
-// Looks for an answer with each choice that's in doubt. Returns false if the limit left some so.
-pub fn Survey.complete(edit self, limit: WorkLimit) -> Bool {
+// Looks for an answer with each choice that's in doubt, by changing `known` a little, and where
+// that fails by searching. Returns false if the limit left some in doubt.
+pub fn Survey.complete(edit self, known: [ChoiceId], limit: WorkLimit) -> Bool {
+  var draft = Draft.new(@puzzle, known)
+  for id in 0..@puzzle.choices.size {
+    if @is_in_doubt(id) and draft.bring_in(id) { @note(draft.answer) }
+  }
+
   var work_left = Int(limit), unsettled = List<ChoiceId>()
   for id in 0..@puzzle.choices.size {
     if not @is_in_doubt(id) { continue }

@@ -48,7 +48,7 @@ pub fn explain(
   var survey = Survey.new(puzzle, schedule.studies.size, ruled_out_by)
   survey.note(answer)
   left_out: List<StudyId> = if is_certain { survey.narrow(answer, limit) } else { [] }
-  lists_every_blocker = survey.complete(limit)
+  lists_every_blocker = survey.complete(answer, limit)
 
   var blocked_by = List<Blocker>()
   for id, obstacle in survey.obstacles {

@@ -138,7 +138,10 @@ crowded = check(
     },
 )
 assert len(crowded["grants"]) >= 40 and len(crowded["refusals"]) >= 40
-assert all(each["blocked_by"] and each["would_fit_without"] for each in crowded["refusals"])
+for refusal in crowded["refusals"]:
+    assert refusal["reason"] == "blocked" and refusal["lists_every_blocker"]
+    assert refusal["would_fit_without"]
+    assert set(refusal["would_fit_without"]) <= {each["study"] for each in refusal["blocked_by"]}
 
 # One study that takes two fifths of the forest.
 huge = check({}, {"huge": {"priority": 1, "years": years_from(2027, 1), "sets": 500, "treatments": ["burn"]}})
