@@ -1,7 +1,7 @@
 // What a proposal asks for, and what it takes to fill it.
 
 import ./forest { Forest, Habitat, TreatmentId }
-import ./studies { Booking, Years, end_of_recovery }
+import ./studies { Booking, Years, end_of_recovery, is_end_of_recovery }
 
 pub type Positive = Int where it >= 1
 
@@ -65,14 +65,7 @@ fn reaches(forest: Forest, from: Booking, to: Booking) -> Bool {
 // lists its treated plots in the proposal's order and then its comparison plots.
 pub fn Proposal.is_filled_by(self, forest: Forest, bookings: [Booking]) -> Bool {
   claim if result {
-    bookings.size == @sets * (@treatments.size + @controls_per_set)
-  }
-
-  claim if result {
-    every booking in bookings {
-      booking.years == @years
-        and booking.protected_until == end_of_recovery(forest, @years, @treatments)
-    }
+    @has_full_sets(forest, bookings) and keep_apart(forest, bookings)
   }
 
   size = @set_size()
@@ -90,4 +83,46 @@ pub fn Proposal.is_filled_by(self, forest: Forest, bookings: [Booking]) -> Bool 
   }
 
   true
+}
+
+// The rest says what a grant's owner is promised, without `accepts` or `interfere`.
+
+// Every set is there, for the proposal's years, with one plot for each treatment and then its
+// comparison plots. They're all on ground that the proposal accepts, and each matches its set's
+// first.
+pub spec fn Proposal.has_full_sets(self, forest: Forest, bookings: [Booking]) -> Bool {
+  size = @treatments.size + @controls_per_set
+  bookings.size == @sets * size
+    and (every booking in bookings { booking.is_in(forest) })
+    and every at, booking in bookings {
+      habitat = forest.plots[booking.plot].habitat
+      first = forest.plots[bookings[at - at % size].plot].habitat
+      booking.years == @years
+        and is_end_of_recovery(forest, @years, @treatments, booking.protected_until)
+        and booking.treatment == @treatments.get(at % size)
+        and allows(@soils, habitat.soil)
+        and habitat.soil == first.soil
+        and allows(@trees, habitat.trees)
+        and habitat.trees == first.trees
+        and allows(@drainages, habitat.drainage)
+        and habitat.drainage == first.drainage
+    }
+}
+
+pub spec fn allows(accepted: [Text], word: Text) -> Bool {
+  accepted.size == 0 or accepted.has(word)
+}
+
+// No plot is used twice, and no treatment reaches a comparison plot or another treatment's plot.
+pub spec fn keep_apart(forest: Forest, bookings: [Booking]) -> Bool {
+  every at, a in bookings {
+    every other_at, b in bookings {
+      a.is_in(forest)
+        and b.is_in(forest)
+        and (at == other_at or a.plot != b.plot)
+        and if a.treatment is some(id) and b.treatment != id {
+          not forest.reaches(id, a.plot, b.plot)
+        }
+    }
+  }
 }

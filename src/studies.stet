@@ -22,11 +22,23 @@ pub data Study { name: Text, bookings: List<Booking> }
 
 // The last year in which a study with these treatments has its plots protected.
 pub fn end_of_recovery(forest: Forest, years: Years, treatments: [TreatmentId]) -> RecoveryYear {
-  claim every id in treatments { result >= years.last + forest.treatments[id].recovery_years }
-  claim result == years.last
-    or any id in treatments { result == years.last + forest.treatments[id].recovery_years }
+  claim is_end_of_recovery(forest, years, treatments, result)
 
   years.last + (treatments.map(id => forest.treatments[id].recovery_years).max() else 0)
+}
+
+// Every treatment has recovered by the end of `year`, and it's the first such year.
+pub spec fn is_end_of_recovery(
+  forest: Forest,
+  years: Years,
+  treatments: [TreatmentId],
+  year: Int,
+) -> Bool {
+  (every id in treatments {
+    id < forest.treatments.size and year >= years.last + forest.treatments[id].recovery_years
+  })
+    and (year == years.last
+      or any id in treatments { year == years.last + forest.treatments[id].recovery_years })
 }
 
 pub fn Booking.is_in(self, forest: Forest) -> Bool {
