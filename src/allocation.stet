@@ -1,10 +1,12 @@
 // Decides proposals one at a time, in order of priority.
 
+part proofs/allocation
+
 import ./forest { Forest }
 import ./proposals { Proposal }
 import ./puzzle { Puzzle }
 import ./refusals { Refusal, explain }
-import ./schedule { Schedule, leaves_alone }
+import ./schedule { Schedule, leaves_alone, studies_settle_the_rest }
 import ./search { WorkLimit }
 import ./stock { Cost }
 import ./studies { Study, clash }
@@ -19,6 +21,7 @@ pub data Decision { proposal: Proposal, verdict: Verdict }
 pub fn by_priority(proposals: [Proposal]) -> List<Proposal> {
   claim is_permutation(result, proposals)
   claim every at in 1..result.size { result[at - 1].priority <= result[at].priority }
+  claim keeps_ties(result, proposals, (a, b) => a.priority < b.priority)
 
   proposals.sorted_by(proposal => proposal.priority)
 }
@@ -32,6 +35,9 @@ pub fn allocate(
 ) -> List<Decision> {
   claim result.map(decision => decision.proposal) == by_priority(proposals)
   claim every at in 0..result.size { is_sound(forest, experiments, result, at) }
+  claim every at in 0..result.size {
+    follows_from(forest, studies_after(experiments, result[..at]), result[at], limit)
+  }
 
   var schedule = Schedule.new(forest)
   for at, experiment in experiments {
@@ -46,6 +52,10 @@ pub fn allocate(
     invariant identical(schedule.forest, forest) and decisions.size == at
     invariant every done in 0..at { decisions[done].proposal == queue[done] }
     invariant every done in 0..at { is_sound(forest, experiments, decisions, done) }
+    invariant schedule.studies == studies_after(experiments, decisions)
+    invariant every done in 0..at {
+      follows_from(forest, studies_after(experiments, decisions[..done]), decisions[done], limit)
+    }
 
     // The schedule holds every study that the next grant has to leave alone.
     invariant every experiment in experiments { schedule.studies.has(experiment) }
@@ -54,6 +64,7 @@ pub fn allocate(
     }
 
     verdict = decide(schedule, proposal, limit)
+    prove follows_from(forest, schedule.studies, Decision { proposal, verdict }, limit)
     if verdict is :granted(grant) { schedule.add(grant.study) }
     decisions.push(Decision { proposal, verdict })
   }
@@ -75,6 +86,56 @@ pub spec fn is_sound(forest: Forest, experiments: [Study], decisions: [Decision]
 
 pub spec fn coexist(forest: Forest, a: Study, b: Study) -> Bool {
   every booking in a.bookings { leaves_alone(forest, booking, b) }
+}
+
+// The studies that hold ground after these decisions. A refused proposal holds none.
+pub spec fn studies_after(experiments: [Study], decisions: [Decision]) -> [Study] {
+  last = decisions.last() else return experiments
+  earlier = studies_after(experiments, decisions[..decisions.size - 1])
+  if last.verdict is :granted(grant) { earlier + [grant.study] } else { earlier }
+}
+
+// The decision is the one that its proposal gets when just these studies hold ground.
+spec fn follows_from(
+  forest: Forest,
+  studies: [Study],
+  decision: Decision,
+  limit: WorkLimit,
+) -> Bool {
+  any schedule: Schedule {
+    identical(schedule.forest, forest)
+      and schedule.studies == studies
+      and decide(schedule, decision.proposal, limit) returns _
+      and decide(schedule, decision.proposal, limit) == decision.verdict
+  }
+}
+
+// If two lists of proposals begin alike once they're in order of priority, so do their decisions.
+pub proof fn later_proposals_change_nothing(
+  forest: Forest,
+  experiments: [Study],
+  one: [Proposal],
+  other: [Proposal],
+  limit: WorkLimit,
+  count: Size,
+) {
+  claim if allocate(forest, experiments, one, limit) returns a {
+    if allocate(forest, experiments, other, limit) returns b {
+      if count <= min(one.size, other.size)
+          and by_priority(one)[..count] == by_priority(other)[..count] {
+        a[..count] == b[..count]
+      }
+    }
+  }
+
+  if allocate(forest, experiments, one, limit) returns a {
+    if allocate(forest, experiments, other, limit) returns b {
+      if count <= min(one.size, other.size)
+          and by_priority(one)[..count] == by_priority(other)[..count] {
+        decisions_agree(forest, experiments, a, b, limit, count)
+      }
+    }
+  }
 }
 
 fn decide(schedule: Schedule, proposal: Proposal, limit: WorkLimit) -> Verdict {

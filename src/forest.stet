@@ -111,6 +111,7 @@ pub fn Forest.linked_plots(self, plot: PlotId) -> List<PlotId> {
   }
 
   claim every other in result { other < @plots.size }
+  claim if plot < @plots.size { result == @links_of(plot) }
 
   var linked = List<PlotId>()
   for other in 0..@plots.size {
@@ -118,6 +119,12 @@ pub fn Forest.linked_plots(self, plot: PlotId) -> List<PlotId> {
   }
 
   linked
+}
+
+pub spec fn Forest.links_of(self, plot: Int) -> [Int] {
+  range_list(0, @plots.size).filter(
+    other => 0 <= plot < @plots.size and 0 <= other < @plots.size and @are_linked(plot, other)
+  )
 }
 
 // The rules about harm all rest on `reaches`, so these two tie it to points on the ground.

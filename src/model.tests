@@ -320,6 +320,16 @@ test "a search that's cut short leads to no false statement" (seed: u64, limit: 
   _ = checked_round(seed, limit)
 }
 
+test "lower priorities change no decision, wherever they're listed" (seed: u64, limit: LowLimit) {
+  var rng = random.new(seed)
+  world = random_world(edit rng)
+  forest = Forest.new(world.plots, world.treatments)
+  proposals = List.filled_by(6, at => random_proposal(edit rng, "new {at}"))
+  higher = proposals.filter(proposal => proposal.priority < 3)
+  expect allocate(forest, [], proposals, limit)[..higher.size]
+    == allocate(forest, [], higher, limit)
+}
+
 fn count_kinds(limit: WorkLimit) -> Map<Text, Int> {
   var counts = Map<Text, Int>()
   for seed in 0..300 {

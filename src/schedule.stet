@@ -31,6 +31,23 @@ pub type Schedule {
       holding.study < @studies.size and @studies[holding.study].bookings.has(holding.booking)
     }
   }
+  claim every plot in 0..@linked.size { @linked[plot] == @forest.links_of(plot) }
+  claim every plot in 0..@holdings.size { @holdings[plot] == holdings_on(plot, @studies) }
+
+spec fn holdings_on(plot: Int, studies: [Study]) -> [Holding] {
+  last = studies.last() else return []
+  study = StudyId.of(studies.size - 1) else return []
+  holdings_on(plot, studies[..study]) + holdings_of(study, last.bookings, plot)
+}
+
+spec fn holdings_of(study: StudyId, bookings: [Booking], plot: Int) -> [Holding] {
+  bookings.filter(booking => booking.plot == plot).map(booking => Holding { study, booking })
+}
+
+// A schedule remembers nothing but its forest and its studies.
+pub proof fn studies_settle_the_rest(a: Schedule, b: Schedule) {
+  claim if identical(a.forest, b.forest) and a.studies == b.studies { identical(a, b) }
+}
 
 pub fn Schedule.new(take forest: Forest) -> Schedule {
   claim identical(result.forest, forest) and result.studies.is_empty()
@@ -51,6 +68,11 @@ pub fn Schedule.add(edit self, take study: Study) {
         study: @studies.size,
         booking: study.bookings[done],
       })
+    }
+
+    invariant every plot in 0..@holdings.size {
+      @holdings[plot]
+        == holdings_on(plot, @studies) + holdings_of(@studies.size, study.bookings[..at], plot)
     }
 
     @holdings[booking.plot].push(Holding { study: @studies.size, booking })
