@@ -36,6 +36,10 @@ pub fn allocate(
   claim result.map(decision => decision.proposal) == by_priority(proposals)
   claim every at in 0..result.size { is_sound(forest, experiments, result, at) }
   claim every at in 0..result.size {
+    is_fair(forest, studies_after(experiments, result[..at]), result[at])
+  }
+
+  claim every at in 0..result.size {
     follows_from(forest, studies_after(experiments, result[..at]), result[at], limit)
   }
 
@@ -53,6 +57,10 @@ pub fn allocate(
     invariant every done in 0..at { decisions[done].proposal == queue[done] }
     invariant every done in 0..at { is_sound(forest, experiments, decisions, done) }
     invariant schedule.studies == studies_after(experiments, decisions)
+    invariant every done in 0..at {
+      is_fair(forest, studies_after(experiments, decisions[..done]), decisions[done])
+    }
+
     invariant every done in 0..at {
       follows_from(forest, studies_after(experiments, decisions[..done]), decisions[done], limit)
     }
@@ -77,7 +85,8 @@ pub fn allocate(
 pub spec fn is_sound(forest: Forest, experiments: [Study], decisions: [Decision], at: Int) -> Bool {
   :granted(grant) = decisions[at].verdict else return true
   study = grant.study
-  decisions[at].proposal.is_filled_by(forest, study.bookings)
+  study.name == decisions[at].proposal.name
+    and decisions[at].proposal.is_met_by(forest, study.bookings)
     and (every experiment in experiments { coexist(forest, study, experiment) })
     and every earlier in 0..at {
       if decisions[earlier].verdict is :granted(other) { coexist(forest, study, other.study) }
@@ -86,6 +95,12 @@ pub spec fn is_sound(forest: Forest, experiments: [Study], decisions: [Decision]
 
 pub spec fn coexist(forest: Forest, a: Study, b: Study) -> Bool {
   every booking in a.bookings { leaves_alone(forest, booking, b) }
+}
+
+// A refusal names none but these studies, and only those that are in its way.
+pub spec fn is_fair(forest: Forest, studies: [Study], decision: Decision) -> Bool {
+  :refused(refusal) = decision.verdict else return true
+  refusal.blames_fairly(forest, studies, decision.proposal)
 }
 
 // The studies that hold ground after these decisions. A refused proposal holds none.
@@ -139,8 +154,13 @@ pub proof fn later_proposals_change_nothing(
 }
 
 fn decide(schedule: Schedule, proposal: Proposal, limit: WorkLimit) -> Verdict {
+  claim if result is :refused(refusal) {
+    refusal.blames_fairly(schedule.forest, schedule.studies, proposal)
+  }
+
   claim if result is :granted(grant) {
-    proposal.is_filled_by(schedule.forest, grant.study.bookings)
+    grant.study.name == proposal.name
+      and proposal.is_met_by(schedule.forest, grant.study.bookings)
       and every other in schedule.studies { coexist(schedule.forest, grant.study, other) }
   }
 

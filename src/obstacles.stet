@@ -7,11 +7,13 @@ import ./forest { PlotId }
 import ./puzzle { ChoiceId, Puzzle }
 import ./schedule { StudyId }
 import ./search { WorkLimit }
+import ./studies { Booking }
 
 pub data Obstacle {
   rules_out: List<ChoiceId> = [],
   // The plots on which it rules out a choice that some answer is known to use.
   blocks: Set<PlotId> = Set(),
+  example: List<ChoiceId> = [],  // The first such answer.
 }
 
 pub type Survey {
@@ -39,8 +41,16 @@ pub fn Survey.new(
 pub fn Survey.note(edit self, answer: [ChoiceId]) {
   for id in answer {
     if replace(edit @is_usable[id], true) { continue }
-    for study in @ruled_out_by[id] { @obstacles[study].blocks.add(@puzzle.choices[id].plot) }
+    for study in @ruled_out_by[id] {
+      edit obstacle = @obstacles[study]
+      if obstacle.blocks.is_empty() { obstacle.example = answer }
+      obstacle.blocks.add(@puzzle.choices[id].plot)
+    }
   }
+}
+
+pub fn Survey.example(self, study: StudyId, candidates: [Booking]) -> List<Booking> {
+  @obstacles[study].example.map(id => candidates[id])
 }
 
 // Whether an answer that used this choice would show anything new.

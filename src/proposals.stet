@@ -64,9 +64,7 @@ fn reaches(forest: Forest, from: Booking, to: Booking) -> Bool {
 // Whether these bookings are all that the proposal asks for. They go a set at a time, and each set
 // lists its treated plots in the proposal's order and then its comparison plots.
 pub fn Proposal.is_filled_by(self, forest: Forest, bookings: [Booking]) -> Bool {
-  claim if result {
-    @has_full_sets(forest, bookings) and keep_apart(forest, bookings)
-  }
+  claim if result { @is_met_by(forest, bookings) }
 
   size = @set_size()
   if bookings.size % size != 0 or bookings.size / size != @sets { return false }
@@ -86,6 +84,10 @@ pub fn Proposal.is_filled_by(self, forest: Forest, bookings: [Booking]) -> Bool 
 }
 
 // The rest says what a grant's owner is promised, without `accepts` or `interfere`.
+
+pub spec fn Proposal.is_met_by(self, forest: Forest, bookings: [Booking]) -> Bool {
+  @has_full_sets(forest, bookings) and keep_apart(forest, bookings)
+}
 
 // Every set is there, for the proposal's years, with one plot for each treatment and then its
 // comparison plots. They're all on ground that the proposal accepts, and each matches its set's

@@ -1,11 +1,12 @@
 // Works out why a proposal couldn't be granted, and which studies are in its way.
 
-import ./forest { PlotId }
+import ./forest { Forest, PlotId }
 import ./obstacles { Survey }
 import ./proposals { Proposal }
 import ./puzzle { Puzzle }
-import ./schedule { Schedule, StudyId }
+import ./schedule { Schedule, StudyId, leaves_alone }
 import ./search { WorkLimit }
+import ./studies { Booking, Study }
 
 pub type Reason =
   | no_suitable_ground  // It wouldn't fit even in an empty forest.
@@ -32,6 +33,8 @@ pub fn explain(
   is_certain: Bool,
   limit: WorkLimit,
 ) -> Refusal {
+  claim result.blames_fairly(schedule.forest, schedule.studies, proposal)
+
   candidates = proposal.candidates(schedule.forest)
   puzzle = Puzzle.new(schedule, proposal, candidates)
   answer = match search.fit(puzzle, limit) {
@@ -54,7 +57,7 @@ pub fn explain(
   for id, obstacle in survey.obstacles {
     if obstacle.blocks.is_empty() { continue }
     blocked_by.push(Blocker {
-      study: schedule.studies[id].name,
+      study: checked_name(schedule, id, proposal, survey.example(id, candidates)),
       plots: obstacle.blocks.keys().sorted(),
     })
   }
@@ -63,6 +66,44 @@ pub fn explain(
     reason: if is_certain { :blocked } else { :undecided },
     blocked_by,
     lists_every_blocker,
-    would_fit_without: left_out.map(id => schedule.studies[id].name),
+    would_fit_without: left_out.map(
+      id => checked_name(schedule, id, proposal, survey.example(id, candidates))
+    ),
+  }
+}
+
+// The name of a study that spoils `example`, a grant that the proposal could have in an empty
+// forest.
+fn checked_name(schedule: Schedule, id: StudyId, proposal: Proposal, example: [Booking]) -> Text {
+  claim is_in_the_way(schedule.forest, schedule.studies, proposal, result)
+
+  is_spoiled = proposal.is_filled_by(schedule.forest, example)
+    and example.any(booking => schedule.blockers(booking).has(id))
+  if not is_spoiled { panic("a study was blamed without cause") }
+  schedule.studies[id].name
+}
+
+pub spec fn Refusal.blames_fairly(
+  self,
+  forest: Forest,
+  studies: [Study],
+  proposal: Proposal,
+) -> Bool {
+  (every blocker in @blocked_by { is_in_the_way(forest, studies, proposal, blocker.study) })
+    and every name in @would_fit_without { is_in_the_way(forest, studies, proposal, name) }
+}
+
+// One of the studies has this name, and clashes with a whole grant that would meet the proposal.
+pub spec fn is_in_the_way(
+  forest: Forest,
+  studies: [Study],
+  proposal: Proposal,
+  name: Text,
+) -> Bool {
+  any study in studies {
+    study.name == name and any grant: List<Booking> {
+      proposal.is_met_by(forest, grant)
+        and any booking in grant { not leaves_alone(forest, booking, study) }
+    }
   }
 }
