@@ -82,6 +82,8 @@ Invalid is Shown {
 pub data Resolved { forest: Forest, experiments: List<Study>, proposals: List<Proposal> }
 
 pub fn Request.resolve(self) -> Resolved {
+  claim if succeeds { @is_read_as(result) }
+
   plot_ids = Index.new(:plot, @plots.map(plot => plot.name))
   treatment_ids = Index.new(:treatment, @treatments.map(treatment => treatment.name))
   _ = Index.new(:study, @experiments.map(study => study.name) + @proposals.map(study => study.name))
@@ -97,6 +99,8 @@ pub fn Request.resolve(self) -> Resolved {
 
 // Ground that lay in two plots could be granted twice.
 fn check_no_overlap(plots: [PlotEntry]) {
+  claim succeeds == are_apart(plots)
+
   for at, plot in plots {
     if plots[..at].first_where(other => other.bounds.overlaps(plot.bounds)) is some(other) {
       fail Invalid.overlapping_plots(other.name, plot.name)
@@ -107,8 +111,13 @@ fn check_no_overlap(plots: [PlotEntry]) {
 type Index { kind: Kind, positions: Map<Text, Size> }
 
 fn Index.new(kind: Kind, names: [Name]) -> Index {
+  claim if succeeds { result.indexes(names) }
+
   var positions = Map<Text, Size>()
   for at, name in names {
+    invariant every done in 0..at { positions.get(names[done]) == done }
+    invariant every known, position in positions { position < at and names[position] == known }
+
     if positions.has(name) { fail Invalid.repeated_name(kind, name) }
     positions[name] = at
   }
@@ -116,11 +125,33 @@ fn Index.new(kind: Kind, names: [Name]) -> Index {
   Index { kind, positions }
 }
 
+spec fn Index.indexes(self, names: [Name]) -> Bool {
+  (every at, name in names { @positions.get(name) == at })
+    and every name, at in @positions { at < names.size and names[at] == name }
+}
+
+spec fn Index.is_of_plots(self, forest: Forest) -> Bool {
+  every name, at in @positions { at < forest.plots.size and forest.plots[at].name == name }
+}
+
+spec fn Index.is_of_treatments(self, forest: Forest) -> Bool {
+  (every at, treatment in forest.treatments { @positions.get(treatment.name) == at })
+    and every name, at in @positions {
+      at < forest.treatments.size and forest.treatments[at].name == name
+    }
+}
+
 fn Index.find(self, name: Str, used_by: Str) -> Size {
   @positions.get(name) else fail Invalid.unknown_name(@kind, name, used_by)
 }
 
 fn PlotEntry.resolve(self, plot_ids: Index) -> Plot {
+  claim every entries: List<PlotEntry> {
+    if succeeds and plot_ids.indexes(entries.map(entry => entry.name)) {
+      @is_read_as(entries, result)
+    }
+  }
+
   Plot {
     name: @name,
     bounds: @bounds,
@@ -140,6 +171,10 @@ fn TreatmentEntry.resolve(self) -> Treatment {
 }
 
 fn ExperimentEntry.resolve(self, forest: Forest, plot_ids: Index, treatment_ids: Index) -> Study {
+  claim if succeeds and plot_ids.is_of_plots(forest) and treatment_ids.is_of_treatments(forest) {
+    @is_read_as(forest, result)
+  }
+
   treatments = @treated.map(entry => treatment_ids.find(entry.treatment, @name))
   protected_until = end_of_recovery(forest, @years, treatments)
   var bookings = List<Booking>()
@@ -157,6 +192,10 @@ fn ExperimentEntry.resolve(self, forest: Forest, plot_ids: Index, treatment_ids:
 }
 
 fn ProposalEntry.resolve(self, treatment_ids: Index) -> Proposal {
+  claim every forest: Forest {
+    if succeeds and treatment_ids.is_of_treatments(forest) { @is_read_as(forest, result) }
+  }
+
   if @treatments.is_empty() { fail Invalid.no_treatments(@name) }
   for at, name in @treatments {
     if @treatments[..at].has(name) { fail Invalid.repeated_treatment(@name, name) }
@@ -173,4 +212,123 @@ fn ProposalEntry.resolve(self, treatment_ids: Index) -> Proposal {
     trees: @trees,
     drainages: @drainages,
   }
+}
+
+// The rest says that the numbered form has all that the manager gave, and nothing else.
+
+pub spec fn Request.is_read_as(self, resolved: Resolved) -> Bool {
+  forest = resolved.forest
+  @describes(forest)
+    and are_distinct(@experiments.map(study => study.name) + @proposals.map(study => study.name))
+    and resolved.experiments.size == @experiments.size
+    and (every at, entry in @experiments { entry.is_read_as(forest, resolved.experiments[at]) })
+    and resolved.proposals.size == @proposals.size
+    and every at, entry in @proposals { entry.is_read_as(forest, resolved.proposals[at]) }
+}
+
+// The forest has the request's plots and treatments, and a name means only one of them.
+pub spec fn Request.describes(self, forest: Forest) -> Bool {
+  are_distinct(@plots.map(plot => plot.name))
+    and are_distinct(@treatments.map(treatment => treatment.name))
+    and are_apart(@plots)
+    and forest.plots.size == @plots.size
+    and (every at, entry in @plots { entry.is_read_as(@plots, forest.plots[at]) })
+    and forest.treatments.size == @treatments.size
+    and every at, entry in @treatments { entry.is_read_as(forest.treatments[at]) }
+}
+
+pub spec fn are_distinct(names: [Name]) -> Bool {
+  every at in 0..names.size {
+    every earlier in 0..at { names[earlier] != names[at] }
+  }
+}
+
+pub spec fn are_apart(plots: [PlotEntry]) -> Bool {
+  every at in 0..plots.size {
+    every earlier in 0..at { not plots[earlier].bounds.overlaps(plots[at].bounds) }
+  }
+}
+
+pub spec fn PlotEntry.is_read_as(self, entries: [PlotEntry], plot: Plot) -> Bool {
+  plot.name == @name
+    and plot.bounds == @bounds
+    and plot.habitat.soil == @soil
+    and plot.habitat.trees == @trees
+    and plot.habitat.drainage == @drainage
+    and plot.is_disturbed == @disturbed
+    and plot.drains_to.size == @drains_to.size
+    and every at, id in plot.drains_to { id < entries.size and entries[id].name == @drains_to[at] }
+}
+
+pub spec fn TreatmentEntry.is_read_as(self, treatment: Treatment) -> Bool {
+  treatment.name == @name
+    and treatment.buffer_m == @buffer_m
+    and treatment.downhill_m == @downhill_m
+    and treatment.recovery_years == @recovery_years
+}
+
+pub spec fn ExperimentEntry.is_read_as(self, forest: Forest, study: Study) -> Bool {
+  study.name == @name
+    and are_booked(forest, @treated, @controls, study.bookings)
+    and every booking in study.bookings {
+      booking.years == @years
+        and has_just_recovered(forest, @years, @treated, booking.protected_until)
+    }
+}
+
+// The bookings are these treated plots and then these comparison plots.
+pub spec fn are_booked(
+  forest: Forest,
+  treated: [TreatedPlot],
+  controls: [Name],
+  bookings: [Booking],
+) -> Bool {
+  bookings.size == treated.size + controls.size
+    and (every at, entry in treated { is_treated(forest, entry, bookings[at]) })
+    and every at, name in controls { is_control(forest, name, bookings[treated.size + at]) }
+}
+
+pub spec fn is_treated(forest: Forest, entry: TreatedPlot, booking: Booking) -> Bool {
+  booking.is_in(forest)
+    and forest.plots[booking.plot].name == entry.plot
+    and booking.treatment is some(id)
+    and forest.treatments[id].name == entry.treatment
+}
+
+pub spec fn is_control(forest: Forest, name: Text, booking: Booking) -> Bool {
+  booking.is_in(forest) and forest.plots[booking.plot].name == name and booking.treatment is none
+}
+
+// Every treatment that's named has recovered by the end of `year`, and it's the first such year.
+pub spec fn has_just_recovered(
+  forest: Forest,
+  years: Years,
+  treated: [TreatedPlot],
+  year: Int,
+) -> Bool {
+  (every treatment in forest.treatments {
+    if is_named(treated, treatment) { year >= years.last + treatment.recovery_years }
+  })
+    and (year == years.last or any treatment in forest.treatments {
+      is_named(treated, treatment) and year == years.last + treatment.recovery_years
+    })
+}
+
+pub spec fn ProposalEntry.is_read_as(self, forest: Forest, proposal: Proposal) -> Bool {
+  proposal.name == @name
+    and proposal.priority == @priority
+    and proposal.years == @years
+    and proposal.sets == @sets
+    and proposal.controls_per_set == @controls_per_set
+    and proposal.soils == @soils
+    and proposal.trees == @trees
+    and proposal.drainages == @drainages
+    and proposal.treatments.size == @treatments.size
+    and every at, id in proposal.treatments {
+      id < forest.treatments.size and forest.treatments[id].name == @treatments[at]
+    }
+}
+
+pub spec fn is_named(treated: [TreatedPlot], treatment: Treatment) -> Bool {
+  any entry in treated { entry.treatment == treatment.name }
 }
