@@ -12,6 +12,17 @@ pub fn parse(text: [u8]) -> Request { json.decode_strict<Request>(text) }
 
 // Decides every proposal. Fails with a `request.Invalid` if the request is inconsistent.
 pub fn decide(request: Request, limit: WorkLimit = search.default_work_limit) -> Report {
+  // All that `allocate` claims is about this request, and about this report.
+  claim if succeeds {
+    if request.resolve() returns resolved {
+      if allocate(
+        resolved.forest, resolved.experiments, resolved.proposals, limit,
+      ) returns decisions {
+        request.is_read_as(resolved) and result.tells(resolved.forest, decisions)
+      }
+    }
+  }
+
   resolved = request.resolve()
   decisions = allocate(resolved.forest, resolved.experiments, resolved.proposals, limit)
   Report.new(resolved.forest, decisions, existing_clashes(resolved.forest, resolved.experiments))

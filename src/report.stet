@@ -4,8 +4,8 @@ import json { Json }
 import ./allocation { Decision, Grant }
 import ./forest { Forest }
 import ./proposals { Proposal }
-import ./refusals { Reason, Refusal }
-import ./request { Name, TreatedPlot }
+import ./refusals { Blocker, Reason, Refusal }
+import ./request { Name, TreatedPlot, are_booked }
 import ./studies { Booking, Years, end_of_recovery }
 
 // Grants and refusals are each in the order that they were decided.
@@ -51,6 +51,15 @@ pub fn Report.new(
   decisions: [Decision],
   take existing_clashes: List<(Text, Text)>,
 ) -> Report {
+  proved require every decision in decisions {
+    if decision.verdict is :granted(grant) {
+      decision.proposal.has_full_sets(forest, grant.study.bookings)
+    }
+  }
+
+  claim result.tells(forest, decisions)
+  claim result.existing_clashes == old existing_clashes
+
   var report = Report { grants: [], refusals: [], existing_clashes }
   for decision in decisions {
     match decision.verdict {
@@ -63,18 +72,37 @@ pub fn Report.new(
 }
 
 fn grant_entry(forest: Forest, proposal: Proposal, grant: Grant) -> GrantEntry {
+  proved require proposal.has_full_sets(forest, grant.study.bookings)
+  claim result.tells(forest, proposal, grant)
+
+  bookings = grant.study.bookings
+  size = proposal.set_size()
+  var sets = List<PlotSet>()
+  for at in 0..proposal.sets {
+    invariant sets.size == at
+    invariant every done in 0..at { sets[done].is_set(done, forest, proposal, bookings) }
+
+    proof sets_are_whole(forest, proposal, bookings, at)
+    sets.push(plot_set(forest, bookings[at * size..at * size + size]))
+  }
+
   GrantEntry {
     study: proposal.name,
     years: proposal.years,
     protected_until: end_of_recovery(forest, proposal.years, proposal.treatments),
-    sets: grant.study.bookings.chunks(proposal.set_size())
-      .map(bookings => plot_set(forest, bookings)),
+    sets,
     undisturbed_plots_treated: grant.undisturbed.treated,
     is_least_disturbing: grant.is_best,
   }
 }
 
 fn plot_set(forest: Forest, bookings: [Booking]) -> PlotSet {
+  claim every count in 0..=bookings.size {
+    if is_one_set(forest, bookings, count) {
+      result.lists(forest, bookings) and result.treated.size == count
+    }
+  }
+
   var treated = List<TreatedPlot>(), controls = List<Name>()
   for booking in bookings {
     plot = forest.plots[booking.plot].name
@@ -95,6 +123,8 @@ fn plot_set(forest: Forest, bookings: [Booking]) -> PlotSet {
 }
 
 fn refusal_entry(forest: Forest, proposal: Proposal, refusal: Refusal) -> RefusalEntry {
+  claim result.tells(forest, proposal, refusal)
+
   RefusalEntry {
     study: proposal.name,
     reason: refusal.reason,
@@ -105,4 +135,88 @@ fn refusal_entry(forest: Forest, proposal: Proposal, refusal: Refusal) -> Refusa
     lists_every_blocker: refusal.lists_every_blocker,
     would_fit_without: refusal.would_fit_without,
   }
+}
+
+// The rest says that a report has each decision, with the right names, and nothing else.
+
+pub spec fn Report.tells(self, forest: Forest, decisions: [Decision]) -> Bool {
+  granted = decisions.filter(decision => decision.verdict is :granted(_))
+  refused = decisions.filter(decision => decision.verdict is :refused(_))
+  @grants.size == granted.size
+    and (every at, decision in granted {
+      decision.verdict is :granted(grant) and @grants[at].tells(forest, decision.proposal, grant)
+    })
+    and @refusals.size == refused.size
+    and every at, decision in refused {
+      decision.verdict is :refused(refusal)
+        and @refusals[at].tells(forest, decision.proposal, refusal)
+    }
+}
+
+pub spec fn GrantEntry.tells(self, forest: Forest, proposal: Proposal, grant: Grant) -> Bool {
+  bookings = grant.study.bookings
+  @study == proposal.name
+    and (every booking in bookings {
+      booking.years == @years and booking.protected_until == @protected_until
+    })
+    and @sets.size == proposal.sets
+    and (every at, set in @sets { set.is_set(at, forest, proposal, bookings) })
+    and @undisturbed_plots_treated == grant.undisturbed.treated
+    and @is_least_disturbing == grant.is_best
+}
+
+pub spec fn PlotSet.is_set(
+  self,
+  at: Int,
+  forest: Forest,
+  proposal: Proposal,
+  bookings: [Booking],
+) -> Bool {
+  size = proposal.treatments.size + proposal.controls_per_set
+  0 <= at * size <= bookings.size - size
+    and @treated.size == proposal.treatments.size
+    and @lists(forest, bookings[at * size..at * size + size])
+}
+
+pub spec fn PlotSet.lists(self, forest: Forest, bookings: [Booking]) -> Bool {
+  are_booked(forest, @treated, @controls, bookings) and every booking in bookings {
+    booking.is_in(forest)
+      and forest.plots[booking.plot].habitat.soil == @soil
+      and forest.plots[booking.plot].habitat.trees == @trees
+      and forest.plots[booking.plot].habitat.drainage == @drainage
+  }
+}
+
+// The bookings match, and just the first `count` are treated.
+spec fn is_one_set(forest: Forest, bookings: [Booking], count: Int) -> Bool {
+  (every booking in bookings { booking.is_in(forest) }) and every at, booking in bookings {
+    (booking.treatment is not none) == (at < count)
+      and forest.plots[booking.plot].habitat == forest.plots[bookings[0].plot].habitat
+  }
+}
+
+pub spec fn RefusalEntry.tells(self, forest: Forest, proposal: Proposal, refusal: Refusal) -> Bool {
+  @study == proposal.name
+    and @reason == refusal.reason
+    and @lists_every_blocker == refusal.lists_every_blocker
+    and @would_fit_without == refusal.would_fit_without
+    and @blocked_by.size == refusal.blocked_by.size
+    and every at, blocker in refusal.blocked_by { @blocked_by[at].tells(forest, blocker) }
+}
+
+pub spec fn BlockerEntry.tells(self, forest: Forest, blocker: Blocker) -> Bool {
+  @study == blocker.study and @plots.size == blocker.plots.size and every at, id in blocker.plots {
+    id < forest.plots.size and forest.plots[id].name == @plots[at]
+  }
+}
+
+proof fn sets_are_whole(forest: Forest, proposal: Proposal, bookings: [Booking], at: Int) {
+  spec size = proposal.treatments.size + proposal.controls_per_set
+
+  require proposal.has_full_sets(forest, bookings), 0 <= at < proposal.sets
+
+  claim at * size + size <= bookings.size
+  claim is_one_set(forest, bookings[at * size..at * size + size], proposal.treatments.size)
+
+  prove every place in 0..size { (at * size + place) % size == place }
 }
