@@ -2,6 +2,8 @@
 
 import json
 import ./allocation { allocate, existing_clashes }
+import ./forest { Forest }
+import ./harm { does_no_harm, sound_decisions_do_no_harm }
 import ./report { Report }
 import ./request { Request }
 import ./search { WorkLimit }
@@ -23,7 +25,17 @@ pub fn decide(request: Request, limit: WorkLimit = search.default_work_limit) ->
     }
   }
 
+  // No grant in the report harms, or is harmed by, another or an experiment in the request.
+  claim if succeeds {
+    any forest: Forest {
+      request.describes(forest) and does_no_harm(result, request, forest)
+    }
+  }
+
   resolved = request.resolve()
   decisions = allocate(resolved.forest, resolved.experiments, resolved.proposals, limit)
-  Report.new(resolved.forest, decisions, existing_clashes(resolved.forest, resolved.experiments))
+  report =
+    Report.new(resolved.forest, decisions, existing_clashes(resolved.forest, resolved.experiments))
+  proof sound_decisions_do_no_harm(request, resolved, decisions, report)
+  report
 }
