@@ -1,11 +1,13 @@
 // The library's entry point: grants forest plots to competing studies. It uses no ports.
 
+part proofs/plots
+
 import json
-import ./allocation { allocate, existing_clashes }
+import ./allocation { Decision, allocate, existing_clashes }
 import ./forest { Forest }
 import ./harm { does_no_harm, sound_decisions_do_no_harm }
 import ./report { Report }
-import ./request { Request }
+import ./request { ProposalEntry, Request, Resolved }
 import ./search { WorkLimit }
 
 // Fails with a `json.Error`. An unknown field is an error too, since a misspelled `drains_to` or
@@ -32,10 +34,25 @@ pub fn decide(request: Request, limit: WorkLimit = search.default_work_limit) ->
     }
   }
 
+  // Every proposal is answered, and one that's granted gets all of its sets.
+  claim if succeeds { answers_each(result, request) }
+
   resolved = request.resolve()
   decisions = allocate(resolved.forest, resolved.experiments, resolved.proposals, limit)
   report =
     Report.new(resolved.forest, decisions, existing_clashes(resolved.forest, resolved.experiments))
   proof sound_decisions_do_no_harm(request, resolved, decisions, report)
+  proof each_proposal_is_answered(request, resolved, decisions, report)
   report
+}
+
+spec fn answers_each(report: Report, request: Request) -> Bool {
+  report.grants.size + report.refusals.size == request.proposals.size
+    and every entry in request.proposals { answers(report, entry) }
+}
+
+spec fn answers(report: Report, entry: ProposalEntry) -> Bool {
+  (any refusal in report.refusals { refusal.study == entry.name }) or any grant in report.grants {
+    grant.study == entry.name and grant.years == entry.years and grant.sets.size == entry.sets
+  }
 }
