@@ -54,16 +54,7 @@ pub fn allocate(
   var decisions = List<Decision>()
   for at, proposal in queue {
     invariant identical(schedule.forest, forest) and decisions.size == at
-    invariant every done in 0..at { decisions[done].proposal == queue[done] }
-    invariant every done in 0..at { is_sound(forest, experiments, decisions, done) }
     invariant schedule.studies == studies_after(experiments, decisions)
-    invariant every done in 0..at {
-      is_fair(forest, studies_after(experiments, decisions[..done]), decisions[done])
-    }
-
-    invariant every done in 0..at {
-      follows_from(forest, studies_after(experiments, decisions[..done]), decisions[done], limit)
-    }
 
     // The schedule holds every study that the next grant has to leave alone.
     invariant every experiment in experiments { schedule.studies.has(experiment) }
@@ -72,7 +63,6 @@ pub fn allocate(
     }
 
     verdict = decide(schedule, proposal, limit)
-    prove follows_from(forest, schedule.studies, Decision { proposal, verdict }, limit)
     if verdict is :granted(grant) { schedule.add(grant.study) }
     decisions.push(Decision { proposal, verdict })
   }

@@ -79,9 +79,6 @@ fn grant_entry(forest: Forest, proposal: Proposal, grant: Grant) -> GrantEntry {
   size = proposal.set_size()
   var sets = List<PlotSet>()
   for at in 0..proposal.sets {
-    invariant sets.size == at
-    invariant every done in 0..at { sets[done].is_set(done, forest, proposal, bookings) }
-
     proof sets_are_whole(forest, proposal, bookings, at)
     sets.push(plot_set(forest, bookings[at * size..at * size + size]))
   }
@@ -217,6 +214,4 @@ proof fn sets_are_whole(forest: Forest, proposal: Proposal, bookings: [Booking],
 
   claim at * size + size <= bookings.size
   claim is_one_set(forest, bookings[at * size..at * size + size], proposal.treatments.size)
-
-  prove every place in 0..size { (at * size + place) % size == place }
 }

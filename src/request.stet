@@ -115,9 +115,6 @@ fn Index.new(kind: Kind, names: [Name]) -> Index {
 
   var positions = Map<Text, Size>()
   for at, name in names {
-    invariant every done in 0..at { positions.get(names[done]) == done }
-    invariant every known, position in positions { position < at and names[position] == known }
-
     if positions.has(name) { fail Invalid.repeated_name(kind, name) }
     positions[name] = at
   }

@@ -49,6 +49,7 @@ proof fn only_one_decision_follows(
       }
     }
   } by {
+    // Both decisions came from the same schedule, and `decide` reads nothing else.
     studies_settle_the_rest(one, other)
   }
 }

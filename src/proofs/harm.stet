@@ -139,6 +139,7 @@ proof fn coexisting_is_harmless(
         and not (b.touches(forest, plot, year) and a.protects(forest, plot, year))
     }
   } by {
+    // Any harm to a name would be a harm to a booking, on one side or the other.
     bookings_stand_for_names(forest, a, a_study, plot, year)
     bookings_stand_for_names(forest, b, b_study, plot, year)
   }

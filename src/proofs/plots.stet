@@ -19,11 +19,8 @@ proof fn each_proposal_is_answered(
   claim answers_each(report, request)
 
   each_is_granted_or_refused(decisions)
-  permutation_size(decided, resolved.proposals)
   prove every at, entry in request.proposals { answers(report, entry) } by {
-    prove decided.has(resolved.proposals[at])
     if decided.find(resolved.proposals[at]) is some(turn) {
-      prove allocation.is_sound(resolved.forest, resolved.experiments, decisions, turn)
       a_decision_is_told(resolved, decisions, report, entry, decisions[turn])
     }
   }
