@@ -62,3 +62,24 @@ test "each kind of trouble has its exit code" with scenarios {
     expect hurried.exit_code == 3 and hurried.stdout.contains("UNDECIDED alder fire")
   })
 }
+
+test "a refusal that's certain but unexplained isn't undecided" with scenarios {
+  var asked = plots.parse(creek)
+  asked.experiments.push(request.ExperimentEntry {
+    name: "frogs",
+    years: asked.proposals[3].years,
+    controls: ["C1"],
+  })
+
+  asked.proposals = [asked.proposals[3]]
+  expected = """
+    REFUSED alder fire: it doesn't fit, and the search reached its limit before finding why
+      a higher search limit might find more that's in its way
+    0 granted, 1 not granted
+    """
+
+  with_tool(() => {
+    expect run_command("- --search-limit 0", input: json.encode(asked))
+      == CommandResult { stdout: "{expected}\n" }
+  })
+}

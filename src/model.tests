@@ -6,8 +6,10 @@ import ./allocation { Decision, allocate, existing_clashes }
 import ./forest { Forest, Habitat, Plot, Treatment }
 import ./geometry { Rectangle }
 import ./proposals { Proposal }
+import ./puzzle { Puzzle }
 import ./refusals { Blocker, Refusal }
-import ./search { WorkLimit, default_work_limit }
+import ./schedule { Schedule }
+import ./search { WorkLimit, default_work_limit, fit_around }
 import ./studies { Booking, Study, Years }
 
 data World { plots: List<Plot>, treatments: List<Treatment> }
@@ -328,6 +330,27 @@ test "lower priorities change no decision, wherever they're listed" (seed: u64, 
   higher = proposals.filter(proposal => proposal.priority < 3)
   expect allocate(forest, [], proposals, limit)[..higher.size]
     == allocate(forest, [], higher, limit)
+}
+
+// A refusal seldom gets as far as this search, since a quicker way is tried first.
+test "a search around a choice finds a grant with it whenever there is one" (seed: u64) {
+  var rng = random.new(seed)
+  world = random_world(edit rng)
+  proposal = random_proposal(edit rng, "new")
+  possible = world.possible_grants(proposal, [])
+  schedule = Schedule.new(Forest.new(world.plots, world.treatments))
+  candidates = proposal.candidates(schedule.forest)
+  puzzle = Puzzle.new(schedule, proposal, candidates)
+  var work_left = default_work_limit
+  for wanted, booking in candidates {
+    outcome = fit_around(puzzle, wanted, edit work_left)
+    if outcome is :found(answer) {
+      expect answer.has(wanted)
+      expect possible.has(answer.map(id => candidates[id]).sorted_by(used => used.plot))
+    } else {
+      expect outcome == :impossible and not possible.any(grant => grant.has(booking))
+    }
+  }
 }
 
 fn count_kinds(limit: WorkLimit) -> Map<Text, Int> {

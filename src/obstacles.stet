@@ -18,6 +18,7 @@ pub data Obstacle {
 
 pub type Survey {
   puzzle: read Puzzle,
+  known: List<ChoiceId>,                   // An answer for the empty forest.
   pub readonly obstacles: List<Obstacle>,  // One for each study.
   // These two have an entry for each choice.
   ruled_out_by: List<List<StudyId>>,
@@ -26,6 +27,7 @@ pub type Survey {
 
 pub fn Survey.new(
   puzzle: Puzzle,
+  known: [ChoiceId],
   study_count: Size,
   take ruled_out_by: List<List<StudyId>>,
 ) -> Survey {
@@ -34,11 +36,14 @@ pub fn Survey.new(
     for study in studies { obstacles[study].rules_out.push(id) }
   }
 
-  Survey { puzzle, obstacles, ruled_out_by, is_usable: List.filled(puzzle.choices.size, false) }
+  is_usable = List.filled(puzzle.choices.size, false)
+  var survey = Survey { puzzle, known, obstacles, ruled_out_by, is_usable }
+  survey.note(known)
+  survey
 }
 
 // Records which studies spoil this answer, and where.
-pub fn Survey.note(edit self, answer: [ChoiceId]) {
+fn Survey.note(edit self, answer: [ChoiceId]) {
   for id in answer {
     if replace(edit @is_usable[id], true) { continue }
     for study in @ruled_out_by[id] {
@@ -61,8 +66,8 @@ fn Survey.is_in_doubt(self, id: ChoiceId) -> Bool {
 
 // Looks for an answer with each choice that's in doubt, by changing `known` a little, and where
 // that fails by searching. Returns false if the limit left some in doubt.
-pub fn Survey.complete(edit self, known: [ChoiceId], limit: WorkLimit) -> Bool {
-  var draft = Draft.new(@puzzle, known)
+pub fn Survey.complete(edit self, limit: WorkLimit) -> Bool {
+  var draft = Draft.new(@puzzle, @known)
   for id in 0..@puzzle.choices.size {
     if @is_in_doubt(id) and draft.bring_in(id) { @note(draft.answer) }
   }
@@ -83,8 +88,8 @@ pub fn Survey.complete(edit self, known: [ChoiceId], limit: WorkLimit) -> Bool {
 // Starts from an answer for the empty forest, and puts back each study that still leaves one.
 // Returns those that it couldn't put back. Experiments are tried first, and then grants by
 // priority, so that the studies it names are the ones with the least right to stay.
-pub fn Survey.narrow(edit self, answer: [ChoiceId], limit: WorkLimit) -> List<StudyId> {
-  var in_use = Set.of(answer), ruled_out = List<ChoiceId>(), left_out = List<StudyId>()
+pub fn Survey.narrow(edit self, limit: WorkLimit) -> List<StudyId> {
+  var in_use = Set.of(@known), ruled_out = List<ChoiceId>(), left_out = List<StudyId>()
   for study in 0..@obstacles.size {
     size_before = ruled_out.size
     ruled_out.extend(@obstacles[study].rules_out)

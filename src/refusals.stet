@@ -48,10 +48,9 @@ pub fn explain(
   }
 
   ruled_out_by = candidates.map(booking => schedule.blockers(booking))
-  var survey = Survey.new(puzzle, schedule.studies.size, ruled_out_by)
-  survey.note(answer)
-  left_out: List<StudyId> = if is_certain { survey.narrow(answer, limit) } else { [] }
-  lists_every_blocker = survey.complete(answer, limit)
+  var survey = Survey.new(puzzle, answer, schedule.studies.size, ruled_out_by)
+  left_out: List<StudyId> = if is_certain { survey.narrow(limit) } else { [] }
+  lists_every_blocker = survey.complete(limit)
 
   var blocked_by = List<Blocker>()
   for id, obstacle in survey.obstacles {

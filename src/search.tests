@@ -48,3 +48,12 @@ test "a search that runs out of work doesn't call the proposal impossible" {
   wanted = proposal([burn], sets: 3)
   expect fit(Puzzle.new(schedule, wanted, wanted.candidates(schedule.forest)), 0) == :gave_up
 }
+
+test "searches around a choice share their limit, even if they waste nothing" {
+  schedule = Schedule.new(row("aaaa"))
+  wanted = proposal([thin])
+  puzzle = Puzzle.new(schedule, wanted, wanted.candidates(schedule.forest))
+  var work_left = 0
+  expect fit_around(puzzle, 0, edit work_left) is :found(_)
+  expect fit_around(puzzle, 0, edit work_left) == :gave_up
+}

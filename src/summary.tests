@@ -1,4 +1,5 @@
 import ./report { BlockerEntry }
+import ./request { TreatedPlot }
 import ./studies { Years }
 
 test "what a search left open is said" {
@@ -49,4 +50,19 @@ test "a name can't forge a line" {
     "WARNING the existing experiments a and b\u{fffd}GRANTED c already clash",
     "0 granted, 0 not granted",
   ]
+}
+
+test "a set's line has each of its plots" {
+  set = PlotSet {
+    soil: "loam",
+    trees: "oak",
+    drainage: "dry",
+    treated: [
+      TreatedPlot { plot: "A", treatment: "thin" },
+      TreatedPlot { plot: "B", treatment: "burn" },
+    ],
+    controls: ["C", "D"],
+  }
+
+  expect set_text(set) == "(loam, oak, dry): thin A, burn B; compare with C, D"
 }
