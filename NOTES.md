@@ -7,6 +7,8 @@ SPEC.md is a short brief. These are the readings that were chosen, for the owner
 - **May a comparison plot have been disturbed in the past?** Yes. "Untouched" is taken to mean that no treatment reaches it while it's protected. Plots in a set needn't have the same history.
 - **May two studies share a comparison plot?** No. A plot belongs to one study at a time.
 - **What if existing experiments already spoil each other?** They can't be moved, so the clash is reported and the proposals are decided as usual.
+- **When is a study "blocking" a proposal?** When it clashes with some whole grant that the proposal could have had in an empty forest. Its absence alone needn't make room. An undecided proposal is told of such studies too, though it might fit beside them.
+- **What if the search can't tell whether a study is in the way?** It isn't named, and the refusal says that its list may be short. That's the one exception to the first half of rule 7. If the proposal surely doesn't fit, the command still exits with 0.
 - **What if the search can't tell whether a proposal fits?** It's reported as undecided, and lower priorities are still decided, so they may take ground that it could have used. That's the one exception to rule 6. The command exits with 3, so that the manager can run it again with a higher limit.
 
 ## Rules that must always hold
