@@ -172,3 +172,46 @@ test "a study isn't named for ground on which no set could go" {
     },
   ]
 }
+
+// Each letter is a 100 m plot, 10 m from the next, and names its soil. Both treatments reach the
+// eight plots around them.
+fn request_for_map(rows: [Str]) -> Request {
+  var plots = List<PlotEntry>()
+  for y, row in rows {
+    for x, letter in row.char_list() {
+      if letter == ' ' { continue }
+      plots.push(PlotEntry {
+        name: "{x}-{y}",
+        bounds: Rectangle {
+          west: x * 110,
+          south: y * 110,
+          east: x * 110 + 100,
+          north: y * 110 + 100,
+        },
+        soil: "{letter}",
+        trees: "oak",
+        drainage: "dry",
+      })
+    }
+  }
+
+  thin = TreatmentEntry { name: "thin", buffer_m: 20, downhill_m: 0, recovery_years: 3 }
+  Request { plots, treatments: [thin, TreatmentEntry { ..thin, name: "burn" }] }
+}
+
+// The stands have room for 3, 1, 2 and 0 sets of both treatments.
+const four_stands: [Str] = ["a aaa   bbb  c c c  ddd", "a         b  c ccc  ddd", "a aaa  bb b"]
+
+fn asking_for_both(sets: Int) -> ProposalEntry {
+  ProposalEntry { ..asking("thin", sets), treatments: ["thin", "burn"] }
+}
+
+test "the first priority gets the sets that four small stands have room for" {
+  var request = request_for_map(four_stands)
+  request.proposals = [
+    ProposalEntry { ..asking_for_both(6), name: "first" },
+    ProposalEntry { ..asking_for_both(1), name: "last", priority: 9 },
+  ]
+
+  expect decide(request).grants.map(grant => grant.study) == ["first"]
+}
