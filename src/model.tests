@@ -353,6 +353,50 @@ test "a search around a choice finds a grant with it whenever there is one" (see
   }
 }
 
+fn World.most_sets(self, proposal: Proposal) -> Int {
+  var sets = 0
+  while not @possible_grants(Proposal { ..proposal, sets: sets + 1 }, []).is_empty() { sets += 1 }
+  sets
+}
+
+// One forest in which each world is a stand with soils of its own, out of the others' reach.
+fn side_by_side(stands: [World]) -> Forest {
+  var plots = List<Plot>()
+  for at, stand in stands {
+    first = plots.size
+    for plot in stand.plots {
+      bounds = plot.bounds
+      plots.push(Plot {
+        ..plot,
+        bounds: Rectangle { ..bounds, west: bounds.west + at * 500, east: bounds.east + at * 500 },
+        habitat: Habitat { ..plot.habitat, soil: "{plot.habitat.soil} {at}" },
+        drains_to: plot.drains_to.map(next => first + next),
+      })
+    }
+  }
+
+  Forest.new(plots, stands[0].treatments)
+}
+
+type StandCount = Int where 2 <= it <= 10
+
+test "the work for separate stands adds up, and doesn't multiply" (seed: u64, count: StandCount) {
+  var rng = random.new(seed)
+  treatments = random_world(edit rng).treatments
+  stands = List.filled_by(count, _ => World { ..random_world(edit rng), treatments })
+  proposal = Proposal { ..random_proposal(edit rng, "new"), soils: [] }
+  room = stands.sum(stand => stand.most_sets(proposal))
+
+  forest = side_by_side(stands)
+  limit = count * 100_000
+  too_many = allocate(forest, [], [Proposal { ..proposal, sets: room + 1 }], limit)
+  expect too_many[0].verdict == :refused(Refusal { reason: :no_suitable_ground })
+  if room > 0 {
+    just_enough = allocate(forest, [], [Proposal { ..proposal, sets: room }], limit)
+    expect just_enough[0].verdict is :granted(_)
+  }
+}
+
 fn count_kinds(limit: WorkLimit) -> Map<Text, Int> {
   var counts = Map<Text, Int>()
   for seed in 0..300 {
