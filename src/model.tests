@@ -380,7 +380,7 @@ fn side_by_side(stands: [World]) -> Forest {
 
 type StandCount = Int where 2 <= it <= 10
 
-test "the work for separate stands adds up, and doesn't multiply" (seed: u64, count: StandCount) {
+fn check_stands(seed: u64, count: StandCount) {
   var rng = random.new(seed)
   treatments = random_world(edit rng).treatments
   stands = List.filled_by(count, _ => World { ..random_world(edit rng), treatments })
@@ -396,6 +396,12 @@ test "the work for separate stands adds up, and doesn't multiply" (seed: u64, co
     expect just_enough[0].verdict is :granted(_)
   }
 }
+
+test "the work for separate stands adds up, and doesn't multiply" (seed: u64, count: StandCount) {
+  check_stands(seed, count)
+}
+
+test "so it does where two habitats in one stand crowd each other" { check_stands(228, 6) }
 
 fn count_kinds(limit: WorkLimit) -> Map<Text, Int> {
   var counts = Map<Text, Int>()

@@ -3,6 +3,8 @@
 // Only treated plots are searched for. Comparison plots never interfere with each other, so it's
 // enough to count those that are still open, and hand them out at the end.
 
+part regions
+
 import ./puzzle { ChoiceId, Puzzle }
 import ./stock { Cost, Stock, has_room, least_cost }
 
@@ -20,6 +22,12 @@ pub type Outcome =
 pub fn fit(puzzle: Puzzle, limit: WorkLimit, without: [ChoiceId] = []) -> Outcome {
   var search = Search.new(puzzle)
   for id in without { search.close(id) }
+
+  // Most puzzles are easy, and this search gives the most compact answer.
+  quick = search.run(limit / 16)
+  if quick is not :gave_up { return quick }
+  by_region = fit_by_region(puzzle, limit, without)
+  if by_region is not :gave_up { return by_region }
   search.run(limit)
 }
 
@@ -96,16 +104,18 @@ fn Search.new(puzzle: Puzzle) -> Search {
   }
 }
 
+// A search that gave up can be run again with a higher limit, and goes on from where it was.
 fn Search.run(edit self, limit: WorkLimit) -> Outcome {
-  loop {
+  while @wasted_work <= limit {
     if has_room(@puzzle, @take_stock()) {
       if @is_complete() { return :found(@answer()) }
       if @step_forward(prefers_disturbed: false) { continue }
     }
 
     if not @step_back() { return :impossible }
-    if @wasted_work > limit { return :gave_up }
   }
+
+  :gave_up
 }
 
 fn Search.close(edit self, id: ChoiceId) {

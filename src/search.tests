@@ -57,3 +57,13 @@ test "searches around a choice share their limit, even if they waste nothing" {
   expect fit_around(puzzle, 0, edit work_left) is :found(_)
   expect fit_around(puzzle, 0, edit work_left) == :gave_up
 }
+
+test "a search that the regions don't settle goes on to its full limit" {
+  schedule = Schedule.new(row("aaaaaaaa"))
+  wanted = proposal([burn], sets: 4)
+  puzzle = Puzzle.new(schedule, wanted, wanted.candidates(schedule.forest))
+  var whole = Search.new(puzzle)
+  expect whole.run(default_work_limit) == :impossible
+  expect fit(puzzle, whole.wasted_work) == :impossible
+  expect fit(puzzle, whole.wasted_work - 1) == :gave_up
+}
