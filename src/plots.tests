@@ -2,6 +2,7 @@ import ./geometry { Rectangle }
 import ./report { BlockerEntry, GrantEntry, PlotSet, RefusalEntry }
 import ./request { ExperimentEntry, PlotEntry, ProposalEntry, TreatedPlot, TreatmentEntry }
 import ./studies { Years }
+import ./summary
 
 const creek: [u8] = embed "../examples/creek.json"
 
@@ -171,6 +172,20 @@ test "a study isn't named for ground on which no set could go" {
       would_fit_without: ["owls"],
     },
   ]
+}
+
+test "the manager is told if a study may have been asked to give way for nothing" {
+  var request =
+    request_for(List.filled_by(6, at => (at * 120, if at == 3 { "wet" } else { "dry" })))
+  request.experiments = [watching("owls", "A"), watching("moss", "C")]
+  request.proposals = [asking("burn", sets: 2)]
+  thorough = decide(request)
+  expect thorough.refusals[0].would_fit_without == ["moss"]
+  expect not summary.of(thorough).contains("a higher search limit")
+
+  hurried = decide(request, 0)
+  expect hurried.refusals[0].would_fit_without == ["owls", "moss"]
+  expect summary.of(hurried).contains("a higher search limit")
 }
 
 // Each letter is a 100 m plot, 10 m from the next, and names its soil. Both treatments reach the
