@@ -5,7 +5,7 @@ import random { Rng }
 import ./allocation { Decision, allocate, existing_clashes }
 import ./forest { Forest, Habitat, Plot, Treatment }
 import ./geometry { Rectangle }
-import ./proposals { Proposal }
+import ./proposals { Positive, Proposal }
 import ./puzzle { Puzzle }
 import ./refusals { Blocker, Refusal }
 import ./schedule { Schedule }
@@ -256,20 +256,24 @@ fn World.check_refusal(
   }
 
   if refusal.reason is not :blocked {
-    expect refusal.would_fit_without.is_empty()
+    expect refusal.would_fit_without.is_empty() and refusal.each_must_give_way
     return
   }
 
-  // Those that it would fit without are blockers, they are enough, and each of them is needed.
+  // Those that it would fit without are blockers, and they are enough.
   for name in refusal.would_fit_without {
     expect refusal.blocked_by.any(blocker => blocker.study == name)
   }
 
   others = studies.filter(study => not refusal.would_fit_without.has(study.name))
   expect not @possible_grants(proposal, others).is_empty()
-  for study in studies {
-    if not is_hurried and not others.has(study) {
-      expect @possible_grants(proposal, copy others + [study]).is_empty()
+
+  // None of them could stay, even if every study that came after it gave way.
+  expect refusal.each_must_give_way or is_hurried
+  for at, study in studies {
+    if refusal.each_must_give_way and not others.has(study) {
+      staying = studies[..at].filter(earlier => others.has(earlier))
+      expect @possible_grants(proposal, staying + [study]).is_empty()
     }
   }
 }
@@ -320,6 +324,31 @@ type LowLimit = Int where 0 <= it <= 300
 
 test "a search that's cut short leads to no false statement" (seed: u64, limit: LowLimit) {
   _ = checked_round(seed, limit)
+}
+
+// The usual forests seldom leave a hard choice of which studies should give way. Here the proposal
+// needs all the room that there is, and each study only watches one plot.
+test "a hurried choice of who should give way is right, or says that it may not be" (seed: u64) {
+  var rng = random.new(seed)
+  world = random_world(edit rng)
+  forest = Forest.new(world.plots, world.treatments)
+  for _ in 0..10 {
+    var proposal = Proposal {
+      ..random_proposal(edit rng, "new"),
+      soils: [],
+      trees: [],
+      drainages: [],
+    }
+
+    proposal.sets = Positive.of(world.most_sets(proposal)) else continue
+    var studies = List.filled_by(2 + rng.below(4), at => Study {
+      name: "old {at}",
+      bookings: [world.booking(rng.below(world.plots.size), none, proposal.years, [])],
+    })
+
+    decision = allocate(forest, studies, [proposal], 0)[0]
+    world.check(decision, edit studies, is_hurried: true)
+  }
 }
 
 test "lower priorities change no decision, wherever they're listed" (seed: u64, limit: LowLimit) {

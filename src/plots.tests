@@ -36,6 +36,7 @@ test "a grant names its plots, and a refusal its blockers" {
       ],
       lists_every_blocker: true,
       would_fit_without: ["salamanders", "pine fire"],
+      each_must_give_way: true,
     },
     RefusalEntry {
       study: "alder fire",
@@ -43,6 +44,7 @@ test "a grant names its plots, and a refusal its blockers" {
       blocked_by: [],
       lists_every_blocker: true,
       would_fit_without: [],
+      each_must_give_way: true,
     },
   ]
 }
@@ -151,6 +153,7 @@ test "no study is blamed if the search can't tell whether the proposal could eve
     blocked_by: [],
     lists_every_blocker: false,
     would_fit_without: [],
+    each_must_give_way: true,
   }
 
   expect decide(request, 0).refusals == [refusal]
@@ -170,6 +173,7 @@ test "a study isn't named for ground on which no set could go" {
       blocked_by: [BlockerEntry { study: "owls", plots: ["A"] }],
       lists_every_blocker: true,
       would_fit_without: ["owls"],
+      each_must_give_way: true,
     },
   ]
 }

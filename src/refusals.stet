@@ -24,6 +24,8 @@ pub data Refusal {
   lists_every_blocker: Bool = true,
   // Some blockers that together are enough to make room. It's empty unless the reason is `blocked`.
   would_fit_without: List<Text> = [],
+  // False if the search gave up while it might fit with one of those left in place.
+  each_must_give_way: Bool = true,
 }
 
 // `is_certain` says that the search of the free ground finished, and found nothing.

@@ -42,6 +42,8 @@ pub data RefusalEntry {
   // False if the search gave up while more blockers, or more of their plots, were possible.
   lists_every_blocker: Bool,
   would_fit_without: List<Text>,
+  // False if the search gave up while it might fit with one of those left in place.
+  each_must_give_way: Bool,
 }
 
 pub data BlockerEntry { study: Text, plots: List<Text> }
@@ -131,6 +133,7 @@ fn refusal_entry(forest: Forest, proposal: Proposal, refusal: Refusal) -> Refusa
     }),
     lists_every_blocker: refusal.lists_every_blocker,
     would_fit_without: refusal.would_fit_without,
+    each_must_give_way: refusal.each_must_give_way,
   }
 }
 
@@ -197,6 +200,7 @@ pub spec fn RefusalEntry.tells(self, forest: Forest, proposal: Proposal, refusal
     and @reason == refusal.reason
     and @lists_every_blocker == refusal.lists_every_blocker
     and @would_fit_without == refusal.would_fit_without
+    and @each_must_give_way == refusal.each_must_give_way
     and @blocked_by.size == refusal.blocked_by.size
     and every at, blocker in refusal.blocked_by { @blocked_by[at].tells(forest, blocker) }
 }

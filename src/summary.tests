@@ -19,6 +19,7 @@ test "what a search left open is said" {
     blocked_by: [blocker],
     lists_every_blocker: false,
     would_fit_without: ["a"],
+    each_must_give_way: true,
   }
 
   unexplained = RefusalEntry {
@@ -27,6 +28,7 @@ test "what a search left open is said" {
     blocked_by: [],
     lists_every_blocker: false,
     would_fit_without: [],
+    each_must_give_way: true,
   }
 
   expect of(Report { grants: [grant], refusals: [refusal, unexplained], existing_clashes: [] })
