@@ -24,5 +24,5 @@ SPEC.md is a short brief. These are the readings that were chosen, for the owner
 - A study's plots that get the same treatment may be within each other's reach. Plots that get different treatments may not.
 - A grant is never rearranged to make room for a proposal of lower priority.
 - Among equally disturbed plots, the search favors treated plots that rule out the fewest others, and the nearest comparison plots. Nothing is random, so the same request gives the same report.
-- Where several groups of blockers would each make room, the one named spares existing experiments first, and then higher priorities.
+- Where several groups of blockers would each make room, the one named spares existing experiments first, and then higher priorities, unless `each_must_give_way` is false.
 - Names, soils, trees and drainages are compared exactly, so "Loam" isn't "loam". An experiment and a proposal can't share a name.

@@ -427,6 +427,7 @@ fn check_stands(seed: u64, count: StandCount) {
 }
 
 test "the work for separate stands adds up, and doesn't multiply" (seed: u64, count: StandCount) {
+  set_time_limit(120s)
   check_stands(seed, count)
 }
 

@@ -85,23 +85,28 @@ pub fn Survey.complete(edit self, limit: WorkLimit) -> Bool {
   not unsettled.any(id => @is_in_doubt(id))
 }
 
+// `is_exact` is false if a study was left out because a search gave up.
+pub data Narrowed { left_out: List<StudyId> = [], is_exact: Bool = true }
+
 // Starts from an answer for the empty forest, and puts back each study that still leaves one.
 // Returns those that it couldn't put back. Experiments are tried first, and then grants by
 // priority, so that the studies it names are the ones with the least right to stay.
-pub fn Survey.narrow(edit self, limit: WorkLimit) -> List<StudyId> {
-  var in_use = Set.of(@known), ruled_out = List<ChoiceId>(), left_out = List<StudyId>()
+pub fn Survey.narrow(edit self, limit: WorkLimit) -> Narrowed {
+  var in_use = Set.of(@known), ruled_out = List<ChoiceId>(), narrowed = Narrowed {}
   for study in 0..@obstacles.size {
     size_before = ruled_out.size
     ruled_out.extend(@obstacles[study].rules_out)
     if not @obstacles[study].rules_out.any(id => in_use.has(id)) { continue }
-    if search.fit(@puzzle, limit, without: ruled_out) is :found(another) {
+    outcome = search.fit(@puzzle, limit, without: ruled_out)
+    if outcome is :found(another) {
       @note(another)
       in_use = Set.of(another)
     } else {
       ruled_out.truncate(size_before)
-      left_out.push(study)
+      narrowed.left_out.push(study)
+      if outcome is :gave_up { narrowed.is_exact = false }
     }
   }
 
-  left_out
+  narrowed
 }

@@ -12,6 +12,6 @@ test "a study that has to give way is known to be in the way, before any other s
   ruled_out_by: List<List<StudyId>> = candidates.map(booking => [booking.plot / 2])
   var survey = Survey.new(puzzle, answer, 2, ruled_out_by)
   expect survey.obstacles.map(obstacle => obstacle.blocks.keys().sorted()) == [[0, 1], []]
-  expect survey.narrow(0) == [1]
+  expect survey.narrow(0) == Narrowed { left_out: [1], is_exact: true }
   expect survey.obstacles[1].blocks.keys().sorted() == [2, 3]
 }

@@ -1,7 +1,7 @@
 // Works out why a proposal couldn't be granted, and which studies are in its way.
 
 import ./forest { Forest, PlotId }
-import ./obstacles { Survey }
+import ./obstacles { Narrowed, Survey }
 import ./proposals { Proposal }
 import ./puzzle { Puzzle }
 import ./schedule { Schedule, StudyId, leaves_alone }
@@ -51,7 +51,7 @@ pub fn explain(
 
   ruled_out_by = candidates.map(booking => schedule.blockers(booking))
   var survey = Survey.new(puzzle, answer, schedule.studies.size, ruled_out_by)
-  left_out: List<StudyId> = if is_certain { survey.narrow(limit) } else { [] }
+  narrowed = if is_certain { survey.narrow(limit) } else { Narrowed {} }
   lists_every_blocker = survey.complete(limit)
 
   var blocked_by = List<Blocker>()
@@ -67,9 +67,10 @@ pub fn explain(
     reason: if is_certain { :blocked } else { :undecided },
     blocked_by,
     lists_every_blocker,
-    would_fit_without: left_out.map(
+    would_fit_without: narrowed.left_out.map(
       id => checked_name(schedule, id, proposal, survey.example(id, candidates))
     ),
+    each_must_give_way: narrowed.is_exact,
   }
 }
 

@@ -65,6 +65,10 @@ fn refusal_lines(refusal: RefusalEntry) -> List<Text> {
     lines.push("  would fit without {refusal.would_fit_without.join(" and ")}")
   }
 
+  if not refusal.each_must_give_way {
+    lines.push("  a higher search limit might find that one of those can stay")
+  }
+
   lines
 }
 

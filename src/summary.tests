@@ -19,7 +19,7 @@ test "what a search left open is said" {
     blocked_by: [blocker],
     lists_every_blocker: false,
     would_fit_without: ["a"],
-    each_must_give_way: true,
+    each_must_give_way: false,
   }
 
   unexplained = RefusalEntry {
@@ -40,6 +40,7 @@ test "what a search left open is said" {
         blocked by a at p0, p1, p2, p3, p4, p5, p6, p7 and 2 more
         a higher search limit might find more that's in its way
         would fit without a
+        a higher search limit might find that one of those can stay
       REFUSED c: it doesn't fit, and the search reached its limit before finding why
         a higher search limit might find more that's in its way
       1 granted, 2 not granted
