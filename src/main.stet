@@ -3,17 +3,15 @@
 import cli
 import io
 import json
+import plots
 import system
-import ./plots
-import ./request
-import ./search
 import ./summary
 
 // Grants forest plots to the proposals in FILE, which is JSON. For standard input, write -.
 data Options {
   file: cli.FileOrDash,
   json: Bool,                                                  // print the report as JSON
-  search_limit: search.WorkLimit = search.default_work_limit,  // how much work one search may waste
+  search_limit: plots.WorkLimit = plots.default_work_limit,  // how much work one search may waste
 }
 
 Options is cli.Cli { file as "FILE", search_limit as "--search-limit N" }
@@ -31,7 +29,7 @@ fn main() -> u8 {
   report = plots.decide(plots.parse(text), options.search_limit) catch e {
     return match e {
       json.Error(problem) => io.report(invalid_request, "plots: {problem}")
-      request.Invalid(problem) =>
+      plots.Invalid(problem) =>
         io.report(invalid_request, "plots: {system.unquoted_line(problem.text())}")
     }
   }

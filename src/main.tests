@@ -1,6 +1,5 @@
 // These tests run the real main on a simulated machine.
 import server/scenarios { CommandResult, run_command }
-import ./report { Report }
 
 const creek: [u8] = embed "../examples/creek.json"
 
@@ -35,7 +34,7 @@ test "--json prints the library's report" with scenarios {
   with_tool(() => {
     result = run_command("creek.json --json")
     expect result.exit_code == 0
-    expect json.decode_strict<Report>(result.stdout) == plots.decide(plots.parse(creek))
+    expect json.decode_strict<plots.Report>(result.stdout) == plots.decide(plots.parse(creek))
   })
 }
 
@@ -65,7 +64,7 @@ test "each kind of trouble has its exit code" with scenarios {
 
 test "a refusal that's certain but unexplained isn't undecided" with scenarios {
   var asked = plots.parse(creek)
-  asked.experiments.push(request.ExperimentEntry {
+  asked.experiments.push(plots.ExperimentEntry {
     name: "frogs",
     years: asked.proposals[3].years,
     controls: ["C1"],
