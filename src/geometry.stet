@@ -12,7 +12,7 @@ pub data Rectangle { west: Coordinate, south: Coordinate, east: Coordinate, nort
 Rectangle is Json
 
 // Whether the two share some ground. Sharing just an edge doesn't count.
-pub fn Rectangle.overlaps(self, other: Rectangle) -> Bool {
+internal fn Rectangle.overlaps(self, other: Rectangle) -> Bool {
   @west < other.east and other.west < @east and @south < other.north and other.south < @north
 }
 
@@ -22,13 +22,13 @@ fn gap(low: Coordinate, high: Coordinate, other_low: Coordinate, other_high: Coo
 }
 
 // The square of the distance between the nearest edges of the two.
-pub fn Rectangle.squared_distance(self, other: Rectangle) -> Int {
+internal fn Rectangle.squared_distance(self, other: Rectangle) -> Int {
   across = gap(@west, @east, other.west, other.east)
   along = gap(@south, @north, other.south, other.north)
   across * across + along * along
 }
 
-pub fn Rectangle.is_within(self, distance: Meters, other: Rectangle) -> Bool {
+internal fn Rectangle.is_within(self, distance: Meters, other: Rectangle) -> Bool {
   @squared_distance(other) <= distance * distance
 }
 
@@ -41,7 +41,7 @@ pub spec fn are_near(a: Rectangle, in_a: Point, b: Rectangle, in_b: Point, dista
   a.has(in_a) and b.has(in_b) and across * across + along * along <= distance * distance
 }
 
-pub spec fn Rectangle.has(self, point: Point) -> Bool {
+internal spec fn Rectangle.has(self, point: Point) -> Bool {
   @west <= point.x <= @east and @south <= point.y <= @north
 }
 

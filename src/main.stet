@@ -10,7 +10,7 @@ import ./summary
 // Grants forest plots to the proposals in FILE, which is JSON. For standard input, write -.
 data Options {
   file: cli.FileOrDash,
-  json: Bool,                                                  // print the report as JSON
+  json: Bool,                                                // print the report as JSON
   search_limit: plots.WorkLimit = plots.default_work_limit,  // how much work one search may waste
 }
 

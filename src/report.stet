@@ -48,7 +48,7 @@ pub data RefusalEntry {
 
 pub data BlockerEntry { study: Text, plots: List<Text> }
 
-pub fn Report.new(
+internal fn Report.new(
   forest: Forest,
   decisions: [Decision],
   take existing_clashes: List<(Text, Text)>,
@@ -139,7 +139,7 @@ fn refusal_entry(forest: Forest, proposal: Proposal, refusal: Refusal) -> Refusa
 
 // The rest says that a report has each decision, with the right names, and nothing else.
 
-pub spec fn Report.tells(self, forest: Forest, decisions: [Decision]) -> Bool {
+internal spec fn Report.tells(self, forest: Forest, decisions: [Decision]) -> Bool {
   granted = decisions.filter(decision => decision.verdict is :granted(_))
   refused = decisions.filter(decision => decision.verdict is :refused(_))
   @grants.size == granted.size
@@ -153,7 +153,7 @@ pub spec fn Report.tells(self, forest: Forest, decisions: [Decision]) -> Bool {
     }
 }
 
-pub spec fn GrantEntry.tells(self, forest: Forest, proposal: Proposal, grant: Grant) -> Bool {
+internal spec fn GrantEntry.tells(self, forest: Forest, proposal: Proposal, grant: Grant) -> Bool {
   bookings = grant.study.bookings
   @study == proposal.name
     and (every booking in bookings {
@@ -165,7 +165,7 @@ pub spec fn GrantEntry.tells(self, forest: Forest, proposal: Proposal, grant: Gr
     and @is_least_disturbing == grant.is_best
 }
 
-pub spec fn PlotSet.is_set(
+internal spec fn PlotSet.is_set(
   self,
   at: Int,
   forest: Forest,
@@ -178,7 +178,7 @@ pub spec fn PlotSet.is_set(
     and @lists(forest, bookings[at * size..at * size + size])
 }
 
-pub spec fn PlotSet.lists(self, forest: Forest, bookings: [Booking]) -> Bool {
+internal spec fn PlotSet.lists(self, forest: Forest, bookings: [Booking]) -> Bool {
   are_booked(forest, @treated, @controls, bookings) and every booking in bookings {
     booking.is_in(forest)
       and forest.plots[booking.plot].habitat.soil == @soil
@@ -195,7 +195,12 @@ spec fn is_one_set(forest: Forest, bookings: [Booking], count: Int) -> Bool {
   }
 }
 
-pub spec fn RefusalEntry.tells(self, forest: Forest, proposal: Proposal, refusal: Refusal) -> Bool {
+internal spec fn RefusalEntry.tells(
+  self,
+  forest: Forest,
+  proposal: Proposal,
+  refusal: Refusal,
+) -> Bool {
   @study == proposal.name
     and @reason == refusal.reason
     and @lists_every_blocker == refusal.lists_every_blocker
@@ -205,7 +210,7 @@ pub spec fn RefusalEntry.tells(self, forest: Forest, proposal: Proposal, refusal
     and every at, blocker in refusal.blocked_by { @blocked_by[at].tells(forest, blocker) }
 }
 
-pub spec fn BlockerEntry.tells(self, forest: Forest, blocker: Blocker) -> Bool {
+internal spec fn BlockerEntry.tells(self, forest: Forest, blocker: Blocker) -> Bool {
   @study == blocker.study and @plots.size == blocker.plots.size and every at, id in blocker.plots {
     id < forest.plots.size and forest.plots[id].name == @plots[at]
   }

@@ -81,7 +81,7 @@ Invalid is Shown {
 
 pub data Resolved { forest: Forest, experiments: List<Study>, proposals: List<Proposal> }
 
-pub fn Request.resolve(self) -> Resolved {
+internal fn Request.resolve(self) -> Resolved {
   claim if succeeds { @is_read_as(result) }
 
   plot_ids = Index.new(:plot, @plots.map(plot => plot.name))
@@ -213,7 +213,7 @@ fn ProposalEntry.resolve(self, treatment_ids: Index) -> Proposal {
 
 // The rest says that the numbered form has all that the manager gave, and nothing else.
 
-pub spec fn Request.is_read_as(self, resolved: Resolved) -> Bool {
+internal spec fn Request.is_read_as(self, resolved: Resolved) -> Bool {
   forest = resolved.forest
   @describes(forest)
     and are_distinct(@experiments.map(study => study.name) + @proposals.map(study => study.name))
@@ -224,7 +224,7 @@ pub spec fn Request.is_read_as(self, resolved: Resolved) -> Bool {
 }
 
 // The forest has the request's plots and treatments, and a name means only one of them.
-pub spec fn Request.describes(self, forest: Forest) -> Bool {
+internal spec fn Request.describes(self, forest: Forest) -> Bool {
   are_distinct(@plots.map(plot => plot.name))
     and are_distinct(@treatments.map(treatment => treatment.name))
     and are_apart(@plots)
@@ -246,7 +246,7 @@ pub spec fn are_apart(plots: [PlotEntry]) -> Bool {
   }
 }
 
-pub spec fn PlotEntry.is_read_as(self, entries: [PlotEntry], plot: Plot) -> Bool {
+internal spec fn PlotEntry.is_read_as(self, entries: [PlotEntry], plot: Plot) -> Bool {
   plot.name == @name
     and plot.bounds == @bounds
     and plot.habitat.soil == @soil
@@ -257,14 +257,14 @@ pub spec fn PlotEntry.is_read_as(self, entries: [PlotEntry], plot: Plot) -> Bool
     and every at, id in plot.drains_to { id < entries.size and entries[id].name == @drains_to[at] }
 }
 
-pub spec fn TreatmentEntry.is_read_as(self, treatment: Treatment) -> Bool {
+internal spec fn TreatmentEntry.is_read_as(self, treatment: Treatment) -> Bool {
   treatment.name == @name
     and treatment.buffer_m == @buffer_m
     and treatment.downhill_m == @downhill_m
     and treatment.recovery_years == @recovery_years
 }
 
-pub spec fn ExperimentEntry.is_read_as(self, forest: Forest, study: Study) -> Bool {
+internal spec fn ExperimentEntry.is_read_as(self, forest: Forest, study: Study) -> Bool {
   study.name == @name
     and are_booked(forest, @treated, @controls, study.bookings)
     and every booking in study.bookings {
@@ -311,7 +311,7 @@ pub spec fn has_just_recovered(
     })
 }
 
-pub spec fn ProposalEntry.is_read_as(self, forest: Forest, proposal: Proposal) -> Bool {
+internal spec fn ProposalEntry.is_read_as(self, forest: Forest, proposal: Proposal) -> Bool {
   proposal.name == @name
     and proposal.priority == @priority
     and proposal.years == @years

@@ -1,6 +1,6 @@
 // The steps behind the claim that `decide` answers each proposal.
 
-part of plots
+part of pipeline
 
 proof fn each_proposal_is_answered(
   request: Request,

@@ -1,8 +1,7 @@
-// The library's entry point: grants forest plots to competing studies. It uses no ports.
+// Takes a request through the rules to its report, and says what's promised of the whole way.
 
-part proofs/plots
+part proofs/pipeline
 
-import json
 import ./allocation { Decision, allocate, existing_clashes }
 import ./forest { Forest }
 import ./harm { does_no_harm, sound_decisions_do_no_harm }
@@ -10,12 +9,7 @@ import ./report { Report }
 import ./request { ProposalEntry, Request, Resolved }
 import ./search { WorkLimit }
 
-// Fails with a `json.Error`. An unknown field is an error too, since a misspelled `drains_to` or
-// `controls` would otherwise leave plots unprotected.
-pub fn parse(text: [u8]) -> Request { json.decode_strict<Request>(text) }
-
-// Decides every proposal. Fails with a `request.Invalid` if the request is inconsistent.
-pub fn decide(request: Request, limit: WorkLimit = search.default_work_limit) -> Report {
+pub fn decide(request: Request, limit: WorkLimit) -> Report {
   // All that `allocate` claims is about this request, and about this report.
   claim if succeeds {
     if request.resolve() returns resolved {

@@ -1,10 +1,6 @@
-import ./geometry { Rectangle }
-import ./report { BlockerEntry, GrantEntry, PlotSet, RefusalEntry }
-import ./request { ExperimentEntry, PlotEntry, ProposalEntry, TreatedPlot, TreatmentEntry }
-import ./studies { Years }
-import ./summary
+import ./src/summary
 
-const creek: [u8] = embed "../examples/creek.json"
+const creek: [u8] = embed "examples/creek.json"
 
 test "a grant names its plots, and a refusal its blockers" {
   report = decide(parse(creek))
