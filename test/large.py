@@ -117,26 +117,25 @@ def check(experiments, proposals):
     return report
 
 
-crowded = check(
-    {
-        f"experiment {n}": {
-            "years": years_from(2000, 27),
-            "treated": [{"plot": plot, "treatment": "burn"} for plot in rng.sample(list(plots), 3)],
-            "controls": rng.sample(list(plots), 3),
-        }
-        for n in range(25)
-    },
-    {
-        f"proposal {n}": {
-            "priority": rng.randint(1, 10),
-            "years": years_from(2027, 10),
-            "sets": rng.randint(2, 8),
-            "treatments": rng.sample(list(treatments), rng.choice([1, 1, 1, 2, 3])),
-            "trees": rng.choice([[], ["oak"], ["pine"]]),
-        }
-        for n in range(150)
-    },
-)
+experiments = {
+    f"experiment {n}": {
+        "years": years_from(2000, 27),
+        "treated": [{"plot": plot, "treatment": "burn"} for plot in rng.sample(list(plots), 3)],
+        "controls": rng.sample(list(plots), 3),
+    }
+    for n in range(25)
+}
+proposals = {
+    f"proposal {n}": {
+        "priority": rng.randint(1, 10),
+        "years": years_from(2027, 10),
+        "sets": rng.randint(2, 8),
+        "treatments": rng.sample(list(treatments), rng.choice([1, 1, 1, 2, 3])),
+        "trees": rng.choice([[], ["oak"], ["pine"]]),
+    }
+    for n in range(150)
+}
+crowded = check(experiments, proposals)
 assert len(crowded["grants"]) >= 40 and len(crowded["refusals"]) >= 40
 for refusal in crowded["refusals"]:
     assert refusal["reason"] == "blocked" and refusal["lists_every_blocker"]
@@ -146,3 +145,17 @@ for refusal in crowded["refusals"]:
 # One study that takes two fifths of the forest.
 huge = check({}, {"huge": {"priority": 1, "years": years_from(2027, 1), "sets": 500, "treatments": ["burn"]}})
 assert len(huge["grants"]) == 1
+
+
+def timed(experiments, proposals):
+    """Returns the report, and the processor time that it took."""
+    before = os.times().children_user
+    report = run(experiments, proposals)
+    return report, os.times().children_user - before
+
+
+# A treatment that reaches far costs little to the proposals that it has nothing to do with.
+_, usual_time = timed(experiments, proposals)
+treatments["spray"] = {"buffer_m": 3000, "downhill_m": 0, "recovery_years": 1}
+report, seconds = timed(experiments, proposals)
+assert report == crowded and seconds < 3 * usual_time
