@@ -157,5 +157,14 @@ def timed(experiments, proposals):
 # A treatment that reaches far costs little to the proposals that it has nothing to do with.
 _, usual_time = timed(experiments, proposals)
 treatments["spray"] = {"buffer_m": 3000, "downhill_m": 0, "recovery_years": 1}
-report, seconds = timed(experiments, proposals)
-assert report == crowded and seconds < 3 * usual_time
+sprayed = {"years": years_from(1990, 1), "treated": [{"plot": "0-0", "treatment": "spray"}]}
+spraying = {"priority": 11, "years": years_from(2100, 1), "sets": 1, "treatments": ["spray"]}
+for user, more_experiments, more_proposals in [
+    ("nobody", {}, {}),
+    ("an experiment", {"sprayed": sprayed}, {}),
+    ("a proposal", {}, {"spraying": spraying}),
+]:
+    report, seconds = timed(experiments | more_experiments, proposals | more_proposals)
+    assert seconds < 3 * usual_time, f"{seconds:.0f} s when {user} sprays, and {usual_time:.0f} s without"
+    assert len(report["grants"]) == len(crowded["grants"]) + len(more_proposals)
+    assert report == crowded or user != "nobody"
