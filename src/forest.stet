@@ -82,6 +82,9 @@ pub fn Forest.new(take plots: List<Plot>, take treatments: List<Treatment>) -> F
 // for a plot that shares an edge. Downhill reach is measured in a straight line, which is never
 // longer than the water's real path.
 pub fn Forest.reaches(self, treatment: TreatmentId, source: PlotId, target: PlotId) -> Bool {
+  require treatment < @treatments.size, source < @plots.size, target < @plots.size
+  claim never panics
+
   buffer = @treatments[treatment].buffer_m
   downhill = @treatments[treatment].downhill_m
   from = @plots[source].bounds
@@ -91,39 +94,42 @@ pub fn Forest.reaches(self, treatment: TreatmentId, source: PlotId, target: Plot
     or (downhill > 0 and @downhill[source].has(target) and from.is_within(downhill, to))
 }
 
-// Whether some treatment on either plot could matter to the other. A plot is linked to itself.
-pub fn Forest.are_linked(self, a: PlotId, b: PlotId) -> Bool {
-  require a < @plots.size, b < @plots.size
+// Whether a treatment on either plot would reach the other. A plot is linked to itself.
+pub fn Forest.are_linked(self, treatment: TreatmentId, a: PlotId, b: PlotId) -> Bool {
+  require treatment < @treatments.size, a < @plots.size, b < @plots.size
   claim never panics
-  claim result
-    == (a == b or any id in 0..@treatments.size { @reaches(id, a, b) or @reaches(id, b, a) })
 
-  for id in 0..@treatments.size {
-    if @reaches(id, a, b) or @reaches(id, b, a) { return true }
-  }
-
-  a == b
+  @reaches(treatment, a, b) or @reaches(treatment, b, a)
 }
 
-pub fn Forest.linked_plots(self, plot: PlotId) -> List<PlotId> {
+pub fn Forest.linked_plots(self, treatment: TreatmentId, plot: PlotId) -> List<PlotId> {
+  require treatment < @treatments.size, plot < @plots.size
   claim every other in 0..@plots.size {
-    if @are_linked(plot, other) { result.has(other) }
+    if @are_linked(treatment, plot, other) { result.has(other) }
   }
 
   claim every other in result { other < @plots.size }
-  claim if plot < @plots.size { result == @links_of(plot) }
+  claim result == @links_of(treatment, plot)
 
+  // Most plots are too far away for either kind of reach, which is much quicker to test.
+  farthest = max(@treatments[treatment].buffer_m, @treatments[treatment].downhill_m)
+  bounds = @plots[plot].bounds
   var linked = List<PlotId>()
   for other in 0..@plots.size {
-    if @are_linked(plot, other) { linked.push(other) }
+    if bounds.is_within(farthest, @plots[other].bounds) and @are_linked(treatment, plot, other) {
+      linked.push(other)
+    }
   }
 
   linked
 }
 
-pub spec fn Forest.links_of(self, plot: Int) -> [Int] {
+pub spec fn Forest.links_of(self, treatment: Int, plot: Int) -> [Int] {
   range_list(0, @plots.size).filter(
-    other => 0 <= plot < @plots.size and 0 <= other < @plots.size and @are_linked(plot, other)
+    other => 0 <= treatment < @treatments.size
+      and 0 <= plot < @plots.size
+      and 0 <= other < @plots.size
+      and @are_linked(treatment, plot, other)
   )
 }
 

@@ -33,10 +33,11 @@ pub fn Puzzle.new(schedule: Schedule, proposal: Proposal, candidates: [Booking])
   var on_plot = List.filled(forest.plots.size, List<ChoiceId>())
   for id, booking in candidates { on_plot[booking.plot].push(id) }
 
+  linked = List.filled_by(forest.plots.size, plot => linked_by(schedule, proposal, plot))
   var habitats = Map<Habitat, Size>(), choices = List<Choice>()
   for id, booking in candidates {
     var rivals = List<ChoiceId>()
-    for near in schedule.linked[booking.plot] {
+    for near in linked[booking.plot] {
       for other in on_plot[near] {
         if other != id and interfere(forest, booking, candidates[other]) { rivals.push(other) }
       }
@@ -61,6 +62,15 @@ pub fn Puzzle.new(schedule: Schedule, proposal: Proposal, candidates: [Booking])
     treated_per_set: proposal.treatments.size,
     controls_per_set: proposal.controls_per_set,
   }
+}
+
+// The plots that any of the proposal's treatments links to this one, each once.
+fn linked_by(schedule: Schedule, proposal: Proposal, plot: PlotId) -> List<PlotId> {
+  var plots = List<PlotId>()
+  for treatment in proposal.treatments { plots.extend(schedule.linked[treatment][plot]) }
+  plots.sort()
+  plots.dedup()
+  plots
 }
 
 fn role_of(booking: Booking, proposal: Proposal) -> Size {

@@ -11,14 +11,20 @@ pub data Holding { study: StudyId, booking: Booking }
 pub type Schedule {
   pub readonly forest: Forest,
   pub readonly studies: List<Study>,
-  // These two have an entry for each plot.
-  pub readonly linked: List<List<PlotId>>,
+  // By treatment and then by plot, so that one that reaches far slows only those who use it.
+  pub readonly linked: List<List<List<PlotId>>>,
+  // For each plot, the holdings that are on it, and those whose treatment links them to it.
   pub readonly holdings: List<List<Holding>>,
+  pub readonly exposures: List<List<Holding>>,
 }
-  claim @linked.size == @forest.plots.size and @holdings.size == @forest.plots.size
-  claim every plot in 0..@linked.size {
-    every other in 0..@linked.size {
-      if @forest.are_linked(plot, other) { @linked[plot].has(other) }
+  claim @holdings.size == @forest.plots.size and @exposures.size == @forest.plots.size
+  claim @linked.size == @forest.treatments.size
+  claim every treatment in 0..@linked.size {
+    @linked[treatment].size == @holdings.size and every plot in 0..@holdings.size {
+      @linked[treatment][plot] == @forest.links_of(treatment, plot)
+        and every other in 0..@holdings.size {
+          if @forest.are_linked(treatment, plot, other) { @linked[treatment][plot].has(other) }
+        }
     }
   }
   claim every study, held in @studies {
@@ -31,7 +37,21 @@ pub type Schedule {
       holding.study < @studies.size and @studies[holding.study].bookings.has(holding.booking)
     }
   }
-  claim every plot in 0..@linked.size { @linked[plot] == @forest.links_of(plot) }
+  claim every study, held in @studies {
+    every booking in held.bookings {
+      every plot in 0..@exposures.size {
+        if exposes(@forest, booking, plot) { @exposures[plot].has(Holding { study, booking }) }
+      }
+    }
+  }
+  claim every on_plot in @exposures {
+    every holding in on_plot {
+      holding.study < @studies.size and @studies[holding.study].bookings.has(holding.booking)
+    }
+  }
+  claim every plot in 0..@exposures.size {
+    @exposures[plot] == exposures_on(plot, @studies, @forest)
+  }
   claim every plot in 0..@holdings.size { @holdings[plot] == holdings_on(plot, @studies) }
 
 spec fn holdings_on(plot: Int, studies: [Study]) -> [Holding] {
@@ -44,6 +64,46 @@ spec fn holdings_of(study: StudyId, bookings: [Booking], plot: Int) -> [Holding]
   bookings.filter(booking => booking.plot == plot).map(booking => Holding { study, booking })
 }
 
+spec fn exposures_on(plot: Int, studies: [Study], forest: Forest) -> [Holding] {
+  last = studies.last() else return []
+  study = StudyId.of(studies.size - 1) else return []
+  exposures_on(plot, studies[..study], forest) + exposures_of(study, last.bookings, plot, forest)
+}
+
+spec fn exposures_of(study: StudyId, bookings: [Booking], plot: Int, forest: Forest) -> [Holding] {
+  bookings
+    .filter(booking => exposes(forest, booking, plot))
+    .map(booking => Holding { study, booking })
+}
+
+spec fn exposes(forest: Forest, booking: Booking, plot: Int) -> Bool {
+  booking.is_in(forest)
+    and 0 <= plot < forest.plots.size
+    and booking.treatment is some(id)
+    and forest.are_linked(id, booking.plot, plot)
+}
+
+fn holdings_linked_to(
+  plot: PlotId,
+  study: StudyId,
+  bookings: [Booking],
+  forest: Forest,
+) -> List<Holding> {
+  proved require plot < forest.plots.size, every booking in bookings { booking.is_in(forest) }
+  claim result == exposures_of(study, bookings, plot, forest)
+
+  var found = List<Holding>()
+  for at, booking in bookings {
+    invariant found == exposures_of(study, bookings[..at], plot, forest)
+
+    if booking.treatment is some(id) and forest.are_linked(id, booking.plot, plot) {
+      found.push(Holding { study, booking })
+    }
+  }
+
+  found
+}
+
 // A schedule remembers nothing but its forest and its studies.
 pub proof fn studies_settle_the_rest(a: Schedule, b: Schedule) {
   claim if identical(a.forest, b.forest) and a.studies == b.studies { identical(a, b) }
@@ -52,9 +112,12 @@ pub proof fn studies_settle_the_rest(a: Schedule, b: Schedule) {
 pub fn Schedule.new(take forest: Forest) -> Schedule {
   claim identical(result.forest, forest) and result.studies.is_empty()
 
-  linked = List.filled_by(forest.plots.size, plot => forest.linked_plots(plot))
-  holdings = List.filled(forest.plots.size, List<Holding>())
-  Schedule { forest, studies: [], linked, holdings }
+  linked = List.filled_by(
+    forest.treatments.size,
+    treatment => List.filled_by(forest.plots.size, plot => forest.linked_plots(treatment, plot)),
+  )
+  empty = List.filled(forest.plots.size, List<Holding>())
+  Schedule { forest, studies: [], linked, holdings: empty, exposures: empty }
 }
 
 // Adds a study as it is, even if it clashes, as existing experiments may.
@@ -78,6 +141,10 @@ pub fn Schedule.add(edit self, take study: Study) {
     @holdings[booking.plot].push(Holding { study: @studies.size, booking })
   }
 
+  for plot in 0..@exposures.size {
+    @exposures[plot].append(holdings_linked_to(plot, @studies.size, study.bookings, @forest))
+  }
+
   @studies.push(study)
 }
 
@@ -96,28 +163,39 @@ pub fn Schedule.blockers(self, wanted: Booking) -> List<StudyId> {
   claim every id in result { id < @studies.size }
 
   var found = List<StudyId>()
-  for at, plot in @linked[wanted.plot] {
-    invariant every done in @linked[wanted.plot][..at] { @has_blockers_on(found, done, wanted) }
+  @add_blockers(edit found, @holdings[wanted.plot], wanted)
+  @add_blockers(edit found, @exposures[wanted.plot], wanted)
+  if wanted.treatment is some(treatment) {
+    near = @linked[treatment][wanted.plot]
+    for at, plot in near {
+      invariant every done in near[..at] {
+        done < @holdings.size and @has_blockers(found, @holdings[done], wanted)
+      }
 
-    @add_blockers_on(edit found, plot, wanted)
+      @add_blockers(edit found, @holdings[plot], wanted)
+    }
   }
 
   prove every id, study in @studies {
     every other in study.bookings { found.has(id) or are_compatible(@forest, wanted, other) }
   } by {
-    only_linked_plots_clash(@forest, wanted, other)
+    a_clash_needs_contact(@forest, wanted, other)
   }
 
   found
 }
 
-fn Schedule.add_blockers_on(self, edit found: List<StudyId>, plot: PlotId, wanted: Booking) {
+fn Schedule.add_blockers(self, edit found: List<StudyId>, holdings: [Holding], wanted: Booking) {
   proved require wanted.is_in(@forest)
+  proved require every holding in holdings {
+    holding.study < @studies.size and @studies[holding.study].bookings.has(holding.booking)
+  }
+
   claim every id in old found { found.has(id) }
   claim every id in found { (old found).has(id) or @is_blocker(id, wanted) }
-  claim @has_blockers_on(found, plot, wanted)
+  claim @has_blockers(found, holdings, wanted)
 
-  for holding in @holdings[plot] {
+  for holding in holdings {
     if clash(@forest, wanted, holding.booking) { found.push_unique(holding.study) }
   }
 }
@@ -130,13 +208,21 @@ spec fn Schedule.is_blocker(self, id: StudyId, wanted: Booking) -> Bool {
   id < @studies.size and not leaves_alone(@forest, wanted, @studies[id])
 }
 
-spec fn Schedule.has_blockers_on(self, found: [StudyId], plot: PlotId, wanted: Booking) -> Bool {
-  plot < @holdings.size and every holding in @holdings[plot] {
+spec fn Schedule.has_blockers(
+  self,
+  found: [StudyId],
+  holdings: [Holding],
+  wanted: Booking,
+) -> Bool {
+  every holding in holdings {
     found.has(holding.study) or are_compatible(@forest, wanted, holding.booking)
   }
 }
 
-proof fn only_linked_plots_clash(forest: Forest, a: Booking, b: Booking) {
+proof fn a_clash_needs_contact(forest: Forest, a: Booking, b: Booking) {
   require a.is_in(forest), b.is_in(forest)
-  claim forest.are_linked(a.plot, b.plot) or are_compatible(forest, a, b)
+  claim a.plot == b.plot
+    or exposes(forest, a, b.plot)
+    or exposes(forest, b, a.plot)
+    or are_compatible(forest, a, b)
 }
