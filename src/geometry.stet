@@ -13,7 +13,18 @@ Rectangle is Json
 
 // Whether the two share some ground. Sharing just an edge doesn't count.
 internal fn Rectangle.overlaps(self, other: Rectangle) -> Bool {
+  claim every x: Int {
+    every y: Int {
+      if @has_square(x, y) and other.has_square(x, y) { result }
+    }
+  }
+
   @west < other.east and other.west < @east and @south < other.north and other.south < @north
+}
+
+// Whether it has the square meter that lies northeast of this point.
+spec fn Rectangle.has_square(self, x: Int, y: Int) -> Bool {
+  @west <= x < @east and @south <= y < @north
 }
 
 // The space between two ranges on one axis.
