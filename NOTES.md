@@ -4,12 +4,13 @@
 SPEC.md is a short brief. These are the readings that were chosen, for the owner to confirm.
 - **How long is a study's "required recovery period"?** It's taken to be the longest recovery time among the study's own treatments. All of its plots, comparison plots too, stay protected until that has passed.
 - **Does a treatment still reach its neighbors after its study ends?** Yes, until its own recovery time has passed. That's how it rules out later work.
-- **May a comparison plot have been disturbed in the past?** Yes. "Untouched" is taken to mean that no treatment reaches it while it's protected. Plots in a set needn't have the same history.
+- **May a comparison plot have been disturbed in the past?** Yes. "Untouched" is taken to mean that no treatment reaches it while it's protected. Plots in a set needn't have the same history. In fact disturbed plots are preferred for comparison too, and a lower priority may treat a study's comparison plot if that recovers before the study begins. The alternative is to compare only with ground that's never been treated, which would refuse more proposals.
 - **May two studies share a comparison plot?** No. A plot belongs to one study at a time.
 - **What if existing experiments already spoil each other?** They can't be moved, so the clash is reported and the proposals are decided as usual.
 - **When is a study "blocking" a proposal?** When it clashes with some whole grant that the proposal could have had in an empty forest. Its absence alone needn't make room. An undecided proposal is told of such studies too, though it might fit beside them.
 - **What if the search can't tell whether a study is in the way?** It isn't named, and the refusal says that its list may be short. That's the one exception to the first half of rule 7. If the proposal surely doesn't fit, the command still exits with 0.
-- **What if the search can't tell whether a proposal fits?** It's reported as undecided, and lower priorities are still decided, so they may take ground that it could have used. That's the one exception to rule 6. The command exits with 3, so that the manager can run it again with a higher limit.
+- **What if the search can't tell whether a proposal fits?** It's reported as undecided, and lower priorities are still decided, so they may take ground that it could have used. That's the one exception to rule 6. The command exits with 3, so that the manager can run it again with a higher limit. The alternative is to stop there, and leave every lower priority undecided too.
+- **Should a likely slip in a request be refused?** An experiment with no plots is accepted and protects nothing, and a proposal may list a soil, trees or drainage that no plot has. An experiment whose treatment reaches its own comparison plot isn't reported. Each could be an error or a warning.
 
 ## Rules that must always hold
 1. No treatment's buffer or downhill reach touches another study's plot during that study or its recovery period.
