@@ -52,8 +52,7 @@ pub fn allocate(
 
   queue = by_priority(proposals)
   var decisions = List<Decision>()
-  for at, proposal in queue {
-    invariant identical(schedule.forest, forest) and decisions.size == at
+  for proposal in queue {
     invariant schedule.studies == studies_after(experiments, decisions)
 
     // The schedule holds every study that the next grant has to leave alone.

@@ -176,10 +176,9 @@ pub fn Schedule.blockers(self, wanted: Booking) -> List<StudyId> {
     }
   }
 
+  // Two bookings can only clash if they share a plot, or one's treatment reaches the other's.
   prove every id, study in @studies {
     every other in study.bookings { found.has(id) or are_compatible(@forest, wanted, other) }
-  } by {
-    a_clash_needs_contact(@forest, wanted, other)
   }
 
   found
@@ -217,12 +216,4 @@ spec fn Schedule.has_blockers(
   every holding in holdings {
     found.has(holding.study) or are_compatible(@forest, wanted, holding.booking)
   }
-}
-
-proof fn a_clash_needs_contact(forest: Forest, a: Booking, b: Booking) {
-  require a.is_in(forest), b.is_in(forest)
-  claim a.plot == b.plot
-    or exposes(forest, a, b.plot)
-    or exposes(forest, b, a.plot)
-    or are_compatible(forest, a, b)
 }

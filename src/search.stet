@@ -18,7 +18,8 @@ pub type Outcome =
   | impossible
   | gave_up
 
-// Looks for any answer that uses none of the choices in `without`.
+// Looks for any answer that uses none of the choices in `without`. It has several ways to look, so
+// it may waste a few times its limit before it gives up.
 pub fn fit(puzzle: Puzzle, limit: WorkLimit, without: [ChoiceId] = []) -> Outcome {
   var search = Search.new(puzzle)
   for id in without { search.close(id) }
