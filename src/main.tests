@@ -82,3 +82,94 @@ test "a refusal that's certain but unexplained isn't undecided" with scenarios {
       == CommandResult { stdout: "{expected}\n" }
   })
 }
+
+// Plots P1, P2 and so on are 100 m squares, 10 m apart. Only `burn` reaches the next one.
+fn request_for_row(soils: [Str]) -> plots.Request {
+  plots.Request {
+    plots: List.filled_by(soils.size, at => plots.PlotEntry {
+      name: "P{at + 1}",
+      bounds: plots.Rectangle { west: at * 110, south: 0, east: at * 110 + 100, north: 100 },
+      soil: soils[at],
+      trees: "oak",
+      drainage: "dry",
+    }),
+    treatments: [
+      plots.TreatmentEntry { name: "burn", buffer_m: 10, downhill_m: 0, recovery_years: 5 },
+      plots.TreatmentEntry { name: "thin", buffer_m: 0, downhill_m: 0, recovery_years: 2 },
+    ],
+  }
+}
+
+fn years(first: Int, last: Int) -> plots.Years { plots.Years { first, last } }
+
+// "fire" fits, but a search with no work to spare can't tell, and "gaps" takes a plot that it
+// needs.
+fn fire_and_gaps() -> plots.Request {
+  fire = plots.ProposalEntry {
+    name: "fire",
+    priority: 1,
+    years: years(2027, 2029),
+    sets: 2,
+    treatments: ["burn"],
+  }
+
+  gaps = plots.ProposalEntry { ..fire, name: "gaps", priority: 2, sets: 1, treatments: ["thin"] }
+  plots.Request {
+    ..request_for_row(["clay", "clay", "loam", "clay", "loam", "loam"]),
+    proposals: [fire, gaps],
+  }
+}
+
+test "a grant that's decided after an undecided proposal is provisional" with scenarios {
+  expected = """
+    PROVISIONAL gaps, 2027-2029, protected until the end of 2031
+      set 1 (clay, oak, dry): thin P1; compare with P2
+      treats 1 undisturbed plot
+      waits on fire
+    UNDECIDED fire: the search reached its limit, so it holds no plots
+      a higher search limit might find more that's in its way
+    0 granted, 1 provisional, 1 not granted
+    """
+
+  with_tool(() => {
+    expect run_command("- --search-limit 0", input: json.encode(fire_and_gaps()))
+      == CommandResult { exit_code: 3, stdout: "{expected}\n" }
+  })
+}
+
+test "it waits on each that came before it, whatever their years" with scenarios {
+  var asked = fire_and_gaps()
+  fire = asked.proposals[0]
+  gaps = asked.proposals[1]
+  asked.proposals = [
+    plots.ProposalEntry { ..gaps, name: "late gaps", priority: 4, years: years(2050, 2051) },
+    plots.ProposalEntry { ..fire, name: "early fire", priority: 3, years: years(2015, 2016) },
+    plots.ProposalEntry { ..gaps, name: "first gaps", priority: 1, years: years(2070, 2071) },
+    fire,
+    gaps,
+  ]
+
+  expected = """
+    GRANTED first gaps, 2070-2071, protected until the end of 2073
+      set 1 (clay, oak, dry): thin P1; compare with P2
+      treats 1 undisturbed plot
+    PROVISIONAL gaps, 2027-2029, protected until the end of 2031
+      set 1 (clay, oak, dry): thin P1; compare with P2
+      treats 1 undisturbed plot
+      waits on fire
+    PROVISIONAL late gaps, 2050-2051, protected until the end of 2053
+      set 1 (clay, oak, dry): thin P1; compare with P2
+      treats only ground that's already disturbed
+      waits on fire and early fire
+    UNDECIDED fire: the search reached its limit, so it holds no plots
+      a higher search limit might find more that's in its way
+    UNDECIDED early fire: the search reached its limit, so it holds no plots
+      a higher search limit might find more that's in its way
+    1 granted, 2 provisional, 2 not granted
+    """
+
+  with_tool(() => {
+    expect run_command("- --search-limit 0", input: json.encode(asked))
+      == CommandResult { exit_code: 3, stdout: "{expected}\n" }
+  })
+}
