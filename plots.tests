@@ -20,6 +20,7 @@ test "a grant names its plots, and a refusal its blockers" {
     ],
     undisturbed_plots_treated: 0,
     is_least_disturbing: true,
+    waits_on: [],
   }
 
   expect report.refusals == [

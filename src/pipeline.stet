@@ -16,7 +16,9 @@ pub fn decide(request: Request, limit: WorkLimit) -> Report {
       if allocate(
         resolved.forest, resolved.experiments, resolved.proposals, limit,
       ) returns decisions {
-        request.is_read_as(resolved) and result.tells(resolved.forest, decisions)
+        request.is_read_as(resolved)
+          and result.tells(resolved.forest, decisions)
+          and result.tells_who_waits(decisions)
       }
     }
   }
@@ -30,6 +32,9 @@ pub fn decide(request: Request, limit: WorkLimit) -> Report {
 
   // Every proposal is answered, and one that's granted gets all of its sets.
   claim if succeeds { answers_each(result, request) }
+
+  // No grant looks firm while a proposal with a better right to the ground is undecided.
+  claim if succeeds { waits_on_the_undecided(result, request) }
 
   resolved = request.resolve()
   decisions = allocate(resolved.forest, resolved.experiments, resolved.proposals, limit)
@@ -48,5 +53,26 @@ spec fn answers_each(report: Report, request: Request) -> Bool {
 spec fn answers(report: Report, entry: ProposalEntry) -> Bool {
   (any refusal in report.refusals { refusal.study == entry.name }) or any grant in report.grants {
     grant.study == entry.name and grant.years == entry.years and grant.sets.size == entry.sets
+  }
+}
+
+spec fn waits_on_the_undecided(report: Report, request: Request) -> Bool {
+  every grant in report.grants {
+    every refusal in report.refusals {
+      if refusal.reason is :undecided and goes_before(request, refusal.study, grant.study) {
+        grant.waits_on.has(refusal.study)
+      }
+    }
+  }
+}
+
+// The first proposal has a higher priority than the second, or the same one and is listed earlier.
+spec fn goes_before(request: Request, first: Text, second: Text) -> Bool {
+  any a_at, a in request.proposals {
+    any b_at, b in request.proposals {
+      a.name == first
+        and b.name == second
+        and (a.priority < b.priority or (a.priority == b.priority and a_at < b_at))
+    }
   }
 }

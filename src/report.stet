@@ -25,6 +25,9 @@ pub data GrantEntry {
   undisturbed_plots_treated: Int,
   // False if the search gave up while a grant of less undisturbed ground was possible.
   is_least_disturbing: Bool,
+  // The proposals that were left undecided before this one. The grant is provisional if there are
+  // any.
+  waits_on: List<Text>,
 }
 
 pub data PlotSet {
@@ -60,6 +63,7 @@ internal fn Report.new(
   }
 
   claim result.tells(forest, decisions)
+  claim result.tells_who_waits(decisions)
   claim result.existing_clashes == old existing_clashes
 
   var report = Report { grants: [], refusals: [], existing_clashes }
@@ -92,6 +96,7 @@ fn grant_entry(forest: Forest, proposal: Proposal, grant: Grant) -> GrantEntry {
     sets,
     undisturbed_plots_treated: grant.undisturbed.treated,
     is_least_disturbing: grant.is_best,
+    waits_on: [],
   }
 }
 
@@ -151,6 +156,21 @@ internal spec fn Report.tells(self, forest: Forest, decisions: [Decision]) -> Bo
       decision.verdict is :refused(refusal)
         and @refusals[at].tells(forest, decision.proposal, refusal)
     }
+}
+
+// Each grant waits on just the proposals that were left undecided before its turn, in that order.
+internal spec fn Report.tells_who_waits(self, decisions: [Decision]) -> Bool {
+  every grant in @grants {
+    any turn, decision in decisions {
+      decision.proposal.name == grant.study and grant.waits_on == undecided_in(decisions[..turn])
+    }
+  }
+}
+
+internal spec fn undecided_in(decisions: [Decision]) -> [Text] {
+  decisions
+    .filter(decision => decision.verdict is :refused(Refusal { reason: :undecided, .. }))
+    .map(decision => decision.proposal.name)
 }
 
 internal spec fn GrantEntry.tells(self, forest: Forest, proposal: Proposal, grant: Grant) -> Bool {

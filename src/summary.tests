@@ -10,6 +10,7 @@ test "what a search left open is said" {
     sets: [],
     undisturbed_plots_treated: 2,
     is_least_disturbing: false,
+    waits_on: [],
   }
 
   blocker = BlockerEntry { study: "a", plots: List.filled_by(10, at => "p{at}") }
