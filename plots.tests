@@ -158,6 +158,29 @@ test "no study is blamed if the search can't tell whether the proposal could eve
     == [RefusalEntry { ..refusal, reason: :no_suitable_ground, lists_every_blocker: true }]
 }
 
+test "a refusal that's certain but unexplained leaves later grants firm" {
+  var request = request_for(List.filled_by(6, at => (at * 120, "dry")))
+  request.experiments = [watching("owls", "A")]
+  request.proposals = [asking("burn", sets: 3), ProposalEntry { ..asking("thin"), name: "next" }]
+  report = decide(request, 0)
+  expect report.refusals.map(refusal => refusal.reason) == [:unexplained]
+  expect report.grants.map(grant => grant.waits_on) == [[]]
+}
+
+test "a provisional grant holds its ground like any other" {
+  var request = request_for(List.filled_by(6, at => (at * 120, "dry")))
+  request.proposals = [
+    ProposalEntry { ..asking("burn", sets: 3), name: "first" },
+    ProposalEntry { ..asking("thin", sets: 3), name: "second" },
+    ProposalEntry { ..asking("thin"), name: "third" },
+  ]
+
+  report = decide(request, 0)
+  expect report.grants.map(grant => (grant.study, grant.waits_on)) == [("second", ["first"])]
+  expect report.refusals.map(refusal => refusal.reason) == [:undecided, :blocked]
+  expect report.refusals[1].would_fit_without == ["second"]
+}
+
 test "a study isn't named for ground on which no set could go" {
   var request = request_for([(0, "dry"), (500, "dry"), (5000, "dry"), (5110, "dry")])
   for edit plot in request.plots[2..] { plot.soil = "clay" }

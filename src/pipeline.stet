@@ -5,8 +5,10 @@ part proofs/pipeline
 import ./allocation { Decision, allocate, existing_clashes }
 import ./forest { Forest }
 import ./harm { does_no_harm, sound_decisions_do_no_harm }
-import ./report { Report }
-import ./request { ProposalEntry, Request, Resolved }
+import ./proposals { Proposal }
+import ./refusals { Refusal }
+import ./report { Report, undecided_in }
+import ./request { ProposalEntry, Request, Resolved, are_distinct }
 import ./search { WorkLimit }
 
 pub fn decide(request: Request, limit: WorkLimit) -> Report {
@@ -42,6 +44,7 @@ pub fn decide(request: Request, limit: WorkLimit) -> Report {
     Report.new(resolved.forest, decisions, existing_clashes(resolved.forest, resolved.experiments))
   proof sound_decisions_do_no_harm(request, resolved, decisions, report)
   proof each_proposal_is_answered(request, resolved, decisions, report)
+  proof later_grants_wait(request, resolved, decisions, report)
   report
 }
 

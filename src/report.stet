@@ -30,6 +30,8 @@ pub data GrantEntry {
   waits_on: List<Text>,
 }
 
+pub fn GrantEntry.is_provisional(self) -> Bool { not @waits_on.is_empty() }
+
 pub data PlotSet {
   soil: Text,
   trees: Text,
@@ -67,19 +69,26 @@ internal fn Report.new(
   claim result.existing_clashes == old existing_clashes
 
   var report = Report { grants: [], refusals: [], existing_clashes }
-  for decision in decisions {
+  var undecided = List<Text>()
+  for turn, decision in decisions {
+    invariant undecided == undecided_in(decisions[..turn])
+
+    proposal = decision.proposal
     match decision.verdict {
-      :granted(grant) => report.grants.push(grant_entry(forest, decision.proposal, grant))
-      :refused(refusal) => report.refusals.push(refusal_entry(forest, decision.proposal, refusal))
+      :granted(grant) => report.grants.push(grant_entry(forest, proposal, grant, undecided))
+      :refused(refusal) => {
+        report.refusals.push(refusal_entry(forest, proposal, refusal))
+        if refusal.reason is :undecided { undecided.push(proposal.name) }
+      }
     }
   }
 
   report
 }
 
-fn grant_entry(forest: Forest, proposal: Proposal, grant: Grant) -> GrantEntry {
+fn grant_entry(forest: Forest, proposal: Proposal, grant: Grant, waits_on: [Text]) -> GrantEntry {
   proved require proposal.has_full_sets(forest, grant.study.bookings)
-  claim result.tells(forest, proposal, grant)
+  claim result.tells(forest, proposal, grant) and result.waits_on == waits_on
 
   bookings = grant.study.bookings
   size = proposal.set_size()
@@ -96,7 +105,7 @@ fn grant_entry(forest: Forest, proposal: Proposal, grant: Grant) -> GrantEntry {
     sets,
     undisturbed_plots_treated: grant.undisturbed.treated,
     is_least_disturbing: grant.is_best,
-    waits_on: [],
+    waits_on,
   }
 }
 

@@ -11,15 +11,24 @@ pub fn of(report: Report) -> Text {
     lines.push("WARNING the existing experiments {a} and {b} already clash")
   }
 
-  lines.push("{report.grants.size} granted, {report.refusals.size} not granted")
+  lines.push(total_line(report))
 
   // A name comes from a proposal's author, and mustn't be able to forge a line.
   lines.map(line => printf.replace_control_chars(line)).join("\n")
 }
 
+fn total_line(report: Report) -> Text {
+  provisional = report.grants.count(grant => grant.is_provisional())
+  var counts: List<Text> = ["{report.grants.size - provisional} granted"]
+  if provisional > 0 { counts.push("{provisional} provisional") }
+  counts.push("{report.refusals.size} not granted")
+  counts.join(", ")
+}
+
 fn grant_lines(grant: GrantEntry) -> List<Text> {
+  status = if grant.is_provisional() { "PROVISIONAL" } else { "GRANTED" }
   var lines: List<Text> = [
-    "GRANTED {grant.study}, {grant.years.first}-{grant.years.last}, protected until the end of {grant.protected_until}",
+    "{status} {grant.study}, {grant.years.first}-{grant.years.last}, protected until the end of {grant.protected_until}",
   ]
 
   for at, set in grant.sets { lines.push("  set {at + 1} {set_text(set)}") }
@@ -34,6 +43,8 @@ fn grant_lines(grant: GrantEntry) -> List<Text> {
   if not grant.is_least_disturbing {
     lines.push("  a higher search limit might find a grant that uses less undisturbed ground")
   }
+
+  if grant.is_provisional() { lines.push("  waits on {grant.waits_on.join(" and ")}") }
 
   lines
 }

@@ -70,3 +70,22 @@ test "a set's line has each of its plots" {
 
   expect set_text(set) == "(loam, oak, dry): thin A, burn B; compare with C, D"
 }
+
+test "a provisional grant ends with those that it waits on" {
+  grant = GrantEntry {
+    study: "c",
+    years: Years { first: 2030, last: 2031 },
+    protected_until: 2033,
+    sets: [],
+    undisturbed_plots_treated: 2,
+    is_least_disturbing: false,
+    waits_on: ["b", "a", "d"],
+  }
+
+  expect grant_lines(grant) == [
+    "PROVISIONAL c, 2030-2031, protected until the end of 2033",
+    "  treats 2 undisturbed plots",
+    "  a higher search limit might find a grant that uses less undisturbed ground",
+    "  waits on b and a and d",
+  ]
+}

@@ -16,7 +16,11 @@ import forest/plots
 
 fn main() {
   report = plots.decide(plots.parse(io.read_stdin()))
-  for grant in report.grants { Console.print("{grant.study} is granted until {grant.years.last}") }
+  for grant in report.grants {
+    if not grant.is_provisional() {
+      Console.print("{grant.study} is granted until {grant.years.last}")
+    }
+  }
 }
 STET
 

@@ -1,4 +1,4 @@
-// The steps behind the claim that `decide` answers each proposal.
+// The steps behind the claims that `decide` answers each proposal, and marks provisional grants.
 
 part of pipeline
 
@@ -49,4 +49,91 @@ proof fn a_decision_is_told(
 
   filter_is(decisions, decision => decision.verdict is :granted(_))
   filter_is(decisions, decision => decision.verdict is :refused(_))
+}
+
+proof fn later_grants_wait(
+  request: Request,
+  resolved: Resolved,
+  decisions: [Decision],
+  report: Report,
+) {
+  spec decided = decisions.map(decision => decision.proposal)
+
+  require request.is_read_as(resolved)
+  require report.tells(resolved.forest, decisions), report.tells_who_waits(decisions)
+  require every at in 1..decided.size { decided[at - 1].priority <= decided[at].priority }
+  require keeps_ties(decided, resolved.proposals, (a, b) => a.priority < b.priority)
+
+  claim waits_on_the_undecided(report, request)
+
+  prove every at, a in decided {
+    every other, b in decided {
+      if goes_before(request, a.name, b.name) { at < other }
+    }
+  } by {
+    turns_follow_priority(request, resolved, decided, at, other)
+  }
+
+  prove every refusal in report.refusals {
+    if refusal.reason is :undecided {
+      any decision in decisions {
+        decision.proposal.name == refusal.study
+          and decision.verdict is :refused(Refusal { reason: :undecided, .. })
+      }
+    }
+  } by {
+    filter_is(decisions, decision => decision.verdict is :refused(_))
+  }
+
+  prove every turn in 0..decisions.size {
+    every earlier in 0..turn {
+      if decisions[earlier].verdict is :refused(Refusal { reason: :undecided, .. }) {
+        undecided_in(decisions[..turn]).has(decisions[earlier].proposal.name)
+      }
+    }
+  } by {
+    filter_is(
+      decisions[..turn],
+      decision => decision.verdict is :refused(Refusal { reason: :undecided, .. }),
+    )
+  }
+}
+
+proof fn turns_follow_priority(
+  request: Request,
+  resolved: Resolved,
+  decided: [Proposal],
+  at: Int,
+  other: Int,
+) {
+  require request.is_read_as(resolved), 0 <= at < decided.size, 0 <= other < decided.size
+  require every turn in 1..decided.size { decided[turn - 1].priority <= decided[turn].priority }
+  require keeps_ties(decided, resolved.proposals, (a, b) => a.priority < b.priority)
+
+  claim if goes_before(request, decided[at].name, decided[other].name) { at < other }
+
+  proposal_names_are_distinct(request)
+  prove every turn, entry in request.proposals {
+    resolved.proposals[turn].name == entry.name
+      and resolved.proposals[turn].priority == entry.priority
+  }
+
+  prove resolved.proposals.has(decided[at]) and resolved.proposals.has(decided[other])
+  if other < at {
+    prove decided[other].priority <= decided[at].priority
+    tied_items_kept_order(decided, resolved.proposals, other, at, (a, b) => a.priority < b.priority)
+  }
+}
+
+proof fn proposal_names_are_distinct(request: Request) {
+  spec names =
+    request.experiments.map(study => study.name) + request.proposals.map(study => study.name)
+
+  require are_distinct(names)
+
+  claim every at, a in request.proposals {
+    every other, b in request.proposals { at == other or a.name != b.name }
+  }
+
+  prove every at, entry in request.proposals { names[request.experiments.size + at] == entry.name }
 }
