@@ -173,3 +173,13 @@ test "it waits on each that came before it, whatever their years" with scenarios
       == CommandResult { exit_code: 3, stdout: "{expected}\n" }
   })
 }
+
+test "an experiment with no plots is refused" with scenarios {
+  var asked = plots.parse(creek)
+  asked.experiments[0].controls = []
+  asked.proposals = [plots.ProposalEntry { ..asked.proposals[1], sets: 1 }]
+  with_tool(() => {
+    expect run_command("-", input: json.encode(asked))
+      == CommandResult { exit_code: 1, stderr: "plots: 'salamanders' has no plots\n" }
+  })
+}
