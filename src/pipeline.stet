@@ -8,7 +8,7 @@ import ./harm { does_no_harm, sound_decisions_do_no_harm }
 import ./proposals { Proposal }
 import ./refusals { Refusal }
 import ./report { Report, undecided_in }
-import ./request { ProposalEntry, Request, Resolved, are_distinct }
+import ./request { ExperimentEntry, ProposalEntry, Request, Resolved, are_distinct }
 import ./search { WorkLimit }
 
 pub fn decide(request: Request, limit: WorkLimit) -> Report {
@@ -32,6 +32,11 @@ pub fn decide(request: Request, limit: WorkLimit) -> Report {
     }
   }
 
+  // Every experiment has a plot on the map, or the claim above wouldn't protect it from anything.
+  claim if succeeds {
+    every entry in request.experiments { has_a_plot(entry, request) }
+  }
+
   // Every proposal is answered, and one that's granted gets all of its sets.
   claim if succeeds { answers_each(result, request) }
 
@@ -46,6 +51,12 @@ pub fn decide(request: Request, limit: WorkLimit) -> Report {
   proof each_proposal_is_answered(request, resolved, decisions, report)
   proof later_grants_wait(request, resolved, decisions, report)
   report
+}
+
+spec fn has_a_plot(entry: ExperimentEntry, request: Request) -> Bool {
+  any plot in request.plots {
+    entry.controls.has(plot.name) or any treated in entry.treated { treated.plot == plot.name }
+  }
 }
 
 spec fn answers_each(report: Report, request: Request) -> Bool {
