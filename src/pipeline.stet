@@ -48,6 +48,7 @@ pub fn decide(request: Request, limit: WorkLimit) -> Report {
   report =
     Report.new(resolved.forest, decisions, existing_clashes(resolved.forest, resolved.experiments))
   proof sound_decisions_do_no_harm(request, resolved, decisions, report)
+  proof experiments_have_plots(request, resolved)
   proof each_proposal_is_answered(request, resolved, decisions, report)
   proof later_grants_wait(request, resolved, decisions, report)
   report

@@ -63,6 +63,7 @@ pub type Invalid =
   | repeated_name(kind: Kind, name: Text)
   | unknown_name(kind: Kind, name: Text, used_by: Text)
   | overlapping_plots(Text, Text)
+  | no_plots(experiment: Text)
   | no_treatments(proposal: Text)
   | repeated_treatment(proposal: Text, treatment: Text)
 
@@ -73,6 +74,7 @@ Invalid is Shown {
       :unknown_name(kind, name, user) =>
         "'{user}' names the {kind.name} '{name}', which isn't listed"
       :overlapping_plots(a, b) => "the plots '{a}' and '{b}' overlap"
+      :no_plots(experiment) => "'{experiment}' has no plots"
       :no_treatments(proposal) => "'{proposal}' has no treatments"
       :repeated_treatment(proposal, name) => "'{proposal}' lists the treatment '{name}' twice"
     }
@@ -172,6 +174,7 @@ fn ExperimentEntry.resolve(self, forest: Forest, plot_ids: Index, treatment_ids:
     @is_read_as(forest, result)
   }
 
+  if @treated.is_empty() and @controls.is_empty() { fail Invalid.no_plots(@name) }
   treatments = @treated.map(entry => treatment_ids.find(entry.treatment, @name))
   protected_until = end_of_recovery(forest, @years, treatments)
   var bookings = List<Booking>()
@@ -266,6 +269,7 @@ internal spec fn TreatmentEntry.is_read_as(self, treatment: Treatment) -> Bool {
 
 internal spec fn ExperimentEntry.is_read_as(self, forest: Forest, study: Study) -> Bool {
   study.name == @name
+    and study.bookings.size > 0
     and are_booked(forest, @treated, @controls, study.bookings)
     and every booking in study.bookings {
       booking.years == @years

@@ -81,6 +81,18 @@ test "plots can't overlap" {
   expect resolve_with(`"west": 10`, `"west": 9`) fails Invalid.overlapping_plots("A", "B")
 }
 
+test "an experiment needs a plot, which may be of either kind" {
+  var request = json.decode_strict<Request>(sample)
+  whole = copy request.experiments[0]
+  request.experiments = [
+    each(ExperimentEntry { ..whole, treated: [] }, ExperimentEntry { ..whole, controls: [] }),
+  ]
+  expect request.resolve().experiments[0].bookings.size == 1
+
+  request.experiments.push(ExperimentEntry { name: "empty", years: whole.years })
+  expect request.resolve() fails Invalid.no_plots("empty")
+}
+
 test "a proposal needs treatments, each listed once" {
   expect resolve_with(`["burn", "thin"]`, "[]") fails Invalid.no_treatments("new")
   expect resolve_with(`"thin"]`, `"burn"]`) fails Invalid.repeated_treatment("new", "burn")

@@ -1,6 +1,17 @@
-// The steps behind the claims that `decide` answers each proposal, and marks provisional grants.
+// The steps behind the claims of `decide`, apart from the one about harm.
 
 part of pipeline
+
+proof fn experiments_have_plots(request: Request, resolved: Resolved) {
+  require request.is_read_as(resolved)
+  claim every entry in request.experiments { has_a_plot(entry, request) }
+
+  prove every at, entry in request.experiments { has_a_plot(entry, request) } by {
+    spec plot = resolved.experiments[at].bookings[0].plot
+    prove request.plots[plot].name
+      == if entry.treated.size > 0 { entry.treated[0].plot } else { entry.controls[0] }
+  }
+}
 
 proof fn each_proposal_is_answered(
   request: Request,
