@@ -183,3 +183,32 @@ test "an experiment with no plots is refused" with scenarios {
       == CommandResult { exit_code: 1, stderr: "plots: 'salamanders' has no plots\n" }
   })
 }
+
+test "a soil, trees or drainage that no plot has gets a warning" with scenarios {
+  var asked = plots.parse(creek)
+  asked.proposals = [
+    plots.ProposalEntry {
+      ..asked.proposals[2],
+      trees: ["oak", "beech"],
+      soils: ["oak", "loam", "oak"],
+      drainages: ["Moist", "moist"],
+    },
+    plots.ProposalEntry { ..asked.proposals[0], trees: ["Pine"] },
+  ]
+
+  expected = """
+    GRANTED oak gaps, 2028-2032, protected until the end of 2036
+      set 1 (loam, oak, moist): thin S2; compare with S1
+      treats only ground that's already disturbed
+    REFUSED pine fire: it wouldn't fit even in an empty forest
+    WARNING oak gaps accepts the soil 'oak', which no plot has
+    WARNING oak gaps accepts the trees 'beech', which no plot has
+    WARNING oak gaps accepts the drainage 'Moist', which no plot has
+    WARNING pine fire accepts the trees 'Pine', which no plot has
+    1 granted, 1 not granted
+    """
+
+  with_tool(() => {
+    expect run_command("-", input: json.encode(asked)) == CommandResult { stdout: "{expected}\n" }
+  })
+}
