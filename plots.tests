@@ -254,3 +254,62 @@ test "the first priority gets the sets that four small stands have room for" {
 
   expect decide(request).grants.map(grant => grant.study) == ["first"]
 }
+
+fn warnings_for(request: Request) -> List<Text> {
+  text = summary.of(decide(request))
+  text.lines().filter(line => line.starts_with("WARNING")).map(line => copy line)
+}
+
+// Any field may have any of these, so a word is often on the map only in another field or spelling.
+table Word | spelling: Str {
+  peat     | "peat"
+  pine     | "pine"
+  capital  | "Pine"
+}
+
+type Habitats = List<(Word, Word, Word)> where it.size <= 3
+data Wish { is_urgent: Bool, soils: List<Word>, trees: List<Word>, drainages: List<Word> }
+type Wishes = List<Wish> where it.size <= 3
+
+fn spelled(words: [Word]) -> List<Name> { words.map(word => word.spelling) }
+
+test "just the words that no plot has are warned of, once each and as listed" (
+  habitats: Habitats,
+  wishes: Wishes,
+) {
+  var request = request_for(List.filled_by(habitats.size, at => (at * 120, "dry")))
+  for at, (soil, trees, drainage) in habitats {
+    request.plots[at] = PlotEntry {
+      ..request.plots[at],
+      soil: soil.spelling,
+      trees: trees.spelling,
+      drainage: drainage.spelling,
+    }
+  }
+
+  var expected = List<Text>()
+  for at, wish in wishes {
+    request.proposals.push(ProposalEntry {
+      ..asking("thin"),
+      name: "new {at}",
+      priority: if wish.is_urgent { 1 } else { 2 },
+      soils: spelled(wish.soils),
+      trees: spelled(wish.trees),
+      drainages: spelled(wish.drainages),
+    })
+
+    for (field, accepted, on_map) in [
+      ("soil", wish.soils, habitats.map(habitat => habitat.0)),
+      ("trees", wish.trees, habitats.map(habitat => habitat.1)),
+      ("drainage", wish.drainages, habitats.map(habitat => habitat.2)),
+    ] {
+      for word in accepted.filter(listed => not on_map.has(listed)) {
+        expected.push_unique(
+          "WARNING new {at} accepts the {field} '{word.spelling}', which no plot has"
+        )
+      }
+    }
+  }
+
+  expect warnings_for(request) == expected
+}
