@@ -12,6 +12,7 @@ import ./src/report as reports
 import ./src/request as requests
 import ./src/search
 import ./src/studies
+import ./src/warnings
 
 // What goes in.
 pub type Request = requests.Request
@@ -39,6 +40,8 @@ pub type PlotSet = reports.PlotSet
 pub type RefusalEntry = reports.RefusalEntry
 pub type BlockerEntry = reports.BlockerEntry
 pub type Reason = refusals.Reason
+pub type UnknownGround = warnings.UnknownGround
+pub type HabitatField = warnings.HabitatField
 pub type Invalid = requests.Invalid
 pub type Kind = requests.Kind
 

@@ -10,6 +10,7 @@ import ./refusals { Refusal }
 import ./report { Report, undecided_in }
 import ./request { ExperimentEntry, ProposalEntry, Request, Resolved, are_distinct }
 import ./search { WorkLimit }
+import ./warnings { unknown_ground }
 
 pub fn decide(request: Request, limit: WorkLimit) -> Report {
   // All that `allocate` claims is about this request, and about this report.
@@ -45,8 +46,12 @@ pub fn decide(request: Request, limit: WorkLimit) -> Report {
 
   resolved = request.resolve()
   decisions = allocate(resolved.forest, resolved.experiments, resolved.proposals, limit)
-  report =
-    Report.new(resolved.forest, decisions, existing_clashes(resolved.forest, resolved.experiments))
+  report = Report.new(
+    resolved.forest,
+    decisions,
+    existing_clashes(resolved.forest, resolved.experiments),
+    unknown_ground(resolved.forest, resolved.proposals),
+  )
   proof sound_decisions_do_no_harm(request, resolved, decisions, report)
   proof experiments_have_plots(request, resolved)
   proof each_proposal_is_answered(request, resolved, decisions, report)

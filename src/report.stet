@@ -7,12 +7,14 @@ import ./proposals { Proposal }
 import ./refusals { Blocker, Reason, Refusal }
 import ./request { Name, TreatedPlot, are_booked }
 import ./studies { Booking, Years, end_of_recovery }
+import ./warnings { UnknownGround }
 
 // Grants and refusals are each in the order that they were decided.
 pub data Report {
   grants: List<GrantEntry>,
   refusals: List<RefusalEntry>,
   existing_clashes: List<(Text, Text)>,
+  unknown_ground: List<UnknownGround>,
 }
 
 Report is Json
@@ -57,6 +59,7 @@ internal fn Report.new(
   forest: Forest,
   decisions: [Decision],
   take existing_clashes: List<(Text, Text)>,
+  take unknown_ground: List<UnknownGround>,
 ) -> Report {
   proved require every decision in decisions {
     if decision.verdict is :granted(grant) {
@@ -67,8 +70,9 @@ internal fn Report.new(
   claim result.tells(forest, decisions)
   claim result.tells_who_waits(decisions)
   claim result.existing_clashes == old existing_clashes
+  claim result.unknown_ground == old unknown_ground
 
-  var report = Report { grants: [], refusals: [], existing_clashes }
+  var report = Report { grants: [], refusals: [], existing_clashes, unknown_ground }
   var undecided = List<Text>()
   for turn, decision in decisions {
     invariant undecided == undecided_in(decisions[..turn])

@@ -7,14 +7,26 @@ pub fn of(report: Report) -> Text {
   var lines = List<Text>()
   for grant in report.grants { lines.append(grant_lines(grant)) }
   for refusal in report.refusals { lines.append(refusal_lines(refusal)) }
-  for (a, b) in report.existing_clashes {
-    lines.push("WARNING the existing experiments {a} and {b} already clash")
-  }
-
+  lines.append(warning_lines(report))
   lines.push(total_line(report))
 
   // A name comes from a proposal's author, and mustn't be able to forge a line.
   lines.map(line => printf.replace_control_chars(line)).join("\n")
+}
+
+fn warning_lines(report: Report) -> List<Text> {
+  var lines = List<Text>()
+  for (a, b) in report.existing_clashes {
+    lines.push("WARNING the existing experiments {a} and {b} already clash")
+  }
+
+  for unknown in report.unknown_ground {
+    lines.push(
+      "WARNING {unknown.study} accepts the {unknown.field.name} '{unknown.value}', which no plot has"
+    )
+  }
+
+  lines
 }
 
 fn total_line(report: Report) -> Text {

@@ -2,6 +2,8 @@ import ./report { BlockerEntry }
 import ./request { TreatedPlot }
 import ./studies { Years }
 
+const empty_report = Report { grants: [], refusals: [], existing_clashes: [], unknown_ground: [] }
+
 test "what a search left open is said" {
   grant = GrantEntry {
     study: "a",
@@ -32,24 +34,23 @@ test "what a search left open is said" {
     each_must_give_way: true,
   }
 
-  expect of(Report { grants: [grant], refusals: [refusal, unexplained], existing_clashes: [] })
-    == """
-      GRANTED a, 2030-2031, protected until the end of 2033
-        treats 2 undisturbed plots
-        a higher search limit might find a grant that uses less undisturbed ground
-      REFUSED b: other studies are in the way
-        blocked by a at p0, p1, p2, p3, p4, p5, p6, p7 and 2 more
-        a higher search limit might find more that's in its way
-        would fit without a
-        a higher search limit might find that one of those can stay
-      REFUSED c: it doesn't fit, and the search reached its limit before finding why
-        a higher search limit might find more that's in its way
-      1 granted, 2 not granted
-      """
+  expect of(Report { ..empty_report, grants: [grant], refusals: [refusal, unexplained] }) == """
+    GRANTED a, 2030-2031, protected until the end of 2033
+      treats 2 undisturbed plots
+      a higher search limit might find a grant that uses less undisturbed ground
+    REFUSED b: other studies are in the way
+      blocked by a at p0, p1, p2, p3, p4, p5, p6, p7 and 2 more
+      a higher search limit might find more that's in its way
+      would fit without a
+      a higher search limit might find that one of those can stay
+    REFUSED c: it doesn't fit, and the search reached its limit before finding why
+      a higher search limit might find more that's in its way
+    1 granted, 2 not granted
+    """
 }
 
 test "a name can't forge a line" {
-  report = Report { grants: [], refusals: [], existing_clashes: [("a", "b\nGRANTED c")] }
+  report = Report { ..empty_report, existing_clashes: [("a", "b\nGRANTED c")] }
   expect of(report).lines() == [
     "WARNING the existing experiments a and b\u{fffd}GRANTED c already clash",
     "0 granted, 0 not granted",
