@@ -212,3 +212,75 @@ test "a soil, trees or drainage that no plot has gets a warning" with scenarios 
     expect run_command("-", input: json.encode(asked)) == CommandResult { stdout: "{expected}\n" }
   })
 }
+
+fn treating(name: Str, during: plots.Years, treatment: Str, plot: Str) -> plots.ExperimentEntry {
+  plots.ExperimentEntry { name, years: during, treated: [plots.TreatedPlot { plot, treatment }] }
+}
+
+test "an experiment that reaches its own comparison plots gets a warning" with scenarios {
+  var asked = request_for_row(["loam"; 6])
+  for at in 0..5 { asked.plots[at].drains_to = ["P{at + 2}"] }
+  asked.treatments[0] = plots.TreatmentEntry {
+    name: "fertilize",
+    buffer_m: 0,
+    downhill_m: 120,
+    recovery_years: 3,
+  }
+
+  asked.experiments = [
+    plots.ExperimentEntry {
+      ..treating("old nitrogen", years(2000, 2003), "fertilize", "P2"),
+      controls: ["P5", "P4", "P1", "P3", "P4"],
+    },
+    plots.ExperimentEntry {
+      ..treating("sound", years(2010, 2012), "fertilize", "P6"),
+      controls: ["P5"],
+    },
+    plots.ExperimentEntry {
+      ..treating("before and after", years(2011, 2012), "thin", "P5"),
+      controls: ["P5"],
+    },
+  ]
+
+  asked.proposals = [
+    plots.ProposalEntry {
+      name: "bog",
+      priority: 1,
+      years: years(2027, 2028),
+      sets: 1,
+      treatments: ["thin"],
+      soils: ["peat"],
+    },
+  ]
+
+  expected = """
+    REFUSED bog: it wouldn't fit even in an empty forest
+    WARNING the existing experiments sound and before and after already clash
+    WARNING the existing experiment old nitrogen reaches its own comparison plots: P3, P4
+    WARNING the existing experiment before and after reaches its own comparison plots: P5
+    WARNING bog accepts the soil 'peat', which no plot has
+    0 granted, 1 not granted
+    """
+
+  with_tool(() => {
+    expect run_command("-", input: json.encode(asked)) == CommandResult { stdout: "{expected}\n" }
+  })
+}
+
+const provisional_report: [u8] = embed "golden/provisional.json"
+
+test "--json has what a grant waits on, and ends with the warnings" with scenarios {
+  var asked = fire_and_gaps()
+  asked.proposals[1].drainages = ["dry", "wet"]
+  asked.experiments = [
+    plots.ExperimentEntry {
+      ..treating("old burn", years(1990, 1991), "burn", "P2"),
+      controls: ["P3", "P5", "P1"],
+    },
+  ]
+
+  with_tool(() => {
+    expect run_command("- --json --search-limit 0", input: json.encode(asked))
+      == CommandResult { exit_code: 3, stdout: provisional_report.utf8_lossy() }
+  })
+}
