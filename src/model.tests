@@ -5,12 +5,15 @@ import random { Rng }
 import ./allocation { Decision, allocate, existing_clashes }
 import ./forest { Forest, Habitat, Plot, Treatment }
 import ./geometry { Rectangle }
+import ./pipeline
 import ./proposals { Positive, Proposal }
 import ./puzzle { Puzzle }
 import ./refusals { Blocker, Refusal }
+import ./request { ExperimentEntry, PlotEntry, Request, TreatedPlot, TreatmentEntry }
 import ./schedule { Schedule }
 import ./search { WorkLimit, default_work_limit, fit_around }
 import ./studies { Booking, Study, Years }
+import ./summary
 
 data World { plots: List<Plot>, treatments: List<Treatment> }
 
@@ -54,10 +57,14 @@ fn random_years(edit rng: Rng) -> Years {
   Years { first, last: first + rng.below(3) }
 }
 
-// An experiment has up to three plots, and each may have a different treatment.
-fn random_experiment(edit rng: Rng, world: World, name: Str) -> Study {
-  roles: List<Size?> =
-    List.filled_by(1 + rng.below(3), _ => if rng.below(2) == 0 { none } else { some(rng.below(3)) })
+// An experiment has up to `most` plots, and each may have a different treatment.
+fn random_experiment(edit rng: Rng, world: World, name: Str, most: Int = 3) -> Study {
+  roles: List<Size?> = List.filled_by(1 + rng.below(most), _ => if rng.below(2) == 0 {
+    none
+  } else {
+    some(rng.below(3))
+  })
+
   years = random_years(edit rng)
   used = roles.filter_map(role => role)
   Study {
@@ -359,6 +366,68 @@ test "lower priorities change no decision, wherever they're listed" (seed: u64, 
   higher = proposals.filter(proposal => proposal.priority < 3)
   expect allocate(forest, [], proposals, limit)[..higher.size]
     == allocate(forest, [], higher, limit)
+}
+
+fn World.as_request(self, experiments: [Study]) -> Request {
+  Request {
+    plots: @plots.map(plot => PlotEntry {
+      name: plot.name,
+      bounds: plot.bounds,
+      soil: plot.habitat.soil,
+      trees: plot.habitat.trees,
+      drainage: plot.habitat.drainage,
+      drains_to: plot.drains_to.map(next => @plots[next].name),
+    }),
+    treatments: @treatments.map(treatment => TreatmentEntry {
+      name: treatment.name,
+      buffer_m: treatment.buffer_m,
+      downhill_m: treatment.downhill_m,
+      recovery_years: treatment.recovery_years,
+    }),
+    experiments: experiments.map(study => @as_entry(study)),
+  }
+}
+
+fn World.as_entry(self, study: Study) -> ExperimentEntry {
+  var entry = ExperimentEntry { name: study.name, years: study.bookings[0].years }
+  for booking in study.bookings {
+    plot = @plots[booking.plot].name
+    match booking.treatment {
+      some(id) => entry.treated.push(TreatedPlot { plot, treatment: @treatments[id].name })
+      none => entry.controls.push(plot)
+    }
+  }
+
+  entry
+}
+
+test "the manager is told of just the comparison plots that their own experiment harms" (
+  seed: u64,
+) {
+  var rng = random.new(seed)
+  world = random_world(edit rng)
+  studies = List.filled_by(4, at => random_experiment(edit rng, world, "old {at}", most: 8))
+  var expected = List<Text>()
+  for study in studies {
+    controls = study.bookings.filter(booking => booking.treatment is none)
+    treated = study.bookings.filter(booking => booking.treatment is not none)
+    var spoiled = List<Text>()
+    for id, plot in world.plots {
+      if controls.any(
+        control => control.plot == id and treated.any(other => world.harms(other, control))
+      ) {
+        spoiled.push(plot.name)
+      }
+    }
+
+    if spoiled.is_empty() { continue }
+    expected.push(
+      "WARNING the existing experiment {study.name} reaches its own comparison plots: {spoiled.join(", ")}"
+    )
+  }
+
+  text = summary.of(pipeline.decide(world.as_request(studies), default_work_limit))
+  expect text.lines().filter(line => line.contains("its own")).join("\n") == expected.join("\n")
 }
 
 // A refusal seldom gets as far as this search, since a quicker way is tried first.
