@@ -9,13 +9,12 @@ SPEC.md is a short brief. These are the readings that were chosen, for the owner
 - **What if existing experiments already spoil each other?** They can't be moved, so the clash is reported and the proposals are decided as usual.
 - **When is a study "blocking" a proposal?** When it clashes with some whole grant that the proposal could have had in an empty forest. Its absence alone needn't make room. An undecided proposal is told of such studies too, though it might fit beside them.
 - **What if the search can't tell whether a study is in the way?** It isn't named, and the refusal says that its list may be short. That's the one exception to the first half of rule 7. If the proposal surely doesn't fit, the command still exits with 0.
-- **Should a likely slip in a request be refused?** An experiment whose treatment reaches its own comparison plot isn't reported. It could be an error or a warning.
 
 ## Rules that must always hold
 1. No treatment's buffer or downhill reach touches another study's plot during that study or its recovery period.
 2. No plot is granted while another study holds it.
 3. A proposal gets its full number of plot sets, or none.
-4. The plots in a set match, and a study's own treatments never reach its comparison plots.
+4. The plots in a set match, and a grant's own treatments never reach its comparison plots. An existing experiment whose treatments do gets a warning.
 5. Existing experiments are never moved.
 6. A proposal never loses ground to one of lower priority, except that an undecided one may lose it to a provisional grant.
 7. A refusal names the studies in the way, and no study that isn't.

@@ -313,3 +313,22 @@ test "just the words that no plot has are warned of, once each and as listed" (
 
   expect warnings_for(request) == expected
 }
+
+test "spoiled comparison plots go in the map's order, and only the printed list is shortened" {
+  var request = request_for_map(["aaaaaaaaaaaa"])
+  request.treatments[0].buffer_m = 5000
+  others = request.plots[1..].map(plot => plot.name)
+  request.experiments = [
+    ExperimentEntry {
+      name: "old",
+      years: only(2020),
+      treated: [TreatedPlot { plot: "0-0", treatment: "thin" }],
+      controls: others.reversed(),
+    },
+  ]
+
+  expect decide(request).spoiled_controls == [SpoiledControls { study: "old", plots: others }]
+  expect warnings_for(request) == [
+    "WARNING the existing experiment old reaches its own comparison plots: 1-0, 2-0, 3-0, 4-0, 5-0, 6-0, 7-0, 8-0 and 3 more",
+  ]
+}

@@ -10,7 +10,7 @@ import ./refusals { Refusal }
 import ./report { Report, undecided_in }
 import ./request { ExperimentEntry, ProposalEntry, Request, Resolved, are_distinct }
 import ./search { WorkLimit }
-import ./warnings { unknown_ground }
+import ./warnings { spoiled_controls, unknown_ground }
 
 pub fn decide(request: Request, limit: WorkLimit) -> Report {
   // All that `allocate` claims is about this request, and about this report.
@@ -50,6 +50,7 @@ pub fn decide(request: Request, limit: WorkLimit) -> Report {
     resolved.forest,
     decisions,
     existing_clashes(resolved.forest, resolved.experiments),
+    spoiled_controls(resolved.forest, resolved.experiments),
     unknown_ground(resolved.forest, resolved.proposals),
   )
   proof sound_decisions_do_no_harm(request, resolved, decisions, report)

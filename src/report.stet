@@ -7,13 +7,14 @@ import ./proposals { Proposal }
 import ./refusals { Blocker, Reason, Refusal }
 import ./request { Name, TreatedPlot, are_booked }
 import ./studies { Booking, Years, end_of_recovery }
-import ./warnings { UnknownGround }
+import ./warnings { SpoiledControls, UnknownGround }
 
 // Grants and refusals are each in the order that they were decided.
 pub data Report {
   grants: List<GrantEntry>,
   refusals: List<RefusalEntry>,
   existing_clashes: List<(Text, Text)>,
+  spoiled_controls: List<SpoiledControls>,
   unknown_ground: List<UnknownGround>,
 }
 
@@ -59,6 +60,7 @@ internal fn Report.new(
   forest: Forest,
   decisions: [Decision],
   take existing_clashes: List<(Text, Text)>,
+  take spoiled_controls: List<SpoiledControls>,
   take unknown_ground: List<UnknownGround>,
 ) -> Report {
   proved require every decision in decisions {
@@ -70,9 +72,17 @@ internal fn Report.new(
   claim result.tells(forest, decisions)
   claim result.tells_who_waits(decisions)
   claim result.existing_clashes == old existing_clashes
+  claim result.spoiled_controls == old spoiled_controls
   claim result.unknown_ground == old unknown_ground
 
-  var report = Report { grants: [], refusals: [], existing_clashes, unknown_ground }
+  var report = Report {
+    grants: [],
+    refusals: [],
+    existing_clashes,
+    spoiled_controls,
+    unknown_ground,
+  }
+
   var undecided = List<Text>()
   for turn, decision in decisions {
     invariant undecided == undecided_in(decisions[..turn])

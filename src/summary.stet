@@ -20,6 +20,12 @@ fn warning_lines(report: Report) -> List<Text> {
     lines.push("WARNING the existing experiments {a} and {b} already clash")
   }
 
+  for spoiled in report.spoiled_controls {
+    lines.push(
+      "WARNING the existing experiment {spoiled.study} reaches its own comparison plots: {shortened(spoiled.plots)}"
+    )
+  }
+
   for unknown in report.unknown_ground {
     lines.push(
       "WARNING {unknown.study} accepts the {unknown.field.name} '{unknown.value}', which no plot has"
@@ -95,7 +101,7 @@ fn refusal_lines(refusal: RefusalEntry) -> List<Text> {
   lines
 }
 
-// A blocker may rule out hundreds of plots. The JSON report has them all.
+// A list may have hundreds of plots. The JSON report has them all.
 fn shortened(plots: [Text]) -> Text {
   shown = plots.first_items(8).join(", ")
   if plots.size > 8 { "{shown} and {plots.size - 8} more" } else { shown }

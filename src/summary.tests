@@ -2,7 +2,13 @@ import ./report { BlockerEntry }
 import ./request { TreatedPlot }
 import ./studies { Years }
 
-const empty_report = Report { grants: [], refusals: [], existing_clashes: [], unknown_ground: [] }
+const empty_report = Report {
+  grants: [],
+  refusals: [],
+  existing_clashes: [],
+  spoiled_controls: [],
+  unknown_ground: [],
+}
 
 test "what a search left open is said" {
   grant = GrantEntry {

@@ -1,7 +1,36 @@
 // Finds what a manager should know about a request, though it changes no decision.
 
-import ./forest { Forest }
+import ./forest { Forest, PlotId }
 import ./proposals { Proposal }
+import ./studies { Study }
+
+// An existing experiment, and the comparison plots that its own treatments reach, in the map's
+// order.
+pub data SpoiledControls { study: Text, plots: List<Text> }
+
+pub fn spoiled_controls(forest: Forest, experiments: [Study]) -> List<SpoiledControls> {
+  var spoiled = List<SpoiledControls>()
+  for study in experiments {
+    plots = reached_controls(forest, study).map(id => forest.plots[id].name)
+    if not plots.is_empty() { spoiled.push(SpoiledControls { study: study.name, plots }) }
+  }
+
+  spoiled
+}
+
+// A study's plots all have the same years, so only reach matters. A treatment reaches its own plot.
+fn reached_controls(forest: Forest, study: Study) -> List<PlotId> {
+  controls =
+    study.bookings.filter(booking => booking.treatment is none).map(booking => booking.plot)
+  Set.of(controls)
+    .keys()
+    .sorted()
+    .filter(
+      plot => study.bookings.any(
+        booking => booking.treatment is some(id) and forest.reaches(id, booking.plot, plot)
+      )
+    )
+}
 
 pub type HabitatField = soil | trees | drainage
 
