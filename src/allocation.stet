@@ -9,7 +9,7 @@ import ./refusals { Refusal, explain }
 import ./schedule { Schedule, leaves_alone, studies_settle_the_rest }
 import ./search { WorkLimit }
 import ./stock { Cost }
-import ./studies { Study, clash }
+import ./studies { Study }
 
 // `is_best` is false if the search gave up while a grant of less undisturbed ground was possible.
 pub data Grant { study: Study, undisturbed: Cost, is_best: Bool }
@@ -167,18 +167,4 @@ fn decide(schedule: Schedule, proposal: Proposal, limit: WorkLimit) -> Verdict {
   if not proposal.is_filled_by(schedule.forest, bookings) { panic("the search's answer is wrong") }
   study = Study { name: proposal.name, bookings }
   :granted(Grant { study, undisturbed: improved.cost, is_best: improved.is_best })
-}
-
-// Pairs of existing experiments that already clash. They stay where they are.
-pub fn existing_clashes(forest: Forest, experiments: [Study]) -> List<(Text, Text)> {
-  var pairs = List<(Text, Text)>()
-  for at, later in experiments {
-    for earlier in experiments[..at] {
-      if earlier.bookings.any(a => later.bookings.any(b => clash(forest, a, b))) {
-        pairs.push((earlier.name, later.name))
-      }
-    }
-  }
-
-  pairs
 }

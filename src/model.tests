@@ -2,7 +2,7 @@
 // model shares the program's data types, and none of its rules.
 
 import random { Rng }
-import ./allocation { Decision, allocate, existing_clashes }
+import ./allocation { Decision, allocate }
 import ./forest { Forest, Habitat, Plot, Treatment }
 import ./geometry { Rectangle }
 import ./pipeline
@@ -14,6 +14,7 @@ import ./schedule { Schedule }
 import ./search { WorkLimit, default_work_limit, fit_around }
 import ./studies { Booking, Study, Years }
 import ./summary
+import ./warnings { existing_clashes }
 
 data World { plots: List<Plot>, treatments: List<Treatment> }
 

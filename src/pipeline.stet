@@ -2,7 +2,7 @@
 
 part proofs/pipeline
 
-import ./allocation { Decision, allocate, existing_clashes }
+import ./allocation { Decision, allocate }
 import ./forest { Forest }
 import ./harm { does_no_harm, sound_decisions_do_no_harm }
 import ./proposals { Proposal }
@@ -10,7 +10,7 @@ import ./refusals { Refusal }
 import ./report { Report, undecided_in }
 import ./request { ExperimentEntry, ProposalEntry, Request, Resolved, are_distinct }
 import ./search { WorkLimit }
-import ./warnings { spoiled_controls, unknown_ground }
+import ./warnings { existing_clashes, spoiled_controls, unknown_ground }
 
 pub fn decide(request: Request, limit: WorkLimit) -> Report {
   // All that `allocate` claims is about this request, and about this report.

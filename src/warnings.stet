@@ -2,7 +2,21 @@
 
 import ./forest { Forest, PlotId }
 import ./proposals { Proposal }
-import ./studies { Study }
+import ./studies { Study, clash }
+
+// Pairs of existing experiments that already clash. They stay where they are.
+pub fn existing_clashes(forest: Forest, experiments: [Study]) -> List<(Text, Text)> {
+  var pairs = List<(Text, Text)>()
+  for at, later in experiments {
+    for earlier in experiments[..at] {
+      if earlier.bookings.any(a => later.bookings.any(b => clash(forest, a, b))) {
+        pairs.push((earlier.name, later.name))
+      }
+    }
+  }
+
+  pairs
+}
 
 // An existing experiment, and the comparison plots that its own treatments reach, in the map's
 // order.
