@@ -1,14 +1,7 @@
 # Notes
 
 ## Open questions
-SPEC.md is a short brief. These are the readings that were chosen, for the owner to confirm.
-- **How long is a study's "required recovery period"?** It's taken to be the longest recovery time among the study's own treatments. All of its plots, comparison plots too, stay protected until that has passed.
-- **Does a treatment still reach its neighbors after its study ends?** Yes, until its own recovery time has passed. That's how it rules out later work.
-- **May a comparison plot have been disturbed in the past?** Yes. "Untouched" is taken to mean that no treatment reaches it while it's protected. Plots in a set needn't have the same history. In fact disturbed plots are preferred for comparison too, and a lower priority may treat a study's comparison plot if that recovers before the study begins. The alternative is to compare only with ground that's never been treated, which would refuse more proposals.
-- **May two studies share a comparison plot?** No. A plot belongs to one study at a time.
-- **What if existing experiments already spoil each other?** They can't be moved, so the clash is reported and the proposals are decided as usual.
-- **When is a study "blocking" a proposal?** When it clashes with some whole grant that the proposal could have had in an empty forest. Its absence alone needn't make room. An undecided proposal is told of such studies too, though it might fit beside them.
-- **What if the search can't tell whether a study is in the way?** It isn't named, and the refusal says that its list may be short. That's the one exception to the first half of rule 7. If the proposal surely doesn't fit, the command still exits with 0.
+There are none.
 
 ## Rules that must always hold
 1. No treatment's buffer or downhill reach touches another study's plot during that study or its recovery period.
@@ -17,11 +10,19 @@ SPEC.md is a short brief. These are the readings that were chosen, for the owner
 4. The plots in a set match, and a grant's own treatments never reach its comparison plots. An existing experiment whose treatments do gets a warning.
 5. Existing experiments are never moved.
 6. A proposal never loses ground to one of lower priority, except that an undecided one may lose it to a provisional grant.
-7. A refusal names the studies in the way, and no study that isn't.
+7. A refusal names the studies in the way, or says that its list may be short. It names no study that isn't in the way.
 8. A grant that isn't marked provisional was never decided after a proposal that's undecided.
 9. Every existing experiment in a request that gets a report protects at least one plot.
 
 ## Other rules
+- A study's "required recovery period" is the longest recovery time among its own treatments. All of its plots, comparison plots too, stay protected until that has passed.
+- A treatment still reaches its neighbors after its study ends, until its own recovery time has passed.
+- By default, a comparison plot may have been disturbed in the past. "Untouched" means that no treatment reaches it while it's protected, and plots in a set needn't have the same history. Disturbed plots are preferred for comparison too, and a lower priority may treat a study's comparison plot if that recovers before the study begins.
+- A plot belongs to one study at a time, so two studies can't share a comparison plot.
+- If existing experiments already spoil each other, the clash is reported and the proposals are decided as usual.
+- A study blocks a proposal when it clashes with some whole grant that the proposal could have had in an empty forest. Its absence alone needn't make room. An undecided proposal is told of such studies too, though it might fit beside them.
+- If the search can't tell whether a study is in the way, it isn't named. If the proposal surely doesn't fit, the command still exits with 0.
+- If the search can't tell whether a proposal fits, it's undecided, and the command exits with 3. Later proposals are still decided, and their grants are provisional. Their refusals aren't marked, and may name a provisional grant as a blocker.
 - A study's plots that get the same treatment may be within each other's reach. Plots that get different treatments may not.
 - A grant is never rearranged to make room for a proposal of lower priority.
 - Among equally disturbed plots, the search favors treated plots that rule out the fewest others, and the nearest comparison plots. Nothing is random, so the same request gives the same report.
