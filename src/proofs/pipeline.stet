@@ -5,12 +5,6 @@ part of pipeline
 proof fn experiments_have_plots(request: Request, resolved: Resolved) {
   require request.is_read_as(resolved)
   claim every entry in request.experiments { has_a_plot(entry, request) }
-
-  prove every at, entry in request.experiments { has_a_plot(entry, request) } by {
-    spec plot = resolved.experiments[at].bookings[0].plot
-    prove request.plots[plot].name
-      == if entry.treated.size > 0 { entry.treated[0].plot } else { entry.controls[0] }
-  }
 }
 
 proof fn each_proposal_is_answered(
@@ -77,6 +71,7 @@ proof fn later_grants_wait(
 
   claim waits_on_the_undecided(report, request)
 
+  // A proposal that goes before another had an earlier turn, so it's on that one's list.
   prove every at, a in decided {
     every other, b in decided {
       if goes_before(request, a.name, b.name) { at < other }
@@ -85,28 +80,12 @@ proof fn later_grants_wait(
     turns_follow_priority(request, resolved, decided, at, other)
   }
 
-  prove every refusal in report.refusals {
-    if refusal.reason is :undecided {
-      any decision in decisions {
-        decision.proposal.name == refusal.study
-          and decision.verdict is :refused(Refusal { reason: :undecided, .. })
-      }
-    }
-  } by {
-    filter_is(decisions, decision => decision.verdict is :refused(_))
-  }
-
   prove every turn in 0..decisions.size {
     every earlier in 0..turn {
       if decisions[earlier].verdict is :refused(Refusal { reason: :undecided, .. }) {
         undecided_in(decisions[..turn]).has(decisions[earlier].proposal.name)
       }
     }
-  } by {
-    filter_is(
-      decisions[..turn],
-      decision => decision.verdict is :refused(Refusal { reason: :undecided, .. }),
-    )
   }
 }
 
@@ -124,14 +103,9 @@ proof fn turns_follow_priority(
   claim if goes_before(request, decided[at].name, decided[other].name) { at < other }
 
   proposal_names_are_distinct(request)
-  prove every turn, entry in request.proposals {
-    resolved.proposals[turn].name == entry.name
-      and resolved.proposals[turn].priority == entry.priority
-  }
 
   prove resolved.proposals.has(decided[at]) and resolved.proposals.has(decided[other])
   if other < at {
-    prove decided[other].priority <= decided[at].priority
     tied_items_kept_order(decided, resolved.proposals, other, at, (a, b) => a.priority < b.priority)
   }
 }
@@ -145,6 +119,4 @@ proof fn proposal_names_are_distinct(request: Request) {
   claim every at, a in request.proposals {
     every other, b in request.proposals { at == other or a.name != b.name }
   }
-
-  prove every at, entry in request.proposals { names[request.experiments.size + at] == entry.name }
 }
