@@ -3,6 +3,7 @@
 pub module
 
 import json
+import ./src/conditions
 import ./src/forest
 import ./src/geometry
 import ./src/pipeline
@@ -32,6 +33,7 @@ pub type Year = studies.Year
 pub type YearCount = forest.YearCount
 pub type Positive = proposals.Positive
 pub type ControlCount = proposals.ControlCount
+pub type NonNegative = conditions.NonNegative
 
 // What comes out.
 pub type Report = reports.Report

@@ -11,6 +11,8 @@ pub data Rectangle { west: Coordinate, south: Coordinate, east: Coordinate, nort
 
 Rectangle is Json
 
+internal fn Rectangle.area(self) -> Int { (@east - @west) * (@north - @south) }
+
 // Whether the two share some ground. Sharing just an edge doesn't count.
 internal fn Rectangle.overlaps(self, other: Rectangle) -> Bool {
   claim every x: Int {

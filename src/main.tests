@@ -284,3 +284,14 @@ test "--json has what a grant waits on, and ends with the warnings" with scenari
       == CommandResult { exit_code: 3, stdout: provisional_report.utf8_lossy() }
   })
 }
+
+test "a negative number in a condition is refused by its name" with scenarios {
+  field = "min_area_m2"
+  input = json.encode(fire_and_gaps()).replace(`"sets":2`, "\"sets\":2,\"{field}\":-1")
+  with_tool(() => {
+    expect run_command("-", input: input) == CommandResult {
+      exit_code: 1,
+      stderr: "plots: \"proposals[0].{field}\": must be at least 0\n",
+    }
+  })
+}

@@ -3,6 +3,7 @@
 
 import random { Rng }
 import ./allocation { Decision, allocate }
+import ./conditions { Conditions }
 import ./forest { Forest, Habitat, Plot, Treatment }
 import ./geometry { Rectangle }
 import ./pipeline
@@ -92,6 +93,20 @@ fn random_proposal(edit rng: Rng, name: Str) -> Proposal {
   }
 }
 
+// Plots on the west and east sides grow outward, which changes their areas and no distance.
+fn World.vary_areas(edit self, edit rng: Rng) {
+  for at in 0..@plots.size {
+    if at % 3 == 0 { @plots[at].bounds.west -= rng.below(6) }
+    if at % 3 == 2 { @plots[at].bounds.east += rng.below(6) }
+  }
+}
+
+fn random_conditions(edit rng: Rng) -> Conditions {
+  Conditions {
+    min_area_m2: if rng.below(3) == 0 { [0, 100, 101, 110, 120][rng.below(5)] } else { none },
+  }
+}
+
 fn random_filter(edit rng: Rng, usual: Str, unusual: Str) -> List<Text> {
   match rng.below(24) {
     0 => [unusual]
@@ -164,6 +179,10 @@ fn World.uses_of(self, plot: Size, proposal: Proposal) -> List<Booking> {
       or excludes(proposal.drainages, habitat.drainage) {
     return []
   }
+
+  bounds = @plots[plot].bounds
+  area = (bounds.north - bounds.south) * (bounds.east - bounds.west)
+  if proposal.conditions.min_area_m2 is some(least) and area < least { return [] }
 
   var roles: List<Size?> = [none]
   for id in proposal.treatments { roles.push(id) }
@@ -306,11 +325,20 @@ fn World.check(self, decision: Decision, edit studies: List<Study>, is_hurried: 
   }
 }
 
-fn checked_round(seed: u64, limit: WorkLimit = default_work_limit) -> List<Decision> {
+fn checked_round(
+  seed: u64,
+  limit: WorkLimit = default_work_limit,
+  has_conditions: Bool = false,
+) -> List<Decision> {
   var rng = random.new(seed)
-  world = random_world(edit rng)
+  var world = random_world(edit rng)
   var studies = List.filled_by(rng.below(4), at => random_experiment(edit rng, world, "old {at}"))
-  proposals = List.filled_by(4, at => random_proposal(edit rng, "new {at}"))
+  var proposals = List.filled_by(4, at => random_proposal(edit rng, "new {at}"))
+  if has_conditions {
+    world.vary_areas(edit rng)
+    for edit proposal in proposals { proposal.conditions = random_conditions(edit rng) }
+  }
+
   forest = Forest.new(world.plots, world.treatments)
   expect existing_clashes(forest, studies) == world.clashing_pairs(studies)
 
@@ -332,6 +360,17 @@ type LowLimit = Int where 0 <= it <= 300
 
 test "a search that's cut short leads to no false statement" (seed: u64, limit: LowLimit) {
   _ = checked_round(seed, limit)
+}
+
+test "every decision on proposals with conditions agrees with the model" (seed: u64) {
+  _ = checked_round(seed, has_conditions: true)
+}
+
+test "a search that's cut short bends no condition, and says nothing false of one" (
+  seed: u64,
+  limit: LowLimit,
+) {
+  _ = checked_round(seed, limit, has_conditions: true)
 }
 
 // The usual forests seldom leave a hard choice of which studies should give way. Here the proposal

@@ -1,5 +1,6 @@
 // What a proposal asks for, and what it takes to fill it.
 
+import ./conditions { Conditions }
 import ./forest { Forest, Habitat, TreatmentId }
 import ./studies { Booking, Years, end_of_recovery, is_end_of_recovery }
 
@@ -17,6 +18,7 @@ pub data Proposal {
   soils: List<Text> = [],
   trees: List<Text> = [],
   drainages: List<Text> = [],
+  conditions: Conditions = Conditions {},
 } where not treatments.is_empty()
 
 // No map could hold more.
@@ -34,11 +36,14 @@ pub fn Proposal.accepts(self, habitat: Habitat) -> Bool {
 // too few plots for one set is left out.
 pub fn Proposal.candidates(self, forest: Forest) -> List<Booking> {
   var plot_counts = Map<Habitat, Int>()
-  for plot in forest.plots { plot_counts.increment(plot.habitat) }
+  for plot in forest.plots {
+    if @conditions.admit(plot) { plot_counts.increment(plot.habitat) }
+  }
 
   protected_until = end_of_recovery(forest, @years, @treatments)
   var bookings = List<Booking>()
   for plot, details in forest.plots {
+    if not @conditions.admit(details) { continue }
     if not @accepts(details.habitat) or plot_counts[details.habitat] < @set_size() { continue }
     for treatment in @treatments {
       bookings.push(Booking { plot, treatment, years: @years, protected_until })
@@ -75,6 +80,7 @@ pub fn Proposal.is_filled_by(self, forest: Forest, bookings: [Booking]) -> Bool 
       and booking.protected_until == protected_until
       and booking.treatment == @treatments.get(at % size)
       and @accepts(habitat)
+      and @conditions.admit(forest.plots[booking.plot])
       and habitat == forest.plots[bookings[at - at % size].plot].habitat
       and bookings[..at].all(earlier => not interfere(forest, earlier, booking))
     if not is_right { return false }

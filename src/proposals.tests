@@ -40,3 +40,14 @@ test "the check accepts full sets, and rejects each kind of fault" {
     protected_until: 2030,
   }))
 }
+
+// Whether the check accepts these bookings as sets of one burn and one comparison plot.
+fn is_accepted(conditions: Conditions, letters: Str, bookings: [Booking]) -> Bool {
+  wanted = Proposal { ..proposal([burn], sets: bookings.size / 2), conditions }
+  wanted.is_filled_by(row(letters), bookings)
+}
+
+test "the check rejects a plot that's too small" {
+  expect is_accepted(Conditions { min_area_m2: 10_000 }, "aaa", [fire(0), unburned(2)])
+  expect not is_accepted(Conditions { min_area_m2: 10_001 }, "aaa", [fire(0), unburned(2)])
+}

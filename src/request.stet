@@ -2,6 +2,7 @@
 // turned into the numbered form that the rules use.
 
 import json { Json }
+import ./conditions { Conditions, NonNegative }
 import ./forest { Forest, Habitat, Plot, Treatment, YearCount }
 import ./geometry { Meters, Rectangle }
 import ./proposals { ControlCount, Positive, Proposal }
@@ -55,6 +56,7 @@ pub data ProposalEntry {
   soils: List<Name> = [],
   trees: List<Name> = [],
   drainages: List<Name> = [],
+  min_area_m2: NonNegative? = none,
 }
 
 pub type Kind = plot | treatment | study
@@ -211,6 +213,7 @@ fn ProposalEntry.resolve(self, treatment_ids: Index) -> Proposal {
     soils: @soils,
     trees: @trees,
     drainages: @drainages,
+    conditions: Conditions { min_area_m2: @min_area_m2 },
   }
 }
 
@@ -324,6 +327,7 @@ internal spec fn ProposalEntry.is_read_as(self, forest: Forest, proposal: Propos
     and proposal.soils == @soils
     and proposal.trees == @trees
     and proposal.drainages == @drainages
+    and proposal.conditions.min_area_m2 == @min_area_m2
     and proposal.treatments.size == @treatments.size
     and every at, id in proposal.treatments {
       id < forest.treatments.size and forest.treatments[id].name == @treatments[at]
