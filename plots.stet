@@ -42,6 +42,7 @@ pub type PlotSet = reports.PlotSet
 pub type RefusalEntry = reports.RefusalEntry
 pub type BlockerEntry = reports.BlockerEntry
 pub type Reason = refusals.Reason
+pub type Condition = conditions.Condition
 pub type SpoiledControls = warnings.SpoiledControls
 pub type UnknownGround = warnings.UnknownGround
 pub type HabitatField = warnings.HabitatField

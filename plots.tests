@@ -34,6 +34,8 @@ test "a grant names its plots, and a refusal its blockers" {
       lists_every_blocker: true,
       would_fit_without: ["salamanders", "pine fire"],
       each_must_give_way: true,
+      would_fit_dropping: [],
+      lists_every_condition: true,
     },
     RefusalEntry {
       study: "alder fire",
@@ -42,6 +44,8 @@ test "a grant names its plots, and a refusal its blockers" {
       lists_every_blocker: true,
       would_fit_without: [],
       each_must_give_way: true,
+      would_fit_dropping: [],
+      lists_every_condition: true,
     },
   ]
 }
@@ -151,6 +155,8 @@ test "no study is blamed if the search can't tell whether the proposal could eve
     lists_every_blocker: false,
     would_fit_without: [],
     each_must_give_way: true,
+    would_fit_dropping: [],
+    lists_every_condition: true,
   }
 
   expect decide(request, 0).refusals == [refusal]
@@ -194,6 +200,8 @@ test "a study isn't named for ground on which no set could go" {
       lists_every_blocker: true,
       would_fit_without: ["owls"],
       each_must_give_way: true,
+      would_fit_dropping: [],
+      lists_every_condition: true,
     },
   ]
 }

@@ -154,8 +154,7 @@ fn decide(schedule: Schedule, proposal: Proposal, limit: WorkLimit) -> Verdict {
   }
 
   // The search only sees bookings that no study rules out, so no mistake in it could harm one.
-  free =
-    proposal.candidates(schedule.forest).filter(booking => schedule.blockers(booking).is_empty())
+  free = proposal.free_candidates(schedule)
   puzzle = Puzzle.new(schedule, proposal, free)
   improved = match search.fit(puzzle, limit) {
     :found(answer) => search.improve(puzzle, answer, limit)

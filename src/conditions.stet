@@ -10,3 +10,12 @@ pub data Conditions { min_area_m2: NonNegative? = none }
 pub fn Conditions.admit(self, plot: Plot) -> Bool {
   @min_area_m2 is not some(least) or plot.bounds.area() >= least
 }
+
+// These have the names of the request's fields, and a refusal lists them in this order.
+pub type Condition = | min_area_m2
+
+pub fn Conditions.without(self, dropped: Condition) -> Conditions {
+  match dropped {
+    :min_area_m2 => Conditions { ..self, min_area_m2: none }
+  }
+}

@@ -305,9 +305,42 @@ fn World.check_refusal(
   }
 }
 
+// The proposal without each condition in turn, whether or not it has that one.
+fn eased_proposals(proposal: Proposal) -> List<(Text, Proposal)> {
+  asked = proposal.conditions
+  eased: List<(Text, Conditions)> = [("min_area_m2", Conditions { ..asked, min_area_m2: none })]
+
+  eased.map(((name, conditions)) => (name, Proposal { ..proposal, conditions }))
+}
+
+fn World.check_dropping(
+  self,
+  refusal: Refusal,
+  proposal: Proposal,
+  studies: [Study],
+  is_hurried: Bool,
+) {
+  named: List<Text> = refusal.would_fit_dropping.map(condition => condition.name)
+  if refusal.reason is :undecided or proposal.conditions == (Conditions {}) {
+    expect named.is_empty() and refusal.lists_every_condition
+    return
+  }
+
+  var enough = List<Text>()
+  for (name, eased) in eased_proposals(proposal) {
+    if not @possible_grants(eased, studies).is_empty() { enough.push(name) }
+  }
+
+  expect refusal.lists_every_condition or is_hurried
+  expect named == enough.filter(name => refusal.lists_every_condition or named.has(name))
+}
+
 fn World.check(self, decision: Decision, edit studies: List<Study>, is_hurried: Bool) {
   match decision.verdict {
-    :refused(refusal) => @check_refusal(refusal, decision.proposal, studies, is_hurried)
+    :refused(refusal) => {
+      @check_refusal(refusal, decision.proposal, studies, is_hurried)
+      @check_dropping(refusal, decision.proposal, studies, is_hurried)
+    }
     :granted(grant) => {
       possible = @possible_grants(decision.proposal, studies)
       expect possible.has(grant.study.bookings.sorted_by(booking => booking.plot))

@@ -1,7 +1,8 @@
 // What a proposal asks for, and what it takes to fill it.
 
-import ./conditions { Conditions }
+import ./conditions { Condition, Conditions }
 import ./forest { Forest, Habitat, TreatmentId }
+import ./schedule { Schedule }
 import ./studies { Booking, Years, end_of_recovery, is_end_of_recovery }
 
 pub type Positive = Int where it >= 1
@@ -25,6 +26,10 @@ pub data Proposal {
 pub type ControlCount = Int where 1 <= it <= 1 << 48
 
 pub fn Proposal.set_size(self) -> Int { @treatments.size + @controls_per_set }
+
+pub fn Proposal.without(self, dropped: Condition) -> Proposal {
+  Proposal { ..self, conditions: @conditions.without(dropped) }
+}
 
 pub fn Proposal.accepts(self, habitat: Habitat) -> Bool {
   (@soils.is_empty() or @soils.has(habitat.soil))
@@ -53,6 +58,11 @@ pub fn Proposal.candidates(self, forest: Forest) -> List<Booking> {
   }
 
   bookings
+}
+
+// The candidates that no study rules out.
+pub fn Proposal.free_candidates(self, schedule: Schedule) -> List<Booking> {
+  @candidates(schedule.forest).filter(booking => schedule.blockers(booking).is_empty())
 }
 
 // Whether two bookings can't both be in one study. Plots that get the same treatment may reach

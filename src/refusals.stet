@@ -1,5 +1,7 @@
-// Works out why a proposal couldn't be granted, and which studies are in its way.
+// Works out why a proposal couldn't be granted, which studies are in its way, and what it could
+// give up.
 
+import ./conditions { Condition }
 import ./forest { Forest, PlotId }
 import ./obstacles { Narrowed, Survey }
 import ./proposals { Proposal }
@@ -26,10 +28,55 @@ pub data Refusal {
   would_fit_without: List<Text> = [],
   // False if the search gave up while it might fit with one of those left in place.
   each_must_give_way: Bool = true,
+  // Each condition whose removal alone would let it fit beside the other studies.
+  would_fit_dropping: List<Condition> = [],
+  // False if the search gave up while that list might have had another.
+  lists_every_condition: Bool = true,
 }
 
 // `is_certain` says that the search of the free ground finished, and found nothing.
 pub fn explain(
+  schedule: Schedule,
+  proposal: Proposal,
+  is_certain: Bool,
+  limit: WorkLimit,
+) -> Refusal {
+  claim result.blames_fairly(schedule.forest, schedule.studies, proposal)
+
+  var refusal = find_reason(schedule, proposal, is_certain, limit)
+  if refusal.reason is :undecided { return refusal }
+  for condition in Condition.all {
+    eased = proposal.without(condition)
+    if eased == proposal { continue }
+    match would_fit(schedule, eased, limit) {
+      some(true) => refusal.would_fit_dropping.push(condition)
+      some(false) => {}
+      none => refusal.lists_every_condition = false
+    }
+  }
+
+  refusal
+}
+
+// Whether the proposal fits beside the other studies, or none if the search gave up.
+fn would_fit(schedule: Schedule, proposal: Proposal, limit: WorkLimit) -> Bool? {
+  free = proposal.free_candidates(schedule)
+  match search.fit(Puzzle.new(schedule, proposal, free), limit) {
+    :found(answer) => {
+      bookings = answer.map(id => free[id])
+      if not proposal.is_filled_by(schedule.forest, bookings) {
+        panic("the search's answer is wrong")
+      }
+
+      true
+    }
+    :impossible => false
+    :gave_up => none
+  }
+}
+
+// The reason, and the studies that are in the way.
+fn find_reason(
   schedule: Schedule,
   proposal: Proposal,
   is_certain: Bool,

@@ -2,6 +2,7 @@
 
 import json { Json }
 import ./allocation { Decision, Grant }
+import ./conditions { Condition }
 import ./forest { Forest }
 import ./proposals { Proposal }
 import ./refusals { Blocker, Reason, Refusal }
@@ -52,6 +53,10 @@ pub data RefusalEntry {
   would_fit_without: List<Text>,
   // False if the search gave up while it might fit with one of those left in place.
   each_must_give_way: Bool,
+  // Each condition whose removal alone would let it fit beside the other studies.
+  would_fit_dropping: List<Condition>,
+  // False if the search gave up while that list might have had another.
+  lists_every_condition: Bool,
 }
 
 pub data BlockerEntry { study: Text, plots: List<Text> }
@@ -162,6 +167,8 @@ fn refusal_entry(forest: Forest, proposal: Proposal, refusal: Refusal) -> Refusa
     lists_every_blocker: refusal.lists_every_blocker,
     would_fit_without: refusal.would_fit_without,
     each_must_give_way: refusal.each_must_give_way,
+    would_fit_dropping: refusal.would_fit_dropping,
+    lists_every_condition: refusal.lists_every_condition,
   }
 }
 
@@ -249,6 +256,8 @@ internal spec fn RefusalEntry.tells(
     and @lists_every_blocker == refusal.lists_every_blocker
     and @would_fit_without == refusal.would_fit_without
     and @each_must_give_way == refusal.each_must_give_way
+    and @would_fit_dropping == refusal.would_fit_dropping
+    and @lists_every_condition == refusal.lists_every_condition
     and @blocked_by.size == refusal.blocked_by.size
     and every at, blocker in refusal.blocked_by { @blocked_by[at].tells(forest, blocker) }
 }

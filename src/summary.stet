@@ -98,6 +98,15 @@ fn refusal_lines(refusal: RefusalEntry) -> List<Text> {
     lines.push("  a higher search limit might find that one of those can stay")
   }
 
+  if not refusal.would_fit_dropping.is_empty() {
+    names = refusal.would_fit_dropping.map(condition => condition.name)
+    lines.push("  would fit if it dropped {names.join(" or ")}")
+  }
+
+  if not refusal.lists_every_condition {
+    lines.push("  a higher search limit might find a condition to drop")
+  }
+
   lines
 }
 

@@ -29,6 +29,8 @@ test "what a search left open is said" {
     lists_every_blocker: false,
     would_fit_without: ["a"],
     each_must_give_way: false,
+    would_fit_dropping: [],
+    lists_every_condition: true,
   }
 
   unexplained = RefusalEntry {
@@ -38,6 +40,8 @@ test "what a search left open is said" {
     lists_every_blocker: false,
     would_fit_without: [],
     each_must_give_way: true,
+    would_fit_dropping: [],
+    lists_every_condition: true,
   }
 
   expect of(Report { ..empty_report, grants: [grant], refusals: [refusal, unexplained] }) == """
@@ -94,5 +98,27 @@ test "a provisional grant ends with those that it waits on" {
     "  treats 2 undisturbed plots",
     "  a higher search limit might find a grant that uses less undisturbed ground",
     "  waits on b and a and d",
+  ]
+}
+
+test "a refusal ends with the conditions to drop, and then any doubt about them" {
+  refusal = RefusalEntry {
+    study: "b",
+    reason: :blocked,
+    blocked_by: [BlockerEntry { study: "a", plots: ["p"] }],
+    lists_every_blocker: true,
+    would_fit_without: ["a"],
+    each_must_give_way: false,
+    would_fit_dropping: [:min_area_m2],
+    lists_every_condition: false,
+  }
+
+  expect refusal_lines(refusal) == [
+    "REFUSED b: other studies are in the way",
+    "  blocked by a at p",
+    "  would fit without a",
+    "  a higher search limit might find that one of those can stay",
+    "  would fit if it dropped min_area_m2",
+    "  a higher search limit might find a condition to drop",
   ]
 }

@@ -37,7 +37,9 @@
       "blocked_by": [],
       "lists_every_blocker": false,
       "would_fit_without": [],
-      "each_must_give_way": true
+      "each_must_give_way": true,
+      "would_fit_dropping": [],
+      "lists_every_condition": true
     }
   ],
   "existing_clashes": [],
