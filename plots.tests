@@ -340,3 +340,13 @@ test "spoiled comparison plots go in the map's order, and only the printed list 
     "WARNING the existing experiment old reaches its own comparison plots: 1-0, 2-0, 3-0, 4-0, 5-0, 6-0, 7-0, 8-0 and 3 more",
   ]
 }
+
+test "a condition that the limit leaves in doubt isn't named" {
+  // No plot is large enough, and finding that three burns wouldn't fit anyway takes a search.
+  var request = request_for(List.filled_by(6, at => (at * 120, "dry")))
+  request.proposals = [ProposalEntry { ..asking("burn", sets: 3), min_area_m2: 10_001 }]
+  (limit, is_settled) = each((0, false), (default_work_limit, true))
+  refusal = decide(request, limit).refusals[0]
+  expect refusal.reason == :no_suitable_ground and refusal.would_fit_dropping.is_empty()
+  expect refusal.lists_every_condition == is_settled
+}

@@ -4,7 +4,7 @@ import ./forest { Plot }
 
 pub type NonNegative = Int where it >= 0
 
-pub data Conditions { min_area_m2: NonNegative? = none }
+pub data Conditions { independent: Bool = false, min_area_m2: NonNegative? = none }
 
 // Whether the plot will do, as far as the map can tell.
 pub fn Conditions.admit(self, plot: Plot) -> Bool {
@@ -12,10 +12,11 @@ pub fn Conditions.admit(self, plot: Plot) -> Bool {
 }
 
 // These have the names of the request's fields, and a refusal lists them in this order.
-pub type Condition = | min_area_m2
+pub type Condition = independent | min_area_m2
 
 pub fn Conditions.without(self, dropped: Condition) -> Conditions {
   match dropped {
+    :independent => Conditions { ..self, independent: false }
     :min_area_m2 => Conditions { ..self, min_area_m2: none }
   }
 }

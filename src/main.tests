@@ -295,3 +295,86 @@ test "a negative number in a condition is refused by its name" with scenarios {
     }
   })
 }
+
+// A 20 m square.
+fn small_plot(
+  name: Str,
+  west: Int,
+  south: Int = 0,
+  soil: Str = "loam",
+  trees: Str = "oak",
+  drains_to: Str? = none,
+  disturbed: Bool = false,
+) -> plots.PlotEntry {
+  plots.PlotEntry {
+    name,
+    bounds: plots.Rectangle { west, south, east: west + 20, north: south + 20 },
+    soil,
+    trees,
+    drainage: "dry",
+    drains_to: if drains_to is some(next) { [next] } else { [] },
+    disturbed,
+  }
+}
+
+// Gives the proposals their priorities in the order listed.
+fn request_on(map: [plots.PlotEntry], proposals: [plots.ProposalEntry]) -> plots.Request {
+  plots.Request {
+    plots: map,
+    treatments: [
+      plots.TreatmentEntry { name: "fertilize", buffer_m: 10, downhill_m: 200, recovery_years: 2 },
+      plots.TreatmentEntry { name: "thin", buffer_m: 5, downhill_m: 0, recovery_years: 2 },
+    ],
+    proposals: List.filled_by(proposals.size, at => plots.ProposalEntry {
+      ..proposals[at],
+      priority: at + 1,
+    }),
+  }
+}
+
+fn asking(name: Str, treatment: Str = "fertilize", first: Int = 2027) -> plots.ProposalEntry {
+  plots.ProposalEntry {
+    name,
+    priority: 1,
+    years: years(first, first + 2),
+    sets: 1,
+    treatments: [treatment],
+  }
+}
+
+fn expect_report(asked: plots.Request, expected: Str) {
+  with_tool(() => {
+    expect run_command("-", input: json.encode(asked)) == CommandResult { stdout: "{expected}\n" }
+  })
+}
+
+test "independent replicates are out of each other's reach, in any habitat" with scenarios {
+  map = [
+    small_plot("A1", 0, soil: "clay"),
+    small_plot("A2", 50, soil: "clay", disturbed: true),
+    small_plot("B1", 80, disturbed: true),
+    small_plot("B2", 130, drains_to: "B3"),
+    small_plot("B3", 180),
+    small_plot("R1", 0, 500, trees: "pine", drains_to: "R2"),
+    small_plot("R2", 50, 500, trees: "pine", drains_to: "R3"),
+    small_plot("R3", 100, 500, trees: "pine", drains_to: "R4"),
+    small_plot("R4", 150, 500, trees: "pine"),
+  ]
+
+  proposals = [
+    plots.ProposalEntry { ..asking("oak nitrogen"), sets: 2, trees: ["oak"], independent: true },
+    plots.ProposalEntry { ..asking("pine nitrogen"), sets: 2, trees: ["pine"], independent: true },
+  ]
+
+  expected = """
+    GRANTED oak nitrogen, 2027-2029, protected until the end of 2031
+      set 1 (clay, oak, dry): fertilize A2; compare with A1
+      set 2 (loam, oak, dry): fertilize B3; compare with B2
+      treats 1 undisturbed plot
+    REFUSED pine nitrogen: it wouldn't fit even in an empty forest
+      would fit if it dropped independent
+    1 granted, 1 not granted
+    """
+
+  expect_report(request_on(map, proposals), expected)
+}

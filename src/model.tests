@@ -103,6 +103,7 @@ fn World.vary_areas(edit self, edit rng: Rng) {
 
 fn random_conditions(edit rng: Rng) -> Conditions {
   Conditions {
+    independent: rng.below(2) == 0,
     min_area_m2: if rng.below(3) == 0 { [0, 100, 101, 110, 120][rng.below(5)] } else { none },
   }
 }
@@ -219,7 +220,7 @@ fn World.possible_grants(self, proposal: Proposal, studies: [Study]) -> List<Lis
       for chosen in partial {
         fits = chosen.size < size
           and chosen.all(
-            other => other.treatment == booking.treatment
+            other => (other.treatment == booking.treatment and not proposal.conditions.independent)
               or not (@touches(other, plot) or @touches(booking, other.plot))
           )
         if fits { longer.push(copy chosen + [booking]) }
@@ -308,7 +309,10 @@ fn World.check_refusal(
 // The proposal without each condition in turn, whether or not it has that one.
 fn eased_proposals(proposal: Proposal) -> List<(Text, Proposal)> {
   asked = proposal.conditions
-  eased: List<(Text, Conditions)> = [("min_area_m2", Conditions { ..asked, min_area_m2: none })]
+  eased: List<(Text, Conditions)> = [
+    ("independent", Conditions { ..asked, independent: false }),
+    ("min_area_m2", Conditions { ..asked, min_area_m2: none }),
+  ]
 
   eased.map(((name, conditions)) => (name, Proposal { ..proposal, conditions }))
 }

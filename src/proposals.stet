@@ -65,11 +65,11 @@ pub fn Proposal.free_candidates(self, schedule: Schedule) -> List<Booking> {
   @candidates(schedule.forest).filter(booking => schedule.blockers(booking).is_empty())
 }
 
-// Whether two bookings can't both be in one study. Plots that get the same treatment may reach
-// each other.
-pub fn interfere(forest: Forest, a: Booking, b: Booking) -> Bool {
-  a.plot == b.plot
-    or (a.treatment != b.treatment and (reaches(forest, a, b) or reaches(forest, b, a)))
+// Whether two bookings can't both be in the proposal's grant. Plots that get the same treatment may
+// reach each other, unless they have to be independent.
+pub fn Proposal.interfere(self, forest: Forest, a: Booking, b: Booking) -> Bool {
+  must_be_apart = @conditions.independent or a.treatment != b.treatment
+  a.plot == b.plot or (must_be_apart and (reaches(forest, a, b) or reaches(forest, b, a)))
 }
 
 fn reaches(forest: Forest, from: Booking, to: Booking) -> Bool {
@@ -92,7 +92,7 @@ pub fn Proposal.is_filled_by(self, forest: Forest, bookings: [Booking]) -> Bool 
       and @accepts(habitat)
       and @conditions.admit(forest.plots[booking.plot])
       and habitat == forest.plots[bookings[at - at % size].plot].habitat
-      and bookings[..at].all(earlier => not interfere(forest, earlier, booking))
+      and bookings[..at].all(earlier => not @interfere(forest, earlier, booking))
     if not is_right { return false }
   }
 

@@ -12,11 +12,12 @@ test "candidates are on accepted ground that has enough plots for a set" {
 
 test "only plots with the same treatment may reach each other" {
   forest = row("aaaa")
-  expect not interfere(forest, fire(0), fire(1))
-  expect interfere(forest, fire(0), fire(0))
-  expect interfere(forest, unburned(0), fire(1))
-  expect interfere(forest, fire(0), treated(1, thin, 2030, 2030))
-  expect not interfere(forest, unburned(0), treated(1, fertilize, 2030, 2030))
+  wanted = proposal([thin, burn, fertilize])
+  expect not wanted.interfere(forest, fire(0), fire(1))
+  expect wanted.interfere(forest, fire(0), fire(0))
+  expect wanted.interfere(forest, unburned(0), fire(1))
+  expect wanted.interfere(forest, fire(0), treated(1, thin, 2030, 2030))
+  expect not wanted.interfere(forest, unburned(0), treated(1, fertilize, 2030, 2030))
 }
 
 test "the check accepts full sets, and rejects each kind of fault" {
@@ -50,4 +51,10 @@ fn is_accepted(conditions: Conditions, letters: Str, bookings: [Booking]) -> Boo
 test "the check rejects a plot that's too small" {
   expect is_accepted(Conditions { min_area_m2: 10_000 }, "aaa", [fire(0), unburned(2)])
   expect not is_accepted(Conditions { min_area_m2: 10_001 }, "aaa", [fire(0), unburned(2)])
+}
+
+test "the check rejects replicates that reach each other, if they have to be independent" {
+  independent = Conditions { independent: true }
+  expect is_accepted(independent, "aaaaaa", [fire(0), unburned(4), fire(2), unburned(5)])
+  expect not is_accepted(independent, "aaaaaa", [fire(0), unburned(4), fire(1), unburned(5)])
 }

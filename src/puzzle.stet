@@ -2,7 +2,7 @@
 
 import ./forest { Habitat, PlotId }
 import ./geometry { Rectangle }
-import ./proposals { Proposal, interfere }
+import ./proposals { Proposal }
 import ./schedule { Schedule }
 import ./studies { Booking }
 
@@ -39,7 +39,9 @@ pub fn Puzzle.new(schedule: Schedule, proposal: Proposal, candidates: [Booking])
     var rivals = List<ChoiceId>()
     for near in linked[booking.plot] {
       for other in on_plot[near] {
-        if other != id and interfere(forest, booking, candidates[other]) { rivals.push(other) }
+        if other != id and proposal.interfere(forest, booking, candidates[other]) {
+          rivals.push(other)
+        }
       }
     }
 

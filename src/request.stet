@@ -56,6 +56,7 @@ pub data ProposalEntry {
   soils: List<Name> = [],
   trees: List<Name> = [],
   drainages: List<Name> = [],
+  independent: Bool = false,
   min_area_m2: NonNegative? = none,
 }
 
@@ -213,7 +214,7 @@ fn ProposalEntry.resolve(self, treatment_ids: Index) -> Proposal {
     soils: @soils,
     trees: @trees,
     drainages: @drainages,
-    conditions: Conditions { min_area_m2: @min_area_m2 },
+    conditions: Conditions { independent: @independent, min_area_m2: @min_area_m2 },
   }
 }
 
@@ -327,6 +328,7 @@ internal spec fn ProposalEntry.is_read_as(self, forest: Forest, proposal: Propos
     and proposal.soils == @soils
     and proposal.trees == @trees
     and proposal.drainages == @drainages
+    and proposal.conditions.independent == @independent
     and proposal.conditions.min_area_m2 == @min_area_m2
     and proposal.treatments.size == @treatments.size
     and every at, id in proposal.treatments {

@@ -109,7 +109,7 @@ test "a refusal ends with the conditions to drop, and then any doubt about them"
     lists_every_blocker: true,
     would_fit_without: ["a"],
     each_must_give_way: false,
-    would_fit_dropping: [:min_area_m2],
+    would_fit_dropping: [:independent, :min_area_m2],
     lists_every_condition: false,
   }
 
@@ -118,7 +118,7 @@ test "a refusal ends with the conditions to drop, and then any doubt about them"
     "  blocked by a at p",
     "  would fit without a",
     "  a higher search limit might find that one of those can stay",
-    "  would fit if it dropped min_area_m2",
+    "  would fit if it dropped independent or min_area_m2",
     "  a higher search limit might find a condition to drop",
   ]
 }
