@@ -350,3 +350,16 @@ test "a condition that the limit leaves in doubt isn't named" {
   expect refusal.reason == :no_suitable_ground and refusal.would_fit_dropping.is_empty()
   expect refusal.lists_every_condition == is_settled
 }
+
+test "a provisional grant keeps its plots undisturbed too" {
+  var request = request_for(List.filled_by(6, at => (at * 120, "dry")))
+  request.proposals = [
+    ProposalEntry { ..asking("burn", sets: 3), name: "first" },
+    ProposalEntry { ..asking("thin", sets: 3), name: "second", undisturbed: true },
+    ProposalEntry { ..asking("thin", year: 2000), name: "third" },
+  ]
+
+  report = decide(request, 0)
+  expect report.grants.map(grant => (grant.study, grant.waits_on)) == [("second", ["first"])]
+  expect report.refusals[1].would_fit_without == ["second"]
+}

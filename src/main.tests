@@ -378,3 +378,62 @@ test "independent replicates are out of each other's reach, in any habitat" with
 
   expect_report(request_on(map, proposals), expected)
 }
+
+test "an undisturbed grant's plots may be treated afterward, but not beforehand" with scenarios {
+  map = [small_plot("P1", 0, drains_to: "P2"), small_plot("P2", 50)]
+  proposals = [
+    plots.ProposalEntry { ..asking("old growth", first: 2040), undisturbed: true },
+    asking("early"),
+    asking("late", first: 2045),
+  ]
+
+  expected = """
+    GRANTED old growth, 2040-2042, protected until the end of 2044
+      set 1 (loam, oak, dry): fertilize P2; compare with P1
+      treats 1 undisturbed plot
+    GRANTED late, 2045-2047, protected until the end of 2049
+      set 1 (loam, oak, dry): fertilize P2; compare with P1
+      treats only ground that's already disturbed
+    REFUSED early: other studies are in the way
+      blocked by old growth at P2
+      would fit without old growth
+    2 granted, 1 not granted
+    """
+
+  expect_report(request_on(map, proposals), expected)
+}
+
+test "a study that treated a plot long ago blocks one that needs it undisturbed" with scenarios {
+  map = [small_plot("P1", 0, drains_to: "P2"), small_plot("P2", 50), small_plot("P3", 80)]
+  proposals = [
+    plots.ProposalEntry { ..asking("old growth", first: 2040), undisturbed: true },
+    asking("early"),
+    plots.ProposalEntry { ..asking("second look", first: 2060), undisturbed: true },
+  ]
+
+  var asked = request_on(map, proposals)
+  asked.experiments = [
+    plots.ExperimentEntry {
+      ..treating("old nitrogen", years(1990, 1992), "fertilize", "P3"),
+      controls: ["P1"],
+    },
+  ]
+
+  expected = """
+    GRANTED old growth, 2040-2042, protected until the end of 2044
+      set 1 (loam, oak, dry): fertilize P2; compare with P1
+      treats 1 undisturbed plot
+    GRANTED early, 2027-2029, protected until the end of 2031
+      set 1 (loam, oak, dry): fertilize P3; compare with P1
+      treats only ground that's already disturbed
+    REFUSED second look: other studies are in the way
+      blocked by old nitrogen at P3
+      blocked by old growth at P2
+      blocked by early at P3
+      would fit without old growth
+      would fit if it dropped undisturbed
+    2 granted, 1 not granted
+    """
+
+  expect_report(asked, expected)
+}

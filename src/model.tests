@@ -104,6 +104,7 @@ fn World.vary_areas(edit self, edit rng: Rng) {
 fn random_conditions(edit rng: Rng) -> Conditions {
   Conditions {
     independent: rng.below(2) == 0,
+    undisturbed: rng.below(3) == 0,
     min_area_m2: if rng.below(3) == 0 { [0, 100, 101, 110, 120][rng.below(5)] } else { none },
   }
 }
@@ -142,6 +143,8 @@ fn World.touches(self, booking: Booking, plot: Size) -> Bool {
 }
 
 fn World.harms(self, a: Booking, b: Booking) -> Bool {
+  is_treated_first = a.treatment is not none and a.plot == b.plot and b.years.first > a.years.first
+  if b.needs_undisturbed and is_treated_first { return true }
   for year in b.years.first..=b.protected_until {
     if year < a.years.first { continue }
     if a.plot == b.plot and year <= a.protected_until { return true }
@@ -181,13 +184,19 @@ fn World.uses_of(self, plot: Size, proposal: Proposal) -> List<Booking> {
     return []
   }
 
+  needs_undisturbed = proposal.conditions.undisturbed
+  if needs_undisturbed and @plots[plot].is_disturbed { return [] }
+
   bounds = @plots[plot].bounds
   area = (bounds.north - bounds.south) * (bounds.east - bounds.west)
   if proposal.conditions.min_area_m2 is some(least) and area < least { return [] }
 
   var roles: List<Size?> = [none]
   for id in proposal.treatments { roles.push(id) }
-  roles.map(role => @booking(plot, role, proposal.years, proposal.treatments))
+  roles.map(role => Booking {
+    ..@booking(plot, role, proposal.years, proposal.treatments),
+    needs_undisturbed,
+  })
 }
 
 fn World.makes_sets(self, bookings: [Booking], proposal: Proposal) -> Bool {
@@ -311,6 +320,7 @@ fn eased_proposals(proposal: Proposal) -> List<(Text, Proposal)> {
   asked = proposal.conditions
   eased: List<(Text, Conditions)> = [
     ("independent", Conditions { ..asked, independent: false }),
+    ("undisturbed", Conditions { ..asked, undisturbed: false }),
     ("min_area_m2", Conditions { ..asked, min_area_m2: none }),
   ]
 

@@ -50,11 +50,16 @@ pub fn Proposal.candidates(self, forest: Forest) -> List<Booking> {
   for plot, details in forest.plots {
     if not @conditions.admit(details) { continue }
     if not @accepts(details.habitat) or plot_counts[details.habitat] < @set_size() { continue }
-    for treatment in @treatments {
-      bookings.push(Booking { plot, treatment, years: @years, protected_until })
+    control = Booking {
+      plot,
+      treatment: none,
+      years: @years,
+      protected_until,
+      needs_undisturbed: @conditions.undisturbed,
     }
 
-    bookings.push(Booking { plot, treatment: none, years: @years, protected_until })
+    for treatment in @treatments { bookings.push(Booking { ..control, treatment }) }
+    bookings.push(control)
   }
 
   bookings
@@ -88,6 +93,7 @@ pub fn Proposal.is_filled_by(self, forest: Forest, bookings: [Booking]) -> Bool 
     habitat = forest.plots[booking.plot].habitat
     is_right = booking.years == @years
       and booking.protected_until == protected_until
+      and booking.needs_undisturbed == @conditions.undisturbed
       and booking.treatment == @treatments.get(at % size)
       and @accepts(habitat)
       and @conditions.admit(forest.plots[booking.plot])

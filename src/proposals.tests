@@ -58,3 +58,12 @@ test "the check rejects replicates that reach each other, if they have to be ind
   expect is_accepted(independent, "aaaaaa", [fire(0), unburned(4), fire(2), unburned(5)])
   expect not is_accepted(independent, "aaaaaa", [fire(0), unburned(4), fire(1), unburned(5)])
 }
+
+test "the check rejects a plot that's marked as disturbed, or wouldn't be kept undisturbed" {
+  undisturbed = Conditions { undisturbed: true }
+  ordinary = [fire(0), unburned(2)]
+  kept = ordinary.map(booking => Booking { ..booking, needs_undisturbed: true })
+  expect is_accepted(undisturbed, "aAa", kept)
+  expect not is_accepted(undisturbed, each("Aaa", "aaA"), kept)
+  expect not is_accepted(undisturbed, "aaa", ordinary)
+}

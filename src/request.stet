@@ -57,6 +57,7 @@ pub data ProposalEntry {
   trees: List<Name> = [],
   drainages: List<Name> = [],
   independent: Bool = false,
+  undisturbed: Bool = false,
   min_area_m2: NonNegative? = none,
 }
 
@@ -214,7 +215,11 @@ fn ProposalEntry.resolve(self, treatment_ids: Index) -> Proposal {
     soils: @soils,
     trees: @trees,
     drainages: @drainages,
-    conditions: Conditions { independent: @independent, min_area_m2: @min_area_m2 },
+    conditions: Conditions {
+      independent: @independent,
+      undisturbed: @undisturbed,
+      min_area_m2: @min_area_m2,
+    },
   }
 }
 
@@ -277,6 +282,7 @@ internal spec fn ExperimentEntry.is_read_as(self, forest: Forest, study: Study) 
     and are_booked(forest, @treated, @controls, study.bookings)
     and every booking in study.bookings {
       booking.years == @years
+        and not booking.needs_undisturbed
         and has_just_recovered(forest, @years, @treated, booking.protected_until)
     }
 }
@@ -329,6 +335,7 @@ internal spec fn ProposalEntry.is_read_as(self, forest: Forest, proposal: Propos
     and proposal.trees == @trees
     and proposal.drainages == @drainages
     and proposal.conditions.independent == @independent
+    and proposal.conditions.undisturbed == @undisturbed
     and proposal.conditions.min_area_m2 == @min_area_m2
     and proposal.treatments.size == @treatments.size
     and every at, id in proposal.treatments {

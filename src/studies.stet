@@ -16,6 +16,7 @@ pub data Booking {
   treatment: TreatmentId?,
   years: Years,
   protected_until: RecoveryYear,
+  needs_undisturbed: Bool = false,  // No study that begins earlier may treat the plot.
 } where years.last <= protected_until
 
 pub data Study { name: Text, bookings: List<Booking> }
@@ -60,22 +61,40 @@ fn Booking.shares_plot(self, other: Booking) -> Bool {
     and other.years.first <= @protected_until
 }
 
+// Whether this booking treats the other's plot before that is needed undisturbed.
+fn Booking.disturbs(self, other: Booking) -> Bool {
+  other.needs_undisturbed
+    and @plot == other.plot
+    and @treatment is not none
+    and @years.first < other.years.first
+}
+
 // Whether two bookings can't both be made, if they're for different studies.
 pub fn clash(forest: Forest, a: Booking, b: Booking) -> Bool {
   claim if a.is_in(forest) and b.is_in(forest) { result == not are_compatible(forest, a, b) }
 
-  clashes = a.shares_plot(b) or a.spoils(b, forest) or b.spoils(a, forest)
-  prove if a.is_in(forest) and b.is_in(forest) and clashes {
+  harms = a.shares_plot(b) or a.spoils(b, forest) or b.spoils(a, forest)
+  prove if a.is_in(forest) and b.is_in(forest) and harms {
     is_harmful(forest, a, b, max(a.years.first, b.years.first))
   }
 
-  clashes
+  harms or a.disturbs(b) or b.disturbs(a)
 }
 
 // The rest restates that rule a year at a time, as the harm that must never happen.
 
 pub spec fn are_compatible(forest: Forest, a: Booking, b: Booking) -> Bool {
-  a.is_in(forest) and b.is_in(forest) and every year: Int { not is_harmful(forest, a, b, year) }
+  a.is_in(forest)
+    and b.is_in(forest)
+    and stays_undisturbed(a, b)
+    and stays_undisturbed(b, a)
+    and every year: Int { not is_harmful(forest, a, b, year) }
+}
+
+pub spec fn stays_undisturbed(booking: Booking, other: Booking) -> Bool {
+  if booking.needs_undisturbed and other.plot == booking.plot {
+    other.treatment is none or other.years.first >= booking.years.first
+  }
 }
 
 pub spec fn is_harmful(forest: Forest, a: Booking, b: Booking, year: Int) -> Bool {

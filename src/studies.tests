@@ -35,3 +35,12 @@ test "comparison plots clash only by being the same plot at the same time" {
 test "recovery may run past the last year that a study can name" {
   expect clash(row("a"), treated(0, fertilize, 9998, 9998), control(0, 9999, 9999))
 }
+
+test "only an earlier treatment of the plot itself disturbs it, however long before" {
+  kept = Booking { ..control(1, 2030, 2031), needs_undisturbed: true }
+  expect clash(row("aaa"), kept, treated(1, thin, 1, 1))
+  expect clash(row("aaa"), treated(1, thin, 1, 1), kept)
+  expect not clash(row("aaa"), kept, treated(0, burn, 2000, 2001))
+  expect not clash(row("aaa"), kept, control(1, 2000, 2029))
+  expect not clash(row("aaa"), kept, treated(1, thin, 2032, 2032))
+}
