@@ -363,3 +363,29 @@ test "a provisional grant keeps its plots undisturbed too" {
   expect report.grants.map(grant => (grant.study, grant.waits_on)) == [("second", ["first"])]
   expect report.refusals[1].would_fit_without == ["second"]
 }
+
+test "a width of 0 takes plots that share an edge or just a corner" {
+  var request = request_for([(0, "dry"), (100, "dry")])
+  (south, grants) = each((0, 1), (100, 1), (101, 0))
+  request.plots[1].bounds = Rectangle { west: 100, south, east: 200, north: south + 100 }
+  request.proposals = [ProposalEntry { ..asking("thin"), set_within_m: 0 }]
+  expect decide(request).grants.size == grants
+}
+
+test "a condition's number may be as large as the largest map needs, or larger" {
+  edge = 100_000_000
+  var request = request_for([(-edge, "dry"), (edge - 100, "dry")])
+  (width, area, grants) = each(
+    (2 * edge - 200, 0, 1),
+    (2 * edge - 201, 0, 0),
+    (Int.max_value(), 200 * edge, 1),
+    (Int.max_value(), Int.max_value(), 0),
+  )
+
+  for edit plot in request.plots {
+    plot.bounds = Rectangle { ..plot.bounds, south: -edge, north: edge }
+  }
+
+  request.proposals = [ProposalEntry { ..asking("thin"), set_within_m: width, min_area_m2: area }]
+  expect decide(request).grants.size == grants
+}

@@ -1,12 +1,14 @@
 // What a proposal may ask of its plots, beyond what every grant gets.
 
 import ./forest { Plot }
+import ./geometry { Rectangle }
 
 pub type NonNegative = Int where it >= 0
 
 pub data Conditions {
   independent: Bool = false,
   undisturbed: Bool = false,
+  set_within_m: NonNegative? = none,
   min_area_m2: NonNegative? = none,
 }
 
@@ -16,13 +18,19 @@ pub fn Conditions.admit(self, plot: Plot) -> Bool {
     and (@min_area_m2 is not some(least) or plot.bounds.area() >= least)
 }
 
+// Whether two plots are close enough to share a set.
+pub fn Conditions.allow_together(self, a: Rectangle, b: Rectangle) -> Bool {
+  @set_within_m is not some(most) or a.squared_distance(b) <= i128(most) * most
+}
+
 // These have the names of the request's fields, and a refusal lists them in this order.
-pub type Condition = independent | undisturbed | min_area_m2
+pub type Condition = independent | undisturbed | set_within_m | min_area_m2
 
 pub fn Conditions.without(self, dropped: Condition) -> Conditions {
   match dropped {
     :independent => Conditions { ..self, independent: false }
     :undisturbed => Conditions { ..self, undisturbed: false }
+    :set_within_m => Conditions { ..self, set_within_m: none }
     :min_area_m2 => Conditions { ..self, min_area_m2: none }
   }
 }

@@ -38,17 +38,18 @@ fn Draft.crowd(edit self, id: ChoiceId, change: Int) {
 pub fn Draft.bring_in(edit self, wanted: ChoiceId) -> Bool {
   if @answer.has(wanted) { return true }
 
-  // It joins a set in its habitat. If there's none, the last set moves there.
+  // It joins a set that has a mate for it. If there's none, the last set moves there.
   choices = @puzzle.choices
   habitat = choices[wanted].habitat
   size = @puzzle.set_size()
-  start = @answer.find_where(id => choices[id].habitat == habitat) else @answer.size - size
+  mate = @answer.find_where(id => @puzzle.are_mates(id, wanted)) else @answer.size - size
+  start = mate - mate % size
   place = start + choices[wanted].role
 
   @crowd(wanted, 1)
   var displaced = List<Size>()
   for at, id in @answer {
-    is_moved = start <= at < start + size and choices[id].habitat != habitat
+    is_moved = start <= at < start + size and not @puzzle.are_mates(id, wanted)
     if at != place and (is_moved or @crowding[id] > 1) { displaced.push(at) }
   }
 
@@ -56,25 +57,34 @@ pub fn Draft.bring_in(edit self, wanted: ChoiceId) -> Bool {
   for id in leaving { @crowd(id, -1) }
 
   var arriving = List<ChoiceId>()
-  for at in displaced {
+  @answer[place] = wanted
+  for index, at in displaced {
     former = choices[@answer[at]]
     needed = if start <= at < start + size { habitat } else { former.habitat }
-    id = @first_open(needed, former.role) else break
+    id = @by_habitat_and_role[needed][former.role].first_where(
+      open => @crowding[open] == 0 and @suits_set(open, at / size, displaced[index..])
+    ) else break
     @crowd(id, 1)
+    @answer[at] = id
     arriving.push(id)
   }
 
   if arriving.size < displaced.size {
     for id in arriving + [wanted] { @crowd(id, -1) }
     for id in leaving { @crowd(id, 1) }
+    for index, at in displaced + [place] { @answer[at] = leaving[index] }
     return false
   }
 
-  @answer[place] = wanted
-  for index, at in displaced { @answer[at] = arriving[index] }
   true
 }
 
-fn Draft.first_open(self, habitat: Size, role: Size) -> ChoiceId? {
-  @by_habitat_and_role[habitat][role].first_where(id => @crowding[id] == 0)
+// Whether a choice is a mate of all that are in a set, apart from those at the `vacant` places.
+fn Draft.suits_set(self, id: ChoiceId, set: Int, vacant: [Size]) -> Bool {
+  size = @puzzle.set_size()
+  for at in set * size..(set + 1) * size {
+    if not vacant.has(at) and not @puzzle.are_mates(id, @answer[at]) { return false }
+  }
+
+  true
 }

@@ -1,4 +1,5 @@
 import random
+import ./conditions { Conditions }
 import ./fixtures { burn, fertilize, proposal, row, thin }
 import ./proposals { Proposal }
 import ./schedule { Schedule }
@@ -44,6 +45,11 @@ test "a draft is always a whole answer" (seed: u64) {
   wanted = Proposal {
     ..proposal(treatments[..1 + rng.below(3)], sets: 1 + rng.below(3)),
     controls_per_set: 1 + rng.below(2),
+    conditions: each(
+      Conditions {},
+      Conditions { set_within_m: 380 },
+      Conditions { set_within_m: 740, independent: true },
+    ),
   }
 
   _ = plots_left_out(wanted, List.filled_by(20, _ => ["a", "a", "b", "c"][rng.below(4)]).join(""))

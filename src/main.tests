@@ -286,7 +286,7 @@ test "--json has what a grant waits on, and ends with the warnings" with scenari
 }
 
 test "a negative number in a condition is refused by its name" with scenarios {
-  field = "min_area_m2"
+  field = each("set_within_m", "min_area_m2")
   input = json.encode(fire_and_gaps()).replace(`"sets":2`, "\"sets\":2,\"{field}\":-1")
   with_tool(() => {
     expect run_command("-", input: input) == CommandResult {
@@ -436,4 +436,107 @@ test "a study that treated a plot long ago blocks one that needs it undisturbed"
     """
 
   expect_report(asked, expected)
+}
+
+test "every two plots in a set are close enough, even two comparison plots" with scenarios {
+  map = [small_plot("P1", 26, 26, disturbed: true), small_plot("P2", 0), small_plot("P3", 50, 60)]
+  proposals = [
+    plots.ProposalEntry { ..asking("touching", "thin"), set_within_m: 0 },
+    plots.ProposalEntry { ..asking("tight", "thin"), controls_per_set: 2, set_within_m: 49 },
+    plots.ProposalEntry { ..asking("close", "thin"), controls_per_set: 2, set_within_m: 50 },
+  ]
+
+  expected = """
+    GRANTED close, 2027-2029, protected until the end of 2031
+      set 1 (loam, oak, dry): thin P1; compare with P2, P3
+      treats only ground that's already disturbed
+    REFUSED touching: it wouldn't fit even in an empty forest
+      would fit if it dropped set_within_m
+    REFUSED tight: it wouldn't fit even in an empty forest
+      would fit if it dropped set_within_m
+    1 granted, 2 not granted
+    """
+
+  expect_report(request_on(map, proposals), expected)
+}
+
+test "a set leaves its nearest comparison plot to one that has no other" with scenarios {
+  map = [
+    small_plot("P1", 0),
+    small_plot("P2", 60, disturbed: true),
+    small_plot("P3", 90),
+    small_plot("P4", 150, disturbed: true),
+    small_plot("P5", 900, disturbed: true),
+  ]
+
+  proposals = [plots.ProposalEntry { ..asking("gaps", "thin"), sets: 2, set_within_m: 40 }]
+  expected = """
+    GRANTED gaps, 2027-2029, protected until the end of 2031
+      set 1 (loam, oak, dry): thin P2; compare with P1
+      set 2 (loam, oak, dry): thin P4; compare with P3
+      treats only ground that's already disturbed
+    1 granted, 0 not granted
+    """
+
+  expect_report(request_on(map, proposals), expected)
+}
+
+test "a refusal names each condition that would be enough to drop by itself" with scenarios {
+  var map = [
+    small_plot("P1", 0, drains_to: "P2"),
+    small_plot("P2", 100),
+    small_plot("P3", 140, disturbed: true),
+  ]
+  map[0].bounds = plots.Rectangle { west: 0, south: 0, east: 25, north: 16 }
+  map[2].bounds = plots.Rectangle { west: 140, south: 0, east: 159, north: 21 }
+  proposals = [
+    plots.ProposalEntry {
+      ..asking("either"),
+      min_area_m2: 400,
+      set_within_m: 20,
+      independent: true,
+    },
+    plots.ProposalEntry { ..asking("neither"), min_area_m2: 401, set_within_m: 19 },
+    plots.ProposalEntry { ..asking("large"), min_area_m2: 400 },
+  ]
+
+  expected = """
+    GRANTED large, 2027-2029, protected until the end of 2031
+      set 1 (loam, oak, dry): fertilize P2; compare with P1
+      treats 1 undisturbed plot
+    REFUSED either: it wouldn't fit even in an empty forest
+      would fit if it dropped set_within_m or min_area_m2
+    REFUSED neither: it wouldn't fit even in an empty forest
+    1 granted, 2 not granted
+    """
+
+  expect_report(request_on(map, proposals), expected)
+}
+
+const conditions_report: [u8] = embed "golden/conditions.json"
+
+test "--json ends each refusal with the conditions to drop" with scenarios {
+  map = [
+    small_plot("P1", 0, drains_to: "P2"),
+    small_plot("P2", 50),
+    small_plot("R1", 0, 500, trees: "pine"),
+    small_plot("R2", 50, 500, trees: "pine", disturbed: true),
+  ]
+
+  proposals = [
+    plots.ProposalEntry {
+      ..asking("all four"),
+      independent: true,
+      undisturbed: true,
+      set_within_m: 30,
+      min_area_m2: 400,
+    },
+    plots.ProposalEntry { ..asking("old pines"), trees: ["pine"], undisturbed: true },
+    plots.ProposalEntry { ..asking("plain", first: 2028), trees: ["oak"] },
+  ]
+
+  with_tool(() => {
+    expect run_command("- --json", input: json.encode(request_on(map, proposals)))
+      == CommandResult { stdout: conditions_report.utf8_lossy() }
+  })
 }

@@ -101,10 +101,14 @@ fn World.vary_areas(edit self, edit rng: Rng) {
   }
 }
 
+// These lie on each side of the distances between plots.
+fn random_width(edit rng: Rng) -> Int { [0, 10, 14, 15, 29, 30, 31, 32, 43, 50][rng.below(10)] }
+
 fn random_conditions(edit rng: Rng) -> Conditions {
   Conditions {
     independent: rng.below(2) == 0,
     undisturbed: rng.below(3) == 0,
+    set_within_m: if rng.below(2) == 0 { random_width(edit rng) } else { none },
     min_area_m2: if rng.below(3) == 0 { [0, 100, 101, 110, 120][rng.below(5)] } else { none },
   }
 }
@@ -133,11 +137,15 @@ fn World.is_downhill(self, from: Size, to: Size) -> Bool {
   wet.has(to)
 }
 
+fn distance_between(a: Size, b: Size) -> F64 {
+  across = max(0, (a % 3 - b % 3).abs() * 20 - 10)
+  along = max(0, (a / 3 - b / 3).abs() * 20 - 10)
+  F64(across * across + along * along).sqrt()
+}
+
 fn World.touches(self, booking: Booking, plot: Size) -> Bool {
   treatment = @treatments[booking.treatment else return false]
-  across = max(0, (booking.plot % 3 - plot % 3).abs() * 20 - 10)
-  along = max(0, (booking.plot / 3 - plot / 3).abs() * 20 - 10)
-  distance = F64(across * across + along * along).sqrt()
+  distance = distance_between(booking.plot, plot)
   distance <= F64(treatment.buffer_m)
     or (distance <= F64(treatment.downhill_m) and @is_downhill(booking.plot, plot))
 }
@@ -218,6 +226,26 @@ fn World.makes_sets(self, bookings: [Booking], proposal: Proposal) -> Bool {
   sets == proposal.sets
 }
 
+fn are_close(set: [Booking], proposal: Proposal) -> Bool {
+  most = proposal.conditions.set_within_m else return true
+  set.all(a => set.all(b => distance_between(a.plot, b.plot) <= F64(most)))
+}
+
+// Whether the bookings can be split into sets that are each close enough. It tries every set that
+// the first could be in.
+fn World.can_group(self, bookings: [Booking], proposal: Proposal) -> Bool {
+  if are_close(bookings, proposal) { return true }
+  var sets: List<List<Booking>> = [[bookings[0]]]
+  for booking in bookings[1..] {
+    sets.append(sets.map(set => copy set + [booking]).filter(set => are_close(set, proposal)))
+  }
+
+  sets.any(
+    set => @makes_sets(set, Proposal { ..proposal, sets: 1 })
+      and @can_group(bookings.filter(booking => not set.has(booking)), proposal)
+  )
+}
+
 // Every grant that could be made, with its bookings in order of plot.
 fn World.possible_grants(self, proposal: Proposal, studies: [Study]) -> List<List<Booking>> {
   size = proposal.sets * (proposal.treatments.size + proposal.controls_per_set)
@@ -239,7 +267,7 @@ fn World.possible_grants(self, proposal: Proposal, studies: [Study]) -> List<Lis
     partial.append(longer)
   }
 
-  partial.filter(bookings => @makes_sets(bookings, proposal))
+  partial.filter(bookings => @makes_sets(bookings, proposal) and @can_group(bookings, proposal))
 }
 
 fn World.cost(self, bookings: [Booking], studies: [Study]) -> (Int, Int) {
@@ -321,6 +349,7 @@ fn eased_proposals(proposal: Proposal) -> List<(Text, Proposal)> {
   eased: List<(Text, Conditions)> = [
     ("independent", Conditions { ..asked, independent: false }),
     ("undisturbed", Conditions { ..asked, undisturbed: false }),
+    ("set_within_m", Conditions { ..asked, set_within_m: none }),
     ("min_area_m2", Conditions { ..asked, min_area_m2: none }),
   ]
 
@@ -361,6 +390,7 @@ fn World.check(self, decision: Decision, edit studies: List<Study>, is_hurried: 
 
       for set in grant.study.bookings.chunks(grant.study.bookings.size / decision.proposal.sets) {
         expect @makes_sets(set, Proposal { ..decision.proposal, sets: 1 })
+        expect are_close(set, decision.proposal)
       }
 
       cost = @cost(grant.study.bookings, studies)
@@ -517,13 +547,55 @@ test "the manager is told of just the comparison plots that their own experiment
   expect text.lines().filter(line => line.contains("its own")).join("\n") == expected.join("\n")
 }
 
+// The usual forests seldom hold several close sets. Here the plots all match, the treatments reach
+// little, and the proposal asks for about as many sets as there are plots for.
+fn contest_for_close_sets(edit rng: Rng) -> (World, Proposal) {
+  var world = random_world(edit rng)
+  for edit plot in world.plots { plot.habitat = habitats[0] }
+  for edit treatment in world.treatments[1..] { treatment.buffer_m = 0 }
+  var proposal = Proposal {
+    ..random_proposal(edit rng, "new"),
+    soils: [],
+    trees: [],
+    drainages: [],
+    conditions: Conditions { independent: rng.below(4) == 0, set_within_m: random_width(edit rng) },
+  }
+
+  proposal.sets = world.plots.size / (proposal.treatments.size + proposal.controls_per_set)
+  if proposal.sets > 2 { proposal.sets -= rng.below(2) }
+  (world, proposal)
+}
+
+test "close sets that compete for plots are found in any grouping that will do" (seed: u64) {
+  set_time_limit(120s)
+  var rng = random.new(seed)
+  for _ in 0..4 {
+    (world, proposal) = contest_for_close_sets(edit rng)
+    studies = List.filled_by(rng.below(3), at => random_experiment(edit rng, world, "old {at}"))
+    forest = Forest.new(world.plots, world.treatments)
+    for limit in [rng.below(300), default_work_limit] {
+      var holding = copy studies
+      world.check(
+        allocate(forest, studies, [proposal], limit)[0],
+        edit holding,
+        limit < default_work_limit,
+      )
+    }
+
+    world.check_searches_around(proposal)
+  }
+}
+
 // A refusal seldom gets as far as this search, since a quicker way is tried first.
 test "a search around a choice finds a grant with it whenever there is one" (seed: u64) {
   var rng = random.new(seed)
   world = random_world(edit rng)
-  proposal = random_proposal(edit rng, "new")
-  possible = world.possible_grants(proposal, [])
-  schedule = Schedule.new(Forest.new(world.plots, world.treatments))
+  world.check_searches_around(random_proposal(edit rng, "new"))
+}
+
+fn World.check_searches_around(self, proposal: Proposal) {
+  possible = @possible_grants(proposal, [])
+  schedule = Schedule.new(Forest.new(@plots, @treatments))
   candidates = proposal.candidates(schedule.forest)
   puzzle = Puzzle.new(schedule, proposal, candidates)
   var work_left = default_work_limit
@@ -531,6 +603,10 @@ test "a search around a choice finds a grant with it whenever there is one" (see
     outcome = fit_around(puzzle, wanted, edit work_left)
     if outcome is :found(answer) {
       expect answer.has(wanted)
+      for set in answer.chunks(answer.size / proposal.sets) {
+        expect are_close(set.map(id => candidates[id]), proposal)
+      }
+
       expect possible.has(answer.map(id => candidates[id]).sorted_by(used => used.plot))
     } else {
       expect outcome == :impossible and not possible.any(grant => grant.has(booking))

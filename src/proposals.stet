@@ -99,6 +99,12 @@ pub fn Proposal.is_filled_by(self, forest: Forest, bookings: [Booking]) -> Bool 
       and @conditions.admit(forest.plots[booking.plot])
       and habitat == forest.plots[bookings[at - at % size].plot].habitat
       and bookings[..at].all(earlier => not @interfere(forest, earlier, booking))
+      and bookings[at - at % size..at].all(
+        mate => @conditions.allow_together(
+          forest.plots[mate.plot].bounds,
+          forest.plots[booking.plot].bounds,
+        )
+      )
     if not is_right { return false }
   }
 

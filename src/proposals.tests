@@ -67,3 +67,13 @@ test "the check rejects a plot that's marked as disturbed, or wouldn't be kept u
   expect not is_accepted(undisturbed, each("Aaa", "aaA"), kept)
   expect not is_accepted(undisturbed, "aaa", ordinary)
 }
+
+test "the check rejects a set that's too wide, however far apart the sets are" {
+  close = Conditions { set_within_m: 140 }
+  expect is_accepted(close, "aaaaaaa", [fire(0), unburned(2), fire(6), unburned(4)])
+  expect not is_accepted(close, "aaaaaaa", [fire(0), unburned(4), fire(6), unburned(2)])
+
+  // Each comparison plot is close to the burn, but not to the other.
+  wanted = Proposal { ..proposal([burn]), controls_per_set: 2, conditions: close }
+  expect not wanted.is_filled_by(row("aaaaa"), [fire(2), unburned(0), unburned(4)])
+}

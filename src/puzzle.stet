@@ -1,5 +1,6 @@
 // One proposal's candidate bookings, laid out for the search.
 
+import ./conditions { Conditions }
 import ./forest { Habitat, PlotId }
 import ./geometry { Rectangle }
 import ./proposals { Proposal }
@@ -24,6 +25,7 @@ pub data Puzzle {
   sets: Int,
   treated_per_set: Size,
   controls_per_set: Int,
+  conditions: Conditions,
 }
 
 pub fn Puzzle.new(schedule: Schedule, proposal: Proposal, candidates: [Booking]) -> Puzzle {
@@ -63,6 +65,7 @@ pub fn Puzzle.new(schedule: Schedule, proposal: Proposal, candidates: [Booking])
     sets: proposal.sets,
     treated_per_set: proposal.treatments.size,
     controls_per_set: proposal.controls_per_set,
+    conditions: proposal.conditions,
   }
 }
 
@@ -82,6 +85,22 @@ fn role_of(booking: Booking, proposal: Proposal) -> Size {
 
 pub fn Puzzle.control_role(self) -> Size { @treated_per_set }
 pub fn Puzzle.set_size(self) -> Int { @treated_per_set + @controls_per_set }
+
+pub fn Puzzle.ids(self) -> List<ChoiceId> { List.filled_by(@choices.size, id => id) }
+
+// How many plots each set has in this role.
+pub fn Puzzle.places(self, role: Size) -> Int {
+  if role == @control_role() { @controls_per_set } else { 1 }
+}
+
+// Whether it matters which of a habitat's sets a plot is in.
+pub fn Puzzle.has_close_sets(self) -> Bool { @conditions.set_within_m is not none }
+
+// Whether two choices match and are close enough to share a set. They may still be rivals.
+pub fn Puzzle.are_mates(self, a: ChoiceId, b: ChoiceId) -> Bool {
+  @choices[a].habitat == @choices[b].habitat
+    and @conditions.allow_together(@choices[a].bounds, @choices[b].bounds)
+}
 
 // The puzzle that has just these choices, numbered afresh.
 pub fn Puzzle.with_only(self, ids: [ChoiceId]) -> Puzzle {

@@ -58,6 +58,7 @@ pub data ProposalEntry {
   drainages: List<Name> = [],
   independent: Bool = false,
   undisturbed: Bool = false,
+  set_within_m: NonNegative? = none,
   min_area_m2: NonNegative? = none,
 }
 
@@ -218,6 +219,7 @@ fn ProposalEntry.resolve(self, treatment_ids: Index) -> Proposal {
     conditions: Conditions {
       independent: @independent,
       undisturbed: @undisturbed,
+      set_within_m: @set_within_m,
       min_area_m2: @min_area_m2,
     },
   }
@@ -336,6 +338,7 @@ internal spec fn ProposalEntry.is_read_as(self, forest: Forest, proposal: Propos
     and proposal.drainages == @drainages
     and proposal.conditions.independent == @independent
     and proposal.conditions.undisturbed == @undisturbed
+    and proposal.conditions.set_within_m == @set_within_m
     and proposal.conditions.min_area_m2 == @min_area_m2
     and proposal.treatments.size == @treatments.size
     and every at, id in proposal.treatments {

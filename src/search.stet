@@ -1,9 +1,10 @@
 // Finds all of a proposal's sets at once, by backtracking.
 //
 // Only treated plots are searched for. Comparison plots never interfere with each other, so it's
-// enough to count those that are still open, and hand them out at the end.
+// enough to count those that are still open, and hand them out at the end. That isn't so if a set's
+// plots have to be close together, and groups.stet has the steps for that case.
 
-part regions
+part groups, regions
 
 import ./puzzle { ChoiceId, Puzzle }
 import ./stock { Cost, Stock, has_room, least_cost }
@@ -40,6 +41,7 @@ pub fn fit_around(puzzle: Puzzle, wanted: ChoiceId, edit work_left: Int) -> Outc
   var search = Search.new(puzzle)
   search.first_habitat = choice.habitat
   for id in choice.rivals { search.close(id) }
+  if puzzle.has_close_sets() { search.insist_on(wanted) }
   var outcome = search.run(limit)
   work_left -= search.wasted_work + (search.picks.size + 1) * puzzle.choices.size
 
@@ -95,6 +97,7 @@ type Search {
   closed: List<ChoiceId> = [],  // In the order that they were closed, for undoing.
   first_habitat: Size? = none,  // Where the first set has to be.
   wasted_work: Int = 0,
+  grouping: Grouping = Grouping {},  // It stays empty unless the puzzle has close sets.
 }
 
 fn Search.new(puzzle: Puzzle) -> Search {
@@ -135,6 +138,7 @@ fn Search.reopen(edit self, id: ChoiceId) {
 // Picks the next treated plot, or returns false if none is open. The one that closes the fewest
 // others goes first, which keeps a study compact and leaves the most room for its other sets.
 fn Search.step_forward(edit self, prefers_disturbed: Bool) -> Bool {
+  if @puzzle.has_close_sets() { return @grow_groups(prefers_disturbed) }
   role = @picks.size % @puzzle.treated_per_set
   habitat = if @picks.is_empty() {
     @first_habitat
@@ -142,19 +146,40 @@ fn Search.step_forward(edit self, prefers_disturbed: Bool) -> Bool {
     @picks.get(@picks.size - role).map(first => @puzzle.choices[first.id].habitat)
   }
 
+  @pick(@best_open(role, habitat, prefers_disturbed) else return false)
+  true
+}
+
+fn Search.best_open(self, role: Size, habitat: Size?, prefers_disturbed: Bool) -> ChoiceId? {
   var best: (Bool, Int, ChoiceId)? = none
   for id, choice in @puzzle.choices {
-    if @states[id] is not :open or choice.role != role { continue }
+    if not @is_open_as(role, id) { continue }
     if habitat is some(needed) and choice.habitat != needed { continue }
-    rank = (prefers_disturbed and not choice.is_disturbed, @open_rivals[id], id)
+    rank = @rank(id, prefers_disturbed)
     if best is not some(other) or rank < other { best = rank }
   }
 
-  (_, _, id) = best else return false
+  best.map(((_, _, id)) => id)
+}
+
+fn Search.is_open_as(self, role: Size, id: ChoiceId) -> Bool {
+  @states[id] is :open and @puzzle.choices[id].role == role
+}
+
+fn Search.rank(self, id: ChoiceId, prefers_disturbed: Bool) -> (Bool, Int, ChoiceId) {
+  (prefers_disturbed and not @puzzle.choices[id].is_disturbed, @open_rivals[id], id)
+}
+
+// Disturbed comparison plots go first, and then those nearest to their set's first plot.
+fn Search.control_rank(self, id: ChoiceId, first: ChoiceId) -> (Bool, Int) {
+  choice = @puzzle.choices[id]
+  (not choice.is_disturbed, choice.bounds.squared_distance(@puzzle.choices[first].bounds))
+}
+
+fn Search.pick(edit self, id: ChoiceId) {
   @picks.push(Pick { id, closed_before: @closed.size })
   @states[id] = :picked
   for rival in @puzzle.choices[id].rivals { @close(rival) }
-  true
 }
 
 // Takes back the last pick, or returns false if there is none. That choice is then closed for the
@@ -162,12 +187,15 @@ fn Search.step_forward(edit self, prefers_disturbed: Bool) -> Bool {
 fn Search.step_back(edit self) -> Bool {
   last = @picks.pop() else return false
   for id in @closed.split_off(last.closed_before) { @reopen(id) }
-  @close(last.id)
+  if @puzzle.has_close_sets() { @leave_group(last.id) } else { @close(last.id) }
   @wasted_work += @puzzle.choices.size
   true
 }
 
-fn Search.is_complete(self) -> Bool { @picks.size / @puzzle.treated_per_set == @puzzle.sets }
+fn Search.is_complete(self) -> Bool {
+  if @puzzle.has_close_sets() { return @grouping.is_complete(@puzzle) }
+  @picks.size / @puzzle.treated_per_set == @puzzle.sets
+}
 
 fn Search.take_stock(self) -> List<Stock> {
   var stocks = List.filled(@puzzle.habitat_count, Stock.new(@puzzle))
@@ -180,9 +208,9 @@ fn Search.take_stock(self) -> List<Stock> {
   stocks
 }
 
-// Completes each set from the comparison plots that are left: disturbed ones first, and then
-// nearest.
+// Completes each set from the comparison plots that are left.
 fn Search.answer(self) -> List<ChoiceId> {
+  if @puzzle.has_close_sets() { return @grouping.answer(@puzzle) }
   choices = @puzzle.choices
   var controls = List.filled(@puzzle.habitat_count, List<ChoiceId>())
   for id, choice in choices {
@@ -194,12 +222,11 @@ fn Search.answer(self) -> List<ChoiceId> {
   var answer = List<ChoiceId>()
   for treated in @picks.chunks(@puzzle.treated_per_set) {
     for pick in treated { answer.push(pick.id) }
-    first = choices[treated[0].id]
-    edit left = controls[first.habitat]
+    first = treated[0].id
+    edit left = controls[choices[first].habitat]
     for _ in 0..@puzzle.controls_per_set {
-      best = left.find_min_by(
-        id => (not choices[id].is_disturbed, choices[id].bounds.squared_distance(first.bounds))
-      ) else panic("has_room counted enough comparison plots")
+      best = left.find_min_by(id => @control_rank(id, first))
+        else panic("has_room counted enough comparison plots")
       answer.push(left.remove(best))
     }
   }

@@ -13,7 +13,8 @@ pub type Stock {
   by_role: List<Int>,
   disturbed_controls: Int = 0,
   sets_begun: Int = 0,
-  undisturbed_picks: Int = 0,
+  undisturbed_picks: Int = 0,  // Just those to treat.
+  undisturbed_control_picks: Int = 0,
   plots: PlotCount = PlotCount {},
   disturbed_plots: PlotCount = PlotCount {},
   disturbed_plots_to_treat: PlotCount = PlotCount {},
@@ -35,7 +36,14 @@ pub fn Stock.add(edit self, choice: Choice, is_picked: Bool, puzzle: Puzzle) {
   @by_role[choice.role] += 1
   @plots.add(choice.plot)
   if is_picked and choice.role == 0 { @sets_begun += 1 }
-  if is_picked and not choice.is_disturbed { @undisturbed_picks += 1 }
+  if is_picked and not choice.is_disturbed {
+    if choice.role == puzzle.control_role() {
+      @undisturbed_control_picks += 1
+    } else {
+      @undisturbed_picks += 1
+    }
+  }
+
   if not choice.is_disturbed { return }
 
   @disturbed_plots.add(choice.plot)
@@ -59,14 +67,17 @@ pub fn has_room(puzzle: Puzzle, stocks: [Stock]) -> Bool {
     and stocks.sum(stock => stock.most_sets(puzzle)) >= puzzle.sets
 }
 
-// No answer from here costs less. Once every treated plot is picked, this is the exact cost.
+// No answer from here costs less. Once the search has made every pick, this is the exact cost.
 pub fn least_cost(puzzle: Puzzle, stocks: [Stock]) -> Cost {
   var treated = Demand { per_set: puzzle.treated_per_set }
   var controls = Demand { per_set: puzzle.controls_per_set }
   var all = Demand { per_set: puzzle.set_size() }
   for stock in stocks {
     most_sets = stock.most_sets(puzzle)
-    forced_controls = max(0, stock.sets_begun * puzzle.controls_per_set - stock.disturbed_controls)
+    forced_controls = max(
+      stock.undisturbed_control_picks,
+      stock.sets_begun * puzzle.controls_per_set - stock.disturbed_controls,
+    )
     treated.add(most_sets, stock.disturbed_plots_to_treat.count, stock.undisturbed_picks)
     controls.add(most_sets, stock.disturbed_controls, forced_controls)
     all.add(most_sets, stock.disturbed_plots.count, stock.undisturbed_picks + forced_controls)
