@@ -389,3 +389,12 @@ test "a condition's number may be as large as the largest map needs, or larger" 
   request.proposals = [ProposalEntry { ..asking("thin"), set_within_m: width, min_area_m2: area }]
   expect decide(request).grants.size == grants
 }
+
+test "many close sets don't crowd out each other's comparison plots" {
+  var request = request_for_map(["aaaaaaaaaaaaaaa"; 15])
+  request.treatments[0].buffer_m = 0
+  request.proposals = [
+    ProposalEntry { ..asking("thin", sets: 20), controls_per_set: 3, set_within_m: 250 },
+  ]
+  expect decide(request, 1_000_000).grants.size == 1
+}

@@ -16,16 +16,27 @@ type Grouping {
   joins: List<Join> = [],  // One for each pick.
   // Each group and choice that have been tried together since the picks before them were made.
   passed_over: List<(Size, ChoiceId)> = [],
+  is_packing: Bool = false,
 }
 
 // A role that a group has yet to fill, and how many more choices it has for that than it needs.
 type Gap { group: Size, role: Size, spare: Int }
 
+// Sets that wait for their comparison plots may crowd so closely that they can't all have them, and
+// the search is slow to find that out. This one fills each set before it begins the next, with the
+// comparison plots that rule out the fewest choices.
+fn pack_groups(puzzle: Puzzle, limit: WorkLimit, without: [ChoiceId]) -> Outcome {
+  var search = Search.new(puzzle)
+  search.grouping.is_packing = true
+  for id in without { search.close(id) }
+  search.run(limit)
+}
+
 // Picks the next plot, or returns false if a set can't be filled. The gap with the least to spare
 // goes first. Comparison plots seldom decide whether there's an answer, so they wait for all the
 // treated plots unless there's none to spare.
 fn Search.grow_groups(edit self, prefers_disturbed: Bool) -> Bool {
-  can_wait = @grouping.groups.size < @puzzle.sets
+  can_wait = not @grouping.is_packing and @grouping.groups.size < @puzzle.sets
   gaps =
     @gaps().filter(gap => not (can_wait and gap.role == @puzzle.control_role() and gap.spare > 0))
   gap = gaps.min_by(gap => gap.spare) else return @begin_group(prefers_disturbed)
@@ -33,7 +44,7 @@ fn Search.grow_groups(edit self, prefers_disturbed: Bool) -> Bool {
 
   group = @grouping.groups[gap.group]
   open = group.mates.filter(id => @is_open_as(gap.role, id))
-  best = if gap.role == @puzzle.control_role() {
+  best = if gap.role == @puzzle.control_role() and not @grouping.is_packing {
     open.min_by(id => (@control_rank(id, group.members[0]), id))
   } else {
     open.min_by(id => @rank(id, prefers_disturbed))

@@ -28,6 +28,11 @@ pub fn fit(puzzle: Puzzle, limit: WorkLimit, without: [ChoiceId] = []) -> Outcom
   // Most puzzles are easy, and this search gives the most compact answer.
   quick = search.run(limit / 16)
   if quick is not :gave_up { return quick }
+  if puzzle.has_close_sets() {
+    packed = pack_groups(puzzle, limit / 4, without)
+    if packed is not :gave_up { return packed }
+  }
+
   by_region = fit_by_region(puzzle, limit, without)
   if by_region is not :gave_up { return by_region }
   search.run(limit)
