@@ -398,3 +398,10 @@ test "many close sets don't crowd out each other's comparison plots" {
   ]
   expect decide(request, 1_000_000).grants.size == 1
 }
+
+test "stands of one habitat that are too far apart to share a set are counted separately" {
+  var request = request_for_map(["aaaaaa   ".repeat(12)])
+  (sets, reasons): (Int, List<Reason>) = each((24, []), (25, [:no_suitable_ground]))
+  request.proposals = [ProposalEntry { ..asking("thin", sets), set_within_m: 300 }]
+  expect decide(request, 1_000_000).refusals.map(refusal => refusal.reason) == reasons
+}

@@ -59,7 +59,7 @@ pub fn Puzzle.new(schedule: Schedule, proposal: Proposal, candidates: [Booking])
     })
   }
 
-  Puzzle {
+  var puzzle = Puzzle {
     choices,
     habitat_count: habitats.size,
     sets: proposal.sets,
@@ -67,6 +67,34 @@ pub fn Puzzle.new(schedule: Schedule, proposal: Proposal, candidates: [Booking])
     controls_per_set: proposal.controls_per_set,
     conditions: proposal.conditions,
   }
+
+  if puzzle.has_close_sets() { puzzle.split_habitats() }
+  puzzle
+}
+
+// Counts the parts of a habitat that are too far apart to share a set as different habitats, so
+// that the search can take stock of each by itself.
+fn Puzzle.split_habitats(edit self) {
+  var one_per_plot = @ids()
+  one_per_plot.dedup_by(id => @choices[id].plot)
+
+  var part_of = Map<PlotId, Size>(), count = 0
+  for _, in_habitat in one_per_plot.group_by(id => @choices[id].habitat) {
+    var unreached = in_habitat.reversed()
+    while unreached.pop() is some(first) {
+      var pending: List<ChoiceId> = [first]
+      while pending.pop() is some(id) {
+        part_of[@choices[id].plot] = count
+        pending.extend(unreached.filter(other => @are_mates(id, other)))
+        unreached.retain(other => not @are_mates(id, other))
+      }
+
+      count += 1
+    }
+  }
+
+  for edit choice in @choices { choice.habitat = part_of[choice.plot] }
+  @habitat_count = count
 }
 
 // The plots that any of the proposal's treatments links to this one, each once.
