@@ -1,3 +1,4 @@
+import ./conditions { Conditions }
 import ./fixtures { burn, control, fertilize, proposal, row, thin, treated }
 import ./studies { Years }
 
@@ -74,4 +75,22 @@ test "a grant says if the search for less undisturbed ground was cut short" {
   wanted = [proposal([burn])]
   expect allocate(row("aAa"), [], wanted)[0].verdict is :granted(Grant { is_best: true, .. })
   expect allocate(row("aAa"), [], wanted, 0)[0].verdict is :granted(Grant { is_best: false, .. })
+}
+
+// The grant for sets of three plots side by side.
+fn close_grant(letters: Str, sets: Int) -> Grant {
+  conditions = Conditions { set_within_m: 140 }
+  wanted = Proposal { ..proposal([thin], sets), controls_per_set: 2, conditions }
+  :granted(grant) = allocate(row(letters), [], [wanted], 100_000)[0].verdict else panic("it fits")
+  grant
+}
+
+test "every close set finds disturbed ground, past many places that have just a little" {
+  expect close_grant("Aaa".repeat(15) + "aAAA".repeat(6), 6).undisturbed
+    == Cost { treated: 0, in_all: 0 }
+}
+
+test "disturbed plots that are too far from a close set leave no doubt about its grant" {
+  grant = close_grant("aaAaa".repeat(12), 2)
+  expect grant.undisturbed == (Cost { treated: 0, in_all: 4 }) and grant.is_best
 }

@@ -83,7 +83,7 @@ pub fn Draft.bring_in(edit self, wanted: ChoiceId) -> Bool {
 fn Draft.suits_set(self, id: ChoiceId, set: Int, vacant: [Size]) -> Bool {
   size = @puzzle.set_size()
   for at in set * size..(set + 1) * size {
-    if not vacant.has(at) and not @puzzle.are_mates(id, @answer[at]) { return false }
+    if not vacant.has(Size(at)) and not @puzzle.are_mates(id, @answer[at]) { return false }
   }
 
   true

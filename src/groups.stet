@@ -20,7 +20,7 @@ type Grouping {
 }
 
 // A role that a group has yet to fill, and how many more choices it has for that than it needs.
-type Gap { group: Size, role: Size, spare: Int }
+type Gap { group: Size, role: Size, missing: Int, spare: Int }
 
 // Sets that wait for their comparison plots may crowd so closely that they can't all have them, and
 // the search is slow to find that out. This one fills each set before it begins the next, with the
@@ -30,6 +30,28 @@ fn pack_groups(puzzle: Puzzle, limit: WorkLimit, without: [ChoiceId]) -> Outcome
   search.grouping.is_packing = true
   for id in without { search.close(id) }
   search.run(limit)
+}
+
+// Moves each set in turn to the most disturbed ground that the others leave open. A search of all
+// the sets at once seldom gets back to its first few within its limit.
+fn improve_each_set(puzzle: Puzzle, edit answer: List<ChoiceId>, limit: WorkLimit) {
+  size = puzzle.set_size()
+  for start in 0..answer.size by size {
+    var closed = Set<ChoiceId>()
+    for id in answer[..start] + answer[start + size..] {
+      closed.add(id)
+      closed.extend(puzzle.choices[id].rivals)
+    }
+
+    open = puzzle.ids().filter(id => not closed.has(id))
+    one_set = Puzzle { ..puzzle.with_only(open), sets: 1 }
+    present: List<ChoiceId> = answer[start..start + size].map(
+      id => open.find(id) else panic("an answer has no rivals in it")
+    )
+    for at, id in improve(one_set, present, limit / puzzle.sets).answer {
+      answer[start + at] = open[id]
+    }
+  }
 }
 
 // Picks the next plot, or returns false if a set can't be filled. The gap with the least to spare
@@ -77,11 +99,23 @@ fn Search.gaps(self) -> List<Gap> {
       missing = @puzzle.places(role) - group.members.count(id => @puzzle.choices[id].role == role)
       if missing == 0 { continue }
       spare = group.mates.count(id => @is_open_as(role, id)) - missing
-      gaps.push(Gap { group: at, role, spare })
+      gaps.push(Gap { group: at, role, missing, spare })
     }
   }
 
   gaps
+}
+
+// A gap takes undisturbed plots if its own mates have too few disturbed ones, however many the rest
+// of the habitat has.
+fn Search.count_gaps(self, edit stocks: [Stock]) {
+  choices = @puzzle.choices
+  for gap in @gaps() {
+    group = @grouping.groups[gap.group]
+    disturbed = group.mates.count(id => @is_open_as(gap.role, id) and choices[id].is_disturbed)
+    edit stock = stocks[choices[group.members[0]].habitat]
+    stock.count_undisturbed(gap.role, max(0, gap.missing - disturbed), @puzzle)
+  }
 }
 
 fn Search.open_mates(self, id: ChoiceId, among: [ChoiceId]) -> List<ChoiceId> {

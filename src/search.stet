@@ -61,11 +61,13 @@ pub data Improved { answer: List<ChoiceId>, cost: Cost, is_best: Bool }
 // Looks for an answer that uses less undisturbed ground. This is apart from `fit`, because
 // disturbed plots may be scattered, and trying them first can waste the limit in a tight forest.
 pub fn improve(puzzle: Puzzle, take answer: List<ChoiceId>, limit: WorkLimit) -> Improved {
+  if puzzle.has_close_sets() and puzzle.sets > 1 { improve_each_set(puzzle, edit answer, limit) }
   var best = Improved { cost: cost_of(puzzle, answer), answer, is_best: true }
   var search = Search.new(puzzle)
   ideal = least_cost(puzzle, search.take_stock())
   while best.cost > ideal {
-    stocks = search.take_stock()
+    var stocks = search.take_stock()
+    search.count_gaps(edit stocks)
     if has_room(puzzle, stocks) and least_cost(puzzle, stocks) < best.cost {
       if search.is_complete() {
         best.answer = search.answer()

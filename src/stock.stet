@@ -36,14 +36,7 @@ pub fn Stock.add(edit self, choice: Choice, is_picked: Bool, puzzle: Puzzle) {
   @by_role[choice.role] += 1
   @plots.add(choice.plot)
   if is_picked and choice.role == 0 { @sets_begun += 1 }
-  if is_picked and not choice.is_disturbed {
-    if choice.role == puzzle.control_role() {
-      @undisturbed_control_picks += 1
-    } else {
-      @undisturbed_picks += 1
-    }
-  }
-
+  if is_picked and not choice.is_disturbed { @count_undisturbed(choice.role, 1, puzzle) }
   if not choice.is_disturbed { return }
 
   @disturbed_plots.add(choice.plot)
@@ -51,6 +44,15 @@ pub fn Stock.add(edit self, choice: Choice, is_picked: Bool, puzzle: Puzzle) {
     @disturbed_controls += 1
   } else {
     @disturbed_plots_to_treat.add(choice.plot)
+  }
+}
+
+// Counts undisturbed plots that have been picked, or will have to be.
+pub fn Stock.count_undisturbed(edit self, role: Size, count: Int, puzzle: Puzzle) {
+  if role == puzzle.control_role() {
+    @undisturbed_control_picks += count
+  } else {
+    @undisturbed_picks += count
   }
 }
 
