@@ -405,3 +405,10 @@ test "stands of one habitat that are too far apart to share a set are counted se
   request.proposals = [ProposalEntry { ..asking("thin", sets), set_within_m: 300 }]
   expect decide(request, 1_000_000).refusals.map(refusal => refusal.reason) == reasons
 }
+
+test "plots that no close set could use don't join the stands on each side" {
+  var request = request_for_map(["aaaaaaaaa   a   ".repeat(10)])
+  (sets, reasons): (Int, List<Reason>) = each((10, []), (11, [:no_suitable_ground]))
+  request.proposals = [ProposalEntry { ..asking_for_both(sets), set_within_m: 340 }]
+  expect decide(request, 1_000_000).refusals.map(refusal => refusal.reason) == reasons
+}

@@ -12,24 +12,44 @@ type Group { members: List<ChoiceId>, mates: List<ChoiceId> }
 type Join { group: Size, mates_before: List<ChoiceId>, passed_over_before: Size }
 
 type Grouping {
+  first_role: Size,  // The search begins every set with this one.
   groups: List<Group> = [],
   joins: List<Join> = [],  // One for each pick.
   // Each group and choice that have been tried together since the picks before them were made.
   passed_over: List<(Size, ChoiceId)> = [],
-  is_packing: Bool = false,
 }
 
 // A role that a group has yet to fill, and how many more choices it has for that than it needs.
 type Gap { group: Size, role: Size, missing: Int, spare: Int }
 
-// Sets that wait for their comparison plots may crowd so closely that they can't all have them, and
-// the search is slow to find that out. This one fills each set before it begins the next, with the
-// comparison plots that rule out the fewest choices.
-fn pack_groups(puzzle: Puzzle, limit: WorkLimit, without: [ChoiceId]) -> Outcome {
-  var search = Search.new(puzzle)
-  search.grouping.is_packing = true
-  for id in without { search.close(id) }
-  search.run(limit)
+// Searches just the choices that some set could use. Without the others, the stock is nearer the
+// truth, and more stands come apart.
+fn fit_usable(puzzle: Puzzle, limit: WorkLimit, without: [ChoiceId]) -> Outcome {
+  closed = Set.of(without)
+  open = puzzle.ids().filter(id => not closed.has(id))
+  one_set = Puzzle { ..puzzle.with_only(open), sets: 1 }
+  var usable = List<ChoiceId>(), work_left = Int(limit)
+  for at, id in open {
+    if fit_around(one_set, at, edit work_left) is not :impossible { usable.push(id) }
+  }
+
+  var smaller = puzzle.with_only(usable)
+  smaller.split_habitats()
+  outcome = fit_in_each_order(smaller, limit)
+  if outcome is :found(answer) { :found(answer.map(id => usable[id])) } else { outcome }
+}
+
+fn fit_in_each_order(take puzzle: Puzzle, limit: WorkLimit) -> Outcome {
+  for order in FillOrder.all {
+    puzzle.fill_order = order
+    var search = Search.new(puzzle)
+    whole = search.run(limit)
+    if whole is not :gave_up { return whole }
+    by_region = fit_by_region(puzzle, limit, [])
+    if by_region is not :gave_up { return by_region }
+  }
+
+  :gave_up
 }
 
 // Moves each set in turn to the most disturbed ground that the others leave open. A search of all
@@ -55,18 +75,15 @@ fn improve_each_set(puzzle: Puzzle, edit answer: List<ChoiceId>, limit: WorkLimi
 }
 
 // Picks the next plot, or returns false if a set can't be filled. The gap with the least to spare
-// goes first. Comparison plots seldom decide whether there's an answer, so they wait for all the
-// treated plots unless there's none to spare.
+// goes first.
 fn Search.grow_groups(edit self, prefers_disturbed: Bool) -> Bool {
-  can_wait = not @grouping.is_packing and @grouping.groups.size < @puzzle.sets
-  gaps =
-    @gaps().filter(gap => not (can_wait and gap.role == @puzzle.control_role() and gap.spare > 0))
+  gaps = @gaps().filter(gap => not @can_wait(gap))
   gap = gaps.min_by(gap => gap.spare) else return @begin_group(prefers_disturbed)
   if gap.spare < 0 { return false }
 
   group = @grouping.groups[gap.group]
   open = group.mates.filter(id => @is_open_as(gap.role, id))
-  best = if gap.role == @puzzle.control_role() and not @grouping.is_packing {
+  best = if gap.role == @puzzle.control_role() and @puzzle.fill_order is not :set_by_set {
     open.min_by(id => (@control_rank(id, group.members[0]), id))
   } else {
     open.min_by(id => @rank(id, prefers_disturbed))
@@ -78,8 +95,19 @@ fn Search.grow_groups(edit self, prefers_disturbed: Bool) -> Bool {
   true
 }
 
+// Whether to begin another set before filling this gap. One in the first role never waits, since
+// a choice that fails to begin a set is closed to the others.
+fn Search.can_wait(self, gap: Gap) -> Bool {
+  if @grouping.groups.size == @puzzle.sets or gap.spare <= 0 { return false }
+  match @puzzle.fill_order {
+    :set_by_set => false
+    :scarcest_first => gap.role != @grouping.first_role
+    :controls_last => gap.role == @puzzle.control_role()
+  }
+}
+
 fn Search.begin_group(edit self, prefers_disturbed: Bool) -> Bool {
-  id = @best_open(0, none, prefers_disturbed) else return false
+  id = @best_open(@grouping.first_role, none, prefers_disturbed) else return false
   @pick(id)
   @grouping.groups.push(Group { members: [], mates: [] })
   @grouping.join(@grouping.groups.size - 1, id, @open_mates(id, @puzzle.ids()))

@@ -8,7 +8,7 @@ import ./forest { Forest, Habitat, Plot, Treatment }
 import ./geometry { Rectangle }
 import ./pipeline
 import ./proposals { Positive, Proposal }
-import ./puzzle { Puzzle }
+import ./puzzle { FillOrder, Puzzle }
 import ./refusals { Blocker, Refusal }
 import ./request { ExperimentEntry, PlotEntry, Request, TreatedPlot, TreatmentEntry }
 import ./schedule { Schedule }
@@ -582,7 +582,7 @@ test "close sets that compete for plots are found in any grouping that will do" 
       )
     }
 
-    world.check_searches_around(proposal)
+    world.check_searches_around(proposal, FillOrder.all)
   }
 }
 
@@ -590,26 +590,28 @@ test "close sets that compete for plots are found in any grouping that will do" 
 test "a search around a choice finds a grant with it whenever there is one" (seed: u64) {
   var rng = random.new(seed)
   world = random_world(edit rng)
-  world.check_searches_around(random_proposal(edit rng, "new"))
+  world.check_searches_around(random_proposal(edit rng, "new"), [:controls_last])
 }
 
-fn World.check_searches_around(self, proposal: Proposal) {
+fn World.check_searches_around(self, proposal: Proposal, orders: [FillOrder]) {
   possible = @possible_grants(proposal, [])
   schedule = Schedule.new(Forest.new(@plots, @treatments))
   candidates = proposal.candidates(schedule.forest)
-  puzzle = Puzzle.new(schedule, proposal, candidates)
-  var work_left = default_work_limit
-  for wanted, booking in candidates {
-    outcome = fit_around(puzzle, wanted, edit work_left)
-    if outcome is :found(answer) {
-      expect answer.has(wanted)
-      for set in answer.chunks(answer.size / proposal.sets) {
-        expect are_close(set.map(id => candidates[id]), proposal)
-      }
+  for fill_order in orders {
+    puzzle = Puzzle { ..Puzzle.new(schedule, proposal, candidates), fill_order }
+    var work_left = default_work_limit
+    for wanted, booking in candidates {
+      outcome = fit_around(puzzle, wanted, edit work_left)
+      if outcome is :found(answer) {
+        expect answer.has(wanted)
+        for set in answer.chunks(answer.size / proposal.sets) {
+          expect are_close(set.map(id => candidates[id]), proposal)
+        }
 
-      expect possible.has(answer.map(id => candidates[id]).sorted_by(used => used.plot))
-    } else {
-      expect outcome == :impossible and not possible.any(grant => grant.has(booking))
+        expect possible.has(answer.map(id => candidates[id]).sorted_by(used => used.plot))
+      } else {
+        expect outcome == :impossible and not possible.any(grant => grant.has(booking))
+      }
     }
   }
 }

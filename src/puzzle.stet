@@ -19,6 +19,16 @@ pub data Choice {
   rivals: List<ChoiceId>,  // The choices that can't be made along with this one.
 }
 
+// The order in which a search fills close sets. Each settles some puzzles that the others can't.
+pub type FillOrder =
+  // Each set is finished before the next, with the comparison plots that rule out the least, so
+  // that many sets don't crowd out each other's.
+  | set_by_set
+  // Every set gets the treatment that's hardest to place first, which soonest shows a lack of room.
+  | scarcest_first
+  // Comparison plots, which seldom decide whether there's an answer, wait for all the treated ones.
+  | controls_last
+
 pub data Puzzle {
   choices: List<Choice>,  // In order of plot.
   habitat_count: Size,
@@ -26,6 +36,7 @@ pub data Puzzle {
   treated_per_set: Size,
   controls_per_set: Int,
   conditions: Conditions,
+  fill_order: FillOrder = :controls_last,
 }
 
 pub fn Puzzle.new(schedule: Schedule, proposal: Proposal, candidates: [Booking]) -> Puzzle {
@@ -74,7 +85,7 @@ pub fn Puzzle.new(schedule: Schedule, proposal: Proposal, candidates: [Booking])
 
 // Counts the parts of a habitat that are too far apart to share a set as different habitats, so
 // that the search can take stock of each by itself.
-fn Puzzle.split_habitats(edit self) {
+pub fn Puzzle.split_habitats(edit self) {
   var one_per_plot = @ids()
   one_per_plot.dedup_by(id => @choices[id].plot)
 
@@ -123,6 +134,20 @@ pub fn Puzzle.places(self, role: Size) -> Int {
 
 // Whether it matters which of a habitat's sets a plot is in.
 pub fn Puzzle.has_close_sets(self) -> Bool { @conditions.set_within_m is not none }
+
+// The role that a close set begins with. The scarcest has the fewest choices, and then the most
+// rivals.
+pub fn Puzzle.first_role(self) -> Size {
+  if @fill_order is not :scarcest_first { return 0 }
+  var ease: List<(Int, Int)> = List.filled(@treated_per_set, (0, 0))
+  for choice in @choices {
+    if choice.role == @control_role() { continue }
+    ease[choice.role].0 += 1
+    ease[choice.role].1 -= choice.rivals.size
+  }
+
+  ease.find_min_by(key => key) else panic("a proposal has a treatment")
+}
 
 // Whether two choices match and are close enough to share a set. They may still be rivals.
 pub fn Puzzle.are_mates(self, a: ChoiceId, b: ChoiceId) -> Bool {

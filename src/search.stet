@@ -6,7 +6,7 @@
 
 part groups, regions
 
-import ./puzzle { ChoiceId, Puzzle }
+import ./puzzle { ChoiceId, FillOrder, Puzzle }
 import ./stock { Cost, Stock, has_room, least_cost }
 
 // The problem is NP-hard, so a search may give up. Its limit is on wasted work, counted in looks
@@ -28,11 +28,7 @@ pub fn fit(puzzle: Puzzle, limit: WorkLimit, without: [ChoiceId] = []) -> Outcom
   // Most puzzles are easy, and this search gives the most compact answer.
   quick = search.run(limit / 16)
   if quick is not :gave_up { return quick }
-  if puzzle.has_close_sets() {
-    packed = pack_groups(puzzle, limit / 4, without)
-    if packed is not :gave_up { return packed }
-  }
-
+  if puzzle.has_close_sets() { return fit_usable(puzzle, limit, without) }
   by_region = fit_by_region(puzzle, limit, without)
   if by_region is not :gave_up { return by_region }
   search.run(limit)
@@ -104,7 +100,7 @@ type Search {
   closed: List<ChoiceId> = [],  // In the order that they were closed, for undoing.
   first_habitat: Size? = none,  // Where the first set has to be.
   wasted_work: Int = 0,
-  grouping: Grouping = Grouping {},  // It stays empty unless the puzzle has close sets.
+  grouping: Grouping,  // It stays empty unless the puzzle has close sets.
 }
 
 fn Search.new(puzzle: Puzzle) -> Search {
@@ -112,6 +108,7 @@ fn Search.new(puzzle: Puzzle) -> Search {
     puzzle,
     states: List.filled(puzzle.choices.size, State.open),
     open_rivals: puzzle.choices.map(choice => Int(choice.rivals.size)),
+    grouping: Grouping { first_role: puzzle.first_role() },
   }
 }
 
