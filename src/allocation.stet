@@ -86,10 +86,12 @@ pub spec fn coexist(forest: Forest, a: Study, b: Study) -> Bool {
   every booking in a.bookings { leaves_alone(forest, booking, b) }
 }
 
-// A refusal names none but these studies, and only those that are in its way.
+// A refusal names none but these studies, and only those that are in its way. It would fit beside
+// them without any one of the conditions that it names.
 pub spec fn is_fair(forest: Forest, studies: [Study], decision: Decision) -> Bool {
   :refused(refusal) = decision.verdict else return true
   refusal.blames_fairly(forest, studies, decision.proposal)
+    and refusal.advises_truly(forest, studies, decision.proposal)
 }
 
 // The studies that hold ground after these decisions. A refused proposal holds none.
@@ -145,6 +147,7 @@ pub proof fn later_proposals_change_nothing(
 fn decide(schedule: Schedule, proposal: Proposal, limit: WorkLimit) -> Verdict {
   claim if result is :refused(refusal) {
     refusal.blames_fairly(schedule.forest, schedule.studies, proposal)
+      and refusal.advises_truly(schedule.forest, schedule.studies, proposal)
   }
 
   claim if result is :granted(grant) {

@@ -72,6 +72,24 @@ pub proof fn any_near_points_count(
   squares_rise(gap(a.south, a.north, b.south, b.north), in_a.y - in_b.y)
 }
 
+// The distance is never less than it is on the ground, or a set could be wider than it seems.
+pub proof fn some_points_are_that_near(a: Rectangle, b: Rectangle, distance: Int) {
+  require a.squared_distance(b) <= distance * distance
+  claim any in_a: Point {
+    any in_b: Point { are_near(a, in_a, b, in_b, distance) }
+  }
+
+  spec from = a.nearest_to(Point { x: b.west, y: b.south })
+  spec to = b.nearest_to(from)
+  squares_rise((from.x - to.x).abs(), gap(a.west, a.east, b.west, b.east))
+  squares_rise((from.y - to.y).abs(), gap(a.south, a.north, b.south, b.north))
+  prove are_near(a, from, b, to, distance)
+}
+
+spec fn Rectangle.nearest_to(self, point: Point) -> Point {
+  Point { x: point.x.clamp(@west, @east), y: point.y.clamp(@south, @north) }
+}
+
 proof fn squares_rise(small: Int, large: Int) {
   require 0 <= small <= large.abs()
   claim small * small <= large * large

@@ -28,6 +28,10 @@ pub type ControlCount = Int where 1 <= it <= 1 << 48
 pub fn Proposal.set_size(self) -> Int { @treatments.size + @controls_per_set }
 
 pub fn Proposal.without(self, dropped: Condition) -> Proposal {
+  claim @conditions.ease_to(result.conditions, dropped)
+  claim result == Proposal { ..self, conditions: result.conditions }
+  claim never panics
+
   Proposal { ..self, conditions: @conditions.without(dropped) }
 }
 
@@ -111,10 +115,13 @@ pub fn Proposal.is_filled_by(self, forest: Forest, bookings: [Booking]) -> Bool 
   true
 }
 
-// The rest says what a grant's owner is promised, without `accepts` or `interfere`.
+// The rest says what a grant's owner is promised, without `accepts`, `interfere` or the methods
+// of Conditions.
 
 pub spec fn Proposal.is_met_by(self, forest: Forest, bookings: [Booking]) -> Bool {
-  @has_full_sets(forest, bookings) and keep_apart(forest, bookings)
+  @has_full_sets(forest, bookings)
+    and keep_apart(forest, bookings)
+    and @has_its_conditions(forest, bookings)
 }
 
 // Every set is there, for the proposal's years, with one plot for each treatment and then its
@@ -137,6 +144,33 @@ pub spec fn Proposal.has_full_sets(self, forest: Forest, bookings: [Booking]) ->
         and allows(@drainages, habitat.drainage)
         and habitat.drainage == first.drainage
     }
+}
+
+// Whether another study disturbs a plot isn't said here. It's a clash with a booking that needs the
+// plot undisturbed.
+pub spec fn Proposal.has_its_conditions(self, forest: Forest, bookings: [Booking]) -> Bool {
+  size = @treatments.size + @controls_per_set
+  (every booking in bookings { booking.is_in(forest) })
+    and (every booking in bookings {
+      booking.needs_undisturbed == @conditions.undisturbed
+        and @conditions.hold_of(forest.plots[booking.plot])
+    })
+    and (if @conditions.independent { are_independent(forest, bookings) })
+    and every at, booking in bookings {
+      every earlier in at - at % size..at {
+        @conditions.hold_between(forest.plots[bookings[earlier].plot], forest.plots[booking.plot])
+      }
+    }
+}
+
+pub spec fn are_independent(forest: Forest, bookings: [Booking]) -> Bool {
+  every at, a in bookings {
+    every other_at, b in bookings {
+      a.is_in(forest)
+        and b.is_in(forest)
+        and if at != other_at and a.treatment is some(id) { not forest.reaches(id, a.plot, b.plot) }
+    }
+  }
 }
 
 pub spec fn allows(accepted: [Text], word: Text) -> Bool {

@@ -42,6 +42,7 @@ pub fn explain(
   limit: WorkLimit,
 ) -> Refusal {
   claim result.blames_fairly(schedule.forest, schedule.studies, proposal)
+  claim result.advises_truly(schedule.forest, schedule.studies, proposal)
 
   var refusal = find_reason(schedule, proposal, is_certain, limit)
   if refusal.reason is :undecided { return refusal }
@@ -60,6 +61,8 @@ pub fn explain(
 
 // Whether the proposal fits beside the other studies, or none if the search gave up.
 fn would_fit(schedule: Schedule, proposal: Proposal, limit: WorkLimit) -> Bool? {
+  claim if result == true { can_fit(schedule.forest, schedule.studies, proposal) }
+
   free = proposal.free_candidates(schedule)
   match search.fit(Puzzle.new(schedule, proposal, free), limit) {
     :found(answer) => {
@@ -153,6 +156,24 @@ pub spec fn is_in_the_way(
     study.name == name and any grant: List<Booking> {
       proposal.is_met_by(forest, grant)
         and any booking in grant { not leaves_alone(forest, booking, study) }
+    }
+  }
+}
+
+pub spec fn Refusal.advises_truly(
+  self,
+  forest: Forest,
+  studies: [Study],
+  proposal: Proposal,
+) -> Bool {
+  every dropped in @would_fit_dropping { can_fit(forest, studies, proposal.without(dropped)) }
+}
+
+// Some whole grant would meet the proposal, and clash with none of the studies.
+pub spec fn can_fit(forest: Forest, studies: [Study], proposal: Proposal) -> Bool {
+  any grant: List<Booking> {
+    proposal.is_met_by(forest, grant) and every study in studies {
+      every booking in grant { leaves_alone(forest, booking, study) }
     }
   }
 }
