@@ -4,7 +4,9 @@ part proofs/pipeline
 
 import ./allocation { Decision, allocate }
 import ./forest { Forest }
-import ./harm { does_no_harm, sound_decisions_do_no_harm }
+import ./harm {
+  bends_no_condition, does_no_harm, sound_decisions_bend_no_condition, sound_decisions_do_no_harm,
+}
 import ./proposals { Proposal }
 import ./refusals { Refusal }
 import ./report { Report, undecided_in }
@@ -33,6 +35,13 @@ pub fn decide(request: Request, limit: WorkLimit) -> Report {
     }
   }
 
+  // Every grant meets its proposal's conditions, whatever was granted before or after it.
+  claim if succeeds {
+    any forest: Forest {
+      request.describes(forest) and bends_no_condition(result, request, forest)
+    }
+  }
+
   // Every experiment has a plot on the map, or the claim above wouldn't protect it from anything.
   claim if succeeds {
     every entry in request.experiments { has_a_plot(entry, request) }
@@ -54,6 +63,7 @@ pub fn decide(request: Request, limit: WorkLimit) -> Report {
     unknown_ground(resolved.forest, resolved.proposals),
   )
   proof sound_decisions_do_no_harm(request, resolved, decisions, report)
+  proof sound_decisions_bend_no_condition(request, resolved, decisions, report)
   proof experiments_have_plots(request, resolved)
   proof each_proposal_is_answered(request, resolved, decisions, report)
   proof later_grants_wait(request, resolved, decisions, report)

@@ -1,4 +1,4 @@
-// The steps behind the claims of `decide`, apart from the one about harm.
+// The steps behind the claims of `decide`, apart from those about harm and conditions.
 
 part of pipeline
 
