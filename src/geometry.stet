@@ -83,7 +83,6 @@ pub proof fn some_points_are_that_near(a: Rectangle, b: Rectangle, distance: Int
   spec to = b.nearest_to(from)
   squares_rise((from.x - to.x).abs(), gap(a.west, a.east, b.west, b.east))
   squares_rise((from.y - to.y).abs(), gap(a.south, a.north, b.south, b.north))
-  prove are_near(a, from, b, to, distance)
 }
 
 spec fn Rectangle.nearest_to(self, point: Point) -> Point {

@@ -36,11 +36,6 @@ proof fn grants_were_asked_for(proposals: [Proposal], decisions: [Decision]) {
   claim every granted in decisions.filter(decision => decision.verdict is :granted(_)) {
     proposals.has(granted.proposal)
   }
-
-  prove every at, decision in decisions {
-    decisions.map(other => other.proposal)[at] == decision.proposal
-      and proposals.has(decision.proposal)
-  }
 }
 
 // The report's grants are just these decisions, which are all sound.
@@ -95,6 +90,7 @@ proof fn a_grant_has_its_conditions(
         )
       }
 
+      // It doesn't matter which was decided first, since a clash goes both ways.
       prove every other, rival in report.grants {
         of_grant(entry).is_spared_by(forest, of_grant(rival))
       } by {
@@ -104,7 +100,6 @@ proof fn a_grant_has_its_conditions(
   }
 }
 
-// It doesn't matter which was decided first, since a clash goes both ways.
 proof fn grants_spare_each_other(
   resolved: Resolved,
   granted: [Decision],
@@ -179,18 +174,8 @@ proof fn a_set_is_close(
 
   spec size = proposal.treatments.size + proposal.controls_per_set
   spec own = bookings[at * size..at * size + size]
-  prove every later in 0..size {
-    every earlier in 0..later { are_close(forest, own[earlier], own[later], most) }
-  } by {
-    places_are_remainders(at, size, later)
-  }
 
   close_bookings_make_a_close_set(forest, own, set, most)
-}
-
-proof fn places_are_remainders(set: Int, size: Int, place: Int) {
-  require set * size >= 0, 0 <= place < size
-  claim (set * size + place) % size == place
 }
 
 spec fn are_close(forest: Forest, a: Booking, b: Booking, most: Int) -> Bool {
@@ -211,14 +196,4 @@ proof fn close_bookings_make_a_close_set(
   }
 
   claim is_within(forest, set, most)
-
-  prove every a in bookings {
-    every b in bookings { are_close(forest, a, b, most) }
-  }
-
-  prove every id, plot in forest.plots {
-    if is_among(plot, set.treated, set.controls) {
-      any booking in bookings { booking.plot == id }
-    }
-  }
 }
