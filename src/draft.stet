@@ -79,8 +79,9 @@ pub fn Draft.bring_in(edit self, wanted: ChoiceId) -> Bool {
   true
 }
 
-// Whether a choice is a mate of all that are in a set, apart from those at the `vacant` places.
+// Whether a choice in a set's habitat is close enough to all of the set but its `vacant` places.
 fn Draft.suits_set(self, id: ChoiceId, set: Int, vacant: [Size]) -> Bool {
+  if not @puzzle.has_close_sets() { return true }
   size = @puzzle.set_size()
   for at in set * size..(set + 1) * size {
     if not vacant.has(Size(at)) and not @puzzle.are_mates(id, @answer[at]) { return false }
