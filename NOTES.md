@@ -31,6 +31,6 @@ There are none.
 - Only proposals have conditions. A grant that comes back in a later request as an existing experiment no longer keeps its plots undisturbed until it begins.
 - `set_within_m` and `min_area_m2` have no upper limit, and `null` is the same as leaving one out.
 - A grant is never rearranged to make room for a proposal of lower priority.
-- Among equally disturbed plots, the search favors treated plots that rule out the fewest others, and the nearest comparison plots. Nothing is random, so the same request gives the same report.
+- Among equally disturbed plots, the search favors treated plots that rule out the fewest others, and the nearest comparison plots. If sets with `set_within_m` are hard to fit, their comparison plots may be those that rule out the fewest too. Nothing is random, so the same request gives the same report.
 - Where several groups of blockers would each make room, the one named spares existing experiments first, and then higher priorities, unless `each_must_give_way` is false.
 - Names, soils, trees and drainages are compared exactly, so "Loam" isn't "loam". An experiment and a proposal can't share a name.
