@@ -412,3 +412,20 @@ test "plots that no close set could use don't join the stands on each side" {
   request.proposals = [ProposalEntry { ..asking_for_both(sets), set_within_m: 340 }]
   expect decide(request, 1_000_000).refusals.map(refusal => refusal.reason) == reasons
 }
+
+test "an experiment that gives an early year is still protected until it has recovered" {
+  var request = request_for([(0, "dry"), (500, "dry")])
+  request.experiments = [
+    ExperimentEntry {
+      name: "old",
+      years: only(2020),
+      treated: [TreatedPlot { plot: "A", treatment: "burn" }],
+      controls: ["B"],
+      protected_until: each(1, 2020, 2028),
+    },
+  ]
+
+  request.proposals = [asking("thin", year: 2029)]
+  expect decide(request).refusals.map(refusal => refusal.blocked_by)
+    == [[BlockerEntry { study: "old", plots: ["A", "B"] }]]
+}

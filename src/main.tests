@@ -540,3 +540,71 @@ test "--json ends each refusal with the conditions to drop" with scenarios {
       == CommandResult { stdout: conditions_report.utf8_lossy() }
   })
 }
+
+// A burn reaches 15 m, feeding only reaches downhill, and thinning reaches no other plot.
+fn request_with_fire(map: [plots.PlotEntry], proposals: [plots.ProposalEntry]) -> plots.Request {
+  plots.Request {
+    ..request_on(map, proposals),
+    treatments: [
+      plots.TreatmentEntry { name: "burn", buffer_m: 15, downhill_m: 0, recovery_years: 2 },
+      plots.TreatmentEntry { name: "feed", buffer_m: 0, downhill_m: 100, recovery_years: 1 },
+      plots.TreatmentEntry { name: "thin", buffer_m: 0, downhill_m: 0, recovery_years: 1 },
+    ],
+  }
+}
+
+fn loam_pair() -> List<plots.PlotEntry> {
+  [small_plot("P1", 0, disturbed: true), small_plot("P2", 200)]
+}
+
+test "no grant reaches an experiment's plots through the year that it gives" with scenarios {
+  map = loam_pair() + [small_plot("W1", 30, soil: "peat"), small_plot("W2", 230, soil: "peat")]
+  proposals = [
+    plots.ProposalEntry { ..asking("early fire", "burn", 2030), soils: ["loam"] },
+    plots.ProposalEntry { ..asking("late fire", "burn", 2031), soils: ["loam"] },
+  ]
+
+  var asked = request_with_fire(map, proposals)
+  asked.experiments = [
+    plots.ExperimentEntry {
+      name: "salamanders",
+      years: years(2015, 2020),
+      controls: ["W1", "W2"],
+      protected_until: 2030,
+    },
+  ]
+
+  expected = """
+    GRANTED late fire, 2031-2033, protected until the end of 2035
+      set 1 (loam, oak, dry): burn P1; compare with P2
+      treats only ground that's already disturbed
+    REFUSED early fire: other studies are in the way
+      blocked by salamanders at P1, P2
+      would fit without salamanders
+    1 granted, 1 not granted
+    """
+
+  expect_report(asked, expected)
+}
+
+test "experiments clash if one reaches a plot that the other still has protected" with scenarios {
+  var asked = request_with_fire(loam_pair() + [small_plot("P3", 230), small_plot("P4", 400)], [])
+  asked.experiments = [
+    plots.ExperimentEntry {
+      ..treating("old gaps", years(2010, 2012), "thin", "P1"),
+      controls: ["P2"],
+      protected_until: 2030,
+    },
+    plots.ExperimentEntry {
+      ..treating("ridge fire", years(2025, 2027), "burn", "P3"),
+      controls: ["P4"],
+    },
+  ]
+
+  expected = """
+    WARNING the existing experiments old gaps and ridge fire already clash
+    0 granted, 0 not granted
+    """
+
+  expect_report(asked, expected)
+}

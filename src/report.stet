@@ -7,7 +7,7 @@ import ./forest { Forest }
 import ./proposals { Proposal }
 import ./refusals { Blocker, Reason, Refusal }
 import ./request { Name, TreatedPlot, are_booked }
-import ./studies { Booking, Years, end_of_recovery }
+import ./studies { Booking, Years, end_of_protection }
 import ./warnings { SpoiledControls, UnknownGround }
 
 // Grants and refusals are each in the order that they were decided.
@@ -120,7 +120,7 @@ fn grant_entry(forest: Forest, proposal: Proposal, grant: Grant, waits_on: [Text
   GrantEntry {
     study: proposal.name,
     years: proposal.years,
-    protected_until: end_of_recovery(forest, proposal.years, proposal.treatments),
+    protected_until: end_of_protection(forest, proposal.years, proposal.treatments, none),
     sets,
     undisturbed_plots_treated: grant.undisturbed.treated,
     is_least_disturbing: grant.is_best,

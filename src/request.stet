@@ -6,7 +6,7 @@ import ./conditions { Conditions, NonNegative }
 import ./forest { Forest, Habitat, Plot, Treatment, YearCount }
 import ./geometry { Meters, Rectangle }
 import ./proposals { ControlCount, Positive, Proposal }
-import ./studies { Booking, Study, Years, end_of_recovery }
+import ./studies { Booking, Study, Year, Years, end_of_protection }
 
 pub type Name = Text where not it.is_blank(), "can't be blank"
 
@@ -44,6 +44,7 @@ pub data ExperimentEntry {
   years: Years,
   treated: List<TreatedPlot> = [],
   controls: List<Name> = [],
+  protected_until: Year? = none,
 }
 
 pub data ProposalEntry {
@@ -181,7 +182,7 @@ fn ExperimentEntry.resolve(self, forest: Forest, plot_ids: Index, treatment_ids:
 
   if @treated.is_empty() and @controls.is_empty() { fail Invalid.no_plots(@name) }
   treatments = @treated.map(entry => treatment_ids.find(entry.treatment, @name))
-  protected_until = end_of_recovery(forest, @years, treatments)
+  protected_until = end_of_protection(forest, @years, treatments, @protected_until)
   var bookings = List<Booking>()
   for at, entry in @treated {
     plot = plot_ids.find(entry.plot, @name)
@@ -285,7 +286,7 @@ internal spec fn ExperimentEntry.is_read_as(self, forest: Forest, study: Study) 
     and every booking in study.bookings {
       booking.years == @years
         and not booking.needs_undisturbed
-        and has_just_recovered(forest, @years, @treated, booking.protected_until)
+        and @is_last_protected_in(forest, booking.protected_until)
     }
 }
 
@@ -312,19 +313,18 @@ pub spec fn is_control(forest: Forest, name: Text, booking: Booking) -> Bool {
   booking.is_in(forest) and forest.plots[booking.plot].name == name and booking.treatment is none
 }
 
-// Every treatment that's named has recovered by the end of `year`, and it's the first such year.
-pub spec fn has_just_recovered(
-  forest: Forest,
-  years: Years,
-  treated: [TreatedPlot],
-  year: Int,
-) -> Bool {
+// By the end of `year`, every treatment that's named has recovered and any year that was asked for
+// is over. It's the first such year.
+internal spec fn ExperimentEntry.is_last_protected_in(self, forest: Forest, year: Int) -> Bool {
   (every treatment in forest.treatments {
-    if is_named(treated, treatment) { year >= years.last + treatment.recovery_years }
+    if is_named(@treated, treatment) { year >= @years.last + treatment.recovery_years }
   })
-    and (year == years.last or any treatment in forest.treatments {
-      is_named(treated, treatment) and year == years.last + treatment.recovery_years
-    })
+    and (if @protected_until is some(until) { year >= until })
+    and (year == @years.last
+      or (@protected_until is some(until) and year == until)
+      or any treatment in forest.treatments {
+        is_named(@treated, treatment) and year == @years.last + treatment.recovery_years
+      })
 }
 
 internal spec fn ProposalEntry.is_read_as(self, forest: Forest, proposal: Proposal) -> Bool {

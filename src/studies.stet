@@ -21,24 +21,35 @@ pub data Booking {
 
 pub data Study { name: Text, bookings: List<Booking> }
 
-// The last year in which a study with these treatments has its plots protected.
-pub fn end_of_recovery(forest: Forest, years: Years, treatments: [TreatmentId]) -> RecoveryYear {
-  claim is_end_of_recovery(forest, years, treatments, result)
-
-  years.last + (treatments.map(id => forest.treatments[id].recovery_years).max() else 0)
-}
-
-// Every treatment has recovered by the end of `year`, and it's the first such year.
-pub spec fn is_end_of_recovery(
+// The last year in which a study has its plots protected. It may ask for longer than its treatments
+// take to recover, but never gets less.
+pub fn end_of_protection(
   forest: Forest,
   years: Years,
   treatments: [TreatmentId],
+  asked: Year?,
+) -> RecoveryYear {
+  claim is_end_of_protection(forest, years, treatments, asked, result)
+
+  recovered = years.last + (treatments.map(id => forest.treatments[id].recovery_years).max() else 0)
+  if asked is some(year) { max(recovered, year) } else { recovered }
+}
+
+// By the end of `year`, every treatment has recovered and any year that was asked for is over. It's
+// the first such year.
+pub spec fn is_end_of_protection(
+  forest: Forest,
+  years: Years,
+  treatments: [TreatmentId],
+  asked: Year?,
   year: Int,
 ) -> Bool {
   (every id in treatments {
     id < forest.treatments.size and year >= years.last + forest.treatments[id].recovery_years
   })
+    and (if asked is some(until) { year >= until })
     and (year == years.last
+      or (asked is some(until) and year == until)
       or any id in treatments { year == years.last + forest.treatments[id].recovery_years })
 }
 

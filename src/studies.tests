@@ -2,8 +2,21 @@ import ./fixtures { burn, control, fertilize, row, thin, treated }
 
 test "a study recovers with its slowest treatment" {
   years = Years { first: 2030, last: 2032 }
-  expect end_of_recovery(row("a"), years, [thin, fertilize, burn]) == 2042
-  expect end_of_recovery(row("a"), years, []) == 2032
+  expect end_of_protection(row("a"), years, [thin, fertilize, burn], none) == 2042
+  expect end_of_protection(row("a"), years, [], none) == 2032
+}
+
+test "a study may ask for longer protection than its recovery, and never gets shorter" {
+  years = Years { first: 2030, last: 2032 }
+  expect end_of_protection(row("a"), years, [burn], 2038) == 2038
+  expect end_of_protection(row("a"), years, [burn], each(1, 2031, 2036, 2037)) == 2037
+  expect end_of_protection(row("a"), years, [], 2031) == 2032
+}
+
+test "longer protection doesn't make a treatment act for longer" {
+  fire = Booking { ..treated(1, burn, 2030, 2031), protected_until: 2050 }
+  expect clash(row("aaa"), fire, control(2, 2036, 2040))
+  expect not clash(row("aaa"), fire, control(2, 2037, 2040))
 }
 
 test "a treatment spoils its neighbor until the last year of its recovery" {
