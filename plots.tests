@@ -429,3 +429,23 @@ test "an experiment that gives an early year is still protected until it has rec
   expect decide(request).refusals.map(refusal => refusal.blocked_by)
     == [[BlockerEntry { study: "old", plots: ["A", "B"] }]]
 }
+
+test "a grant is protected until it has recovered, or until its year if that's later" {
+  (year, protected_until, end) = each(
+    (2030, 1, 2039),
+    (2030, 2038, 2039),
+    (2030, 2040, 2040),
+    (2030, 9999, 9999),
+    (9998, 9999, 10_007),
+  )
+
+  var request = request_for([(0, "dry"), (500, "dry")])
+  request.proposals = [
+    ProposalEntry { ..asking("burn", year: year), protected_until },
+    ProposalEntry { ..asking("thin", year: min(end, 9999)), name: "next" },
+  ]
+
+  report = decide(request)
+  expect report.grants.map(grant => grant.protected_until) == [end]
+  expect report.refusals[0].blocked_by == [BlockerEntry { study: "new", plots: ["A", "B"] }]
+}

@@ -608,3 +608,98 @@ test "experiments clash if one reaches a plot that the other still has protected
 
   expect_report(asked, expected)
 }
+
+fn long_fire() -> plots.ProposalEntry {
+  plots.ProposalEntry { ..asking("fire", "burn"), soils: ["loam"], protected_until: 2040 }
+}
+
+test "a neighbor may begin once a burn has recovered, while it's still protected" with scenarios {
+  clay = [small_plot("Q1", 30, soil: "clay", disturbed: true), small_plot("Q2", 100, soil: "clay")]
+  gaps = plots.ProposalEntry { ..asking("gaps", "thin", 2032), soils: ["clay"] }
+  expected = """
+    GRANTED fire, 2027-2029, protected until the end of 2040
+      set 1 (loam, oak, dry): burn P1; compare with P2
+      treats only ground that's already disturbed
+    GRANTED gaps, 2032-2034, protected until the end of 2035
+      set 1 (clay, oak, dry): thin Q1; compare with Q2
+      treats only ground that's already disturbed
+    2 granted, 0 not granted
+    """
+
+  expect_report(request_with_fire(loam_pair() + clay, [long_fire(), gaps]), expected)
+}
+
+test "a grant holds its plots through the year that it gives, and no longer" with scenarios {
+  proposals = [long_fire(), asking("too soon", "thin", 2040), asking("next", "thin", 2041)]
+  expected = """
+    GRANTED fire, 2027-2029, protected until the end of 2040
+      set 1 (loam, oak, dry): burn P1; compare with P2
+      treats only ground that's already disturbed
+    GRANTED next, 2041-2043, protected until the end of 2044
+      set 1 (loam, oak, dry): thin P1; compare with P2
+      treats only ground that's already disturbed
+    REFUSED too soon: other studies are in the way
+      blocked by fire at P1, P2
+      would fit without fire
+    2 granted, 1 not granted
+    """
+
+  expect_report(request_with_fire(loam_pair(), proposals), expected)
+}
+
+test "runoff is kept from a comparison plot that's still protected" with scenarios {
+  clay = [
+    small_plot("Q1", 300, soil: "clay", drains_to: "P2", disturbed: true),
+    small_plot("Q2", 600, soil: "clay"),
+  ]
+
+  nitrogen = plots.ProposalEntry { ..asking("nitrogen", "feed", 2035), soils: ["clay"] }
+  expected = """
+    GRANTED fire, 2027-2029, protected until the end of 2040
+      set 1 (loam, oak, dry): burn P1; compare with P2
+      treats only ground that's already disturbed
+    GRANTED nitrogen, 2035-2037, protected until the end of 2038
+      set 1 (clay, oak, dry): feed Q2; compare with Q1
+      treats 1 undisturbed plot
+    2 granted, 0 not granted
+    """
+
+  expect_report(request_with_fire(loam_pair() + clay, [long_fire(), nitrogen]), expected)
+}
+
+const protection_report: [u8] = embed "golden/protection.json"
+
+test "a proposal gets all of its years or none, even if it drops a condition" with scenarios {
+  proposals = [
+    asking("future", "thin", 2040),
+    plots.ProposalEntry { ..asking("long watch", "thin"), protected_until: 2040, min_area_m2: 400 },
+    plots.ProposalEntry { ..asking("shorter watch", "thin"), protected_until: 2039 },
+  ]
+
+  with_tool(() => {
+    expect run_command("- --json", input: json.encode(request_with_fire(loam_pair(), proposals)))
+      == CommandResult { stdout: protection_report.utf8_lossy() }
+  })
+}
+
+fn creek_protecting(study: Str, until: Str) -> Text {
+  creek.utf8_lossy().replace("\"{study}\",", "\"{study}\", \"protected_until\": {until},")
+}
+
+test "a protected_until of null changes nothing" with scenarios {
+  input = creek_protecting(each("salamanders", "pine fire"), "null")
+  expect input.contains("protected_until")
+  with_tool(() => {
+    expect run_command("-", input: input) == run_command("creek.json")
+  })
+}
+
+test "a protected_until that isn't a year is refused by its name" with scenarios {
+  (study, list) = each(("salamanders", "experiments"), ("pine fire", "proposals"))
+  until = each("0", "-1", "10000", "99999999999999999999", "2040.5", `"2040"`, "true", "[2040]")
+  with_tool(() => {
+    result = run_command("-", input: creek_protecting(study, until))
+    expect result.exit_code == 1 and result.stdout.is_empty()
+    expect result.stderr.contains("{list}[0].protected_until")
+  })
+}

@@ -3,7 +3,7 @@
 import ./conditions { Condition, Conditions }
 import ./forest { Forest, Habitat, TreatmentId }
 import ./schedule { Schedule }
-import ./studies { Booking, Years, end_of_protection, is_end_of_protection }
+import ./studies { Booking, Year, Years, end_of_protection, is_end_of_protection }
 
 pub type Positive = Int where it >= 1
 
@@ -20,6 +20,7 @@ pub data Proposal {
   trees: List<Text> = [],
   drainages: List<Text> = [],
   conditions: Conditions = Conditions {},
+  protected_until: Year? = none,  // This isn't a condition, so it's never dropped.
 } where not treatments.is_empty()
 
 // No map could hold more.
@@ -49,7 +50,7 @@ pub fn Proposal.candidates(self, forest: Forest) -> List<Booking> {
     if @conditions.admit(plot) { plot_counts.increment(plot.habitat) }
   }
 
-  protected_until = end_of_protection(forest, @years, @treatments, none)
+  protected_until = end_of_protection(forest, @years, @treatments, @protected_until)
   var bookings = List<Booking>()
   for plot, details in forest.plots {
     if not @conditions.admit(details) { continue }
@@ -92,7 +93,7 @@ pub fn Proposal.is_filled_by(self, forest: Forest, bookings: [Booking]) -> Bool 
 
   size = @set_size()
   if bookings.size % size != 0 or bookings.size / size != @sets { return false }
-  protected_until = end_of_protection(forest, @years, @treatments, none)
+  protected_until = end_of_protection(forest, @years, @treatments, @protected_until)
   for at, booking in bookings {
     habitat = forest.plots[booking.plot].habitat
     is_right = booking.years == @years
@@ -135,7 +136,9 @@ pub spec fn Proposal.has_full_sets(self, forest: Forest, bookings: [Booking]) ->
       habitat = forest.plots[booking.plot].habitat
       first = forest.plots[bookings[at - at % size].plot].habitat
       booking.years == @years
-        and is_end_of_protection(forest, @years, @treatments, none, booking.protected_until)
+        and is_end_of_protection(
+          forest, @years, @treatments, @protected_until, booking.protected_until,
+        )
         and booking.treatment == @treatments.get(at % size)
         and allows(@soils, habitat.soil)
         and habitat.soil == first.soil

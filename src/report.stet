@@ -24,6 +24,7 @@ Report is Json
 pub data GrantEntry {
   study: Text,
   years: Years,
+  // The end of its recovery, or the year that its proposal gave if that's later.
   protected_until: Int,
   sets: List<PlotSet>,
   undisturbed_plots_treated: Int,
@@ -120,7 +121,9 @@ fn grant_entry(forest: Forest, proposal: Proposal, grant: Grant, waits_on: [Text
   GrantEntry {
     study: proposal.name,
     years: proposal.years,
-    protected_until: end_of_protection(forest, proposal.years, proposal.treatments, none),
+    protected_until: end_of_protection(
+      forest, proposal.years, proposal.treatments, proposal.protected_until,
+    ),
     sets,
     undisturbed_plots_treated: grant.undisturbed.treated,
     is_least_disturbing: grant.is_best,

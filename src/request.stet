@@ -61,6 +61,7 @@ pub data ProposalEntry {
   undisturbed: Bool = false,
   set_within_m: NonNegative? = none,
   min_area_m2: NonNegative? = none,
+  protected_until: Year? = none,
 }
 
 pub type Kind = plot | treatment | study
@@ -223,6 +224,7 @@ fn ProposalEntry.resolve(self, treatment_ids: Index) -> Proposal {
       set_within_m: @set_within_m,
       min_area_m2: @min_area_m2,
     },
+    protected_until: @protected_until,
   }
 }
 
@@ -331,6 +333,7 @@ internal spec fn ProposalEntry.is_read_as(self, forest: Forest, proposal: Propos
   proposal.name == @name
     and proposal.priority == @priority
     and proposal.years == @years
+    and proposal.protected_until == @protected_until
     and proposal.sets == @sets
     and proposal.controls_per_set == @controls_per_set
     and proposal.soils == @soils
