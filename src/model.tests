@@ -10,10 +10,11 @@ import ./pipeline
 import ./proposals { Positive, Proposal }
 import ./puzzle { FillOrder, Puzzle }
 import ./refusals { Blocker, Refusal }
+import ./report { Report }
 import ./request { ExperimentEntry, PlotEntry, Request, TreatedPlot, TreatmentEntry }
 import ./schedule { Schedule }
 import ./search { WorkLimit, default_work_limit, fit_around }
-import ./studies { Booking, Study, Years }
+import ./studies { Booking, Study, Year, Years }
 import ./summary
 import ./warnings { existing_clashes }
 
@@ -113,6 +114,11 @@ fn random_conditions(edit rng: Rng) -> Conditions {
   }
 }
 
+// This may be before a study begins, while it runs or recovers, or long after.
+fn random_protection(edit rng: Rng) -> Year? {
+  if rng.below(3) == 0 { none } else { 1 + rng.below(20) }
+}
+
 fn random_filter(edit rng: Rng, usual: Str, unusual: Str) -> List<Text> {
   match rng.below(24) {
     0 => [unusual]
@@ -126,6 +132,11 @@ fn World.booking(self, plot: Size, treatment: Size?, years: Years, used: [Size])
   var recovery = 0
   for id in used { recovery = max(recovery, @treatments[id].recovery_years) }
   Booking { plot, treatment, years, protected_until: years.last + recovery }
+}
+
+fn protected_through(take booking: Booking, asked: Year?) -> Booking {
+  if asked is some(year) and booking.protected_until < year { booking.protected_until = year }
+  booking
 }
 
 fn World.is_downhill(self, from: Size, to: Size) -> Bool {
@@ -202,7 +213,10 @@ fn World.uses_of(self, plot: Size, proposal: Proposal) -> List<Booking> {
   var roles: List<Size?> = [none]
   for id in proposal.treatments { roles.push(id) }
   roles.map(role => Booking {
-    ..@booking(plot, role, proposal.years, proposal.treatments),
+    ..protected_through(
+      @booking(plot, role, proposal.years, proposal.treatments),
+      proposal.protected_until,
+    ),
     needs_undisturbed,
   })
 }
@@ -406,6 +420,7 @@ fn checked_round(
   seed: u64,
   limit: WorkLimit = default_work_limit,
   has_conditions: Bool = false,
+  has_protection: Bool = false,
 ) -> List<Decision> {
   var rng = random.new(seed)
   var world = random_world(edit rng)
@@ -414,6 +429,14 @@ fn checked_round(
   if has_conditions {
     world.vary_areas(edit rng)
     for edit proposal in proposals { proposal.conditions = random_conditions(edit rng) }
+  }
+
+  if has_protection {
+    for edit proposal in proposals { proposal.protected_until = random_protection(edit rng) }
+    for edit study in studies {
+      asked = random_protection(edit rng)
+      study.bookings = study.bookings.map(booking => protected_through(booking, asked))
+    }
   }
 
   forest = Forest.new(world.plots, world.treatments)
@@ -448,6 +471,15 @@ test "a search that's cut short bends no condition, and says nothing false of on
   limit: LowLimit,
 ) {
   _ = checked_round(seed, limit, has_conditions: true)
+}
+
+test "every decision among studies that give a protected_until agrees with the model" (
+  seed: u64,
+  limit: LowLimit,
+  has_conditions: Bool,
+) {
+  _ = checked_round(seed, default_work_limit, has_conditions, has_protection: true)
+  _ = checked_round(seed, limit, has_conditions, has_protection: true)
 }
 
 // The usual forests seldom leave a hard choice of which studies should give way. Here the proposal
@@ -545,6 +577,22 @@ test "the manager is told of just the comparison plots that their own experiment
 
   text = summary.of(pipeline.decide(world.as_request(studies), default_work_limit))
   expect text.lines().filter(line => line.contains("its own")).join("\n") == expected.join("\n")
+}
+
+test "the years that experiments give count in their clashes, and in no other warning" (seed: u64) {
+  var rng = random.new(seed)
+  world = random_world(edit rng)
+  var studies = List.filled_by(4, at => random_experiment(edit rng, world, "old {at}"))
+  var request = world.as_request(studies)
+  before = pipeline.decide(request, default_work_limit)
+  for at in 0..studies.size {
+    asked = random_protection(edit rng)
+    request.experiments[at].protected_until = asked
+    studies[at].bookings = studies[at].bookings.map(booking => protected_through(booking, asked))
+  }
+
+  expect pipeline.decide(request, default_work_limit)
+    == Report { ..before, existing_clashes: world.clashing_pairs(studies) }
 }
 
 // The usual forests seldom hold several close sets. Here the plots all match, the treatments reach

@@ -80,7 +80,7 @@ def reach(plot, treatment):
 def plot_years(study):
     """Returns the (plot, year) pairs that a study has protected, and those that it affects."""
     first, last = study["years"]["first"], study["years"]["last"]
-    affected, held, end = set(), list(study["controls"]), last
+    affected, held, end = set(), list(study["controls"]), max(last, study.get("protected_until", last))
     for entry in study["treated"]:
         recovered = last + treatments[entry["treatment"]]["recovery_years"]
         touched = reach(entry["plot"], entry["treatment"])
@@ -109,7 +109,8 @@ def check(experiments, proposals):
         assert len({entry["plot"] for entry in treated} | set(controls)) == len(treated) + len(controls)
         assert all(reach(entry["plot"], entry["treatment"]).isdisjoint(controls) for entry in treated)
 
-        protected, affected = plot_years({"years": proposal["years"], "treated": treated, "controls": controls})
+        protected, affected = plot_years(proposal | {"treated": treated, "controls": controls})
+        assert grant["protected_until"] == max(year for _, year in protected)
         for other_protected, other_affected in earlier:
             assert protected.isdisjoint(other_protected) and protected.isdisjoint(other_affected)
             assert affected.isdisjoint(other_protected)
@@ -168,3 +169,14 @@ for user, more_experiments, more_proposals in [
     assert seconds < 3 * usual_time, f"{seconds:.0f} s when {user} sprays, and {usual_time:.0f} s without"
     assert len(report["grants"]) == len(crowded["grants"]) + len(more_proposals)
     assert report == crowded or user != "nobody"
+
+
+def with_protection(studies):
+    return {name: study | {"protected_until": rng.randint(2020, 2070)} for name, study in studies.items()}
+
+
+# Every study gives a year, which may be before or after it recovers. The proposals are spread out,
+# so that they'd otherwise take each other's plots in turn.
+spread_out = {name: proposal | {"years": years_from(2027, 50)} for name, proposal in proposals.items()}
+watched = check(with_protection(experiments), with_protection(spread_out))
+assert len(watched["grants"]) >= 40 and len(watched["refusals"]) >= 10
