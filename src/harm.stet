@@ -1,5 +1,5 @@
-// Rules 1, 2 and 10 as a manager would check them: from the names in the request and the report, a
-// plot and a year at a time. This module is only for proofs.
+// Rules 1, 2, 10 and 13 as a manager would check them: from the names in the request and the
+// report, a plot and a year at a time. This module is only for proofs.
 
 import ./allocation { Decision, Grant, coexist, is_sound }
 import ./forest { Forest, Plot, PlotId }
@@ -14,27 +14,39 @@ import ./studies { Booking, Study, Years, affects, is_protected }
 part proofs/conditions, proofs/harm
 
 // A study as the request or the report gives it.
-pub spec data Footprint { years: Years, treated: List<TreatedPlot>, controls: List<Name> }
+pub spec data Footprint {
+  years: Years,
+  protected_until: Int,  // The year that's written there, or else its last.
+  treated: List<TreatedPlot>,
+  controls: List<Name>,
+}
 
 pub spec fn of_experiment(entry: ExperimentEntry) -> Footprint {
-  Footprint { years: entry.years, treated: entry.treated, controls: entry.controls }
+  Footprint {
+    years: entry.years,
+    protected_until: entry.protected_until else entry.years.last,
+    treated: entry.treated,
+    controls: entry.controls,
+  }
 }
 
 pub spec fn of_grant(entry: GrantEntry) -> Footprint {
   Footprint {
     years: entry.years,
+    protected_until: entry.protected_until,
     treated: entry.sets.flat_map(set => set.treated),
     controls: entry.sets.flat_map(set => set.controls),
   }
 }
 
-// The plot is one of the study's, which has begun, and is still running or recovering.
+// The plot is one of the study's, which has begun, and is still running, recovering or within its
+// `protected_until`.
 pub spec fn Footprint.protects(self, forest: Forest, plot: PlotId, year: Int) -> Bool {
   plot < forest.plots.size
     and ((any name in @controls { name == forest.plots[plot].name })
       or any entry in @treated { entry.plot == forest.plots[plot].name })
     and @years.first <= year
-    and (year <= @years.last or any entry in @treated {
+    and (year <= @years.last or year <= @protected_until or any entry in @treated {
       any treatment in forest.treatments {
         treatment.name == entry.treatment and year <= @years.last + treatment.recovery_years
       }

@@ -9,7 +9,7 @@ import ./harm {
 }
 import ./proposals { Proposal }
 import ./refusals { Refusal }
-import ./report { Report, undecided_in }
+import ./report { GrantEntry, Report, undecided_in }
 import ./request { ExperimentEntry, ProposalEntry, Request, Resolved, are_distinct }
 import ./search { WorkLimit }
 import ./warnings { existing_clashes, spoiled_controls, unknown_ground }
@@ -34,6 +34,9 @@ pub fn decide(request: Request, limit: WorkLimit) -> Report {
       request.describes(forest) and does_no_harm(result, request, forest)
     }
   }
+
+  // The years in which a grant is kept from harm take in all that its proposal asked for.
+  claim if succeeds { protects_as_asked(result, request) }
 
   // Every grant meets its proposal's conditions, whatever was granted before or after it.
   claim if succeeds {
@@ -64,10 +67,24 @@ pub fn decide(request: Request, limit: WorkLimit) -> Report {
   )
   proof sound_decisions_do_no_harm(request, resolved, decisions, report)
   proof sound_decisions_bend_no_condition(request, resolved, decisions, report)
+  proof grants_are_protected_as_asked(request, resolved, decisions, report)
   proof experiments_have_plots(request, resolved)
   proof each_proposal_is_answered(request, resolved, decisions, report)
   proof later_grants_wait(request, resolved, decisions, report)
   report
+}
+
+spec fn protects_as_asked(report: Report, request: Request) -> Bool {
+  every grant in report.grants {
+    every asked in request.proposals {
+      if asked.name == grant.study { has_its_years(asked, grant) }
+    }
+  }
+}
+
+spec fn has_its_years(asked: ProposalEntry, grant: GrantEntry) -> Bool {
+  grant.years == asked.years
+    and if asked.protected_until is some(until) { grant.protected_until >= until }
 }
 
 spec fn has_a_plot(entry: ExperimentEntry, request: Request) -> Bool {

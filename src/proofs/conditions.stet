@@ -31,7 +31,7 @@ pub proof fn sound_decisions_bend_no_condition(
   }
 }
 
-proof fn grants_were_asked_for(proposals: [Proposal], decisions: [Decision]) {
+pub proof fn grants_were_asked_for(proposals: [Proposal], decisions: [Decision]) {
   require is_permutation(decisions.map(decision => decision.proposal), proposals)
   claim every granted in decisions.filter(decision => decision.verdict is :granted(_)) {
     proposals.has(granted.proposal)

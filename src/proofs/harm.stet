@@ -60,7 +60,7 @@ pub proof fn sound_decisions_do_no_harm(
   }
 }
 
-proof fn grants_stay_sound(forest: Forest, experiments: [Study], decisions: [Decision]) {
+pub proof fn grants_stay_sound(forest: Forest, experiments: [Study], decisions: [Decision]) {
   spec granted = decisions.filter(decision => decision.verdict is :granted(_))
 
   require every at in 0..decisions.size { is_sound(forest, experiments, decisions, at) }
@@ -77,7 +77,8 @@ spec fn has_distinct_names(forest: Forest) -> Bool {
     }
 }
 
-// Each plot that's named has its booking, for the same years, and for long enough to recover.
+// Each plot that's named has its booking, for the same years, through `protected_until`, and for
+// long enough to recover.
 spec fn is_covered(forest: Forest, footprint: Footprint, study: Study) -> Bool {
   (every entry in footprint.treated {
     any booking in study.bookings { is_treated(forest, entry, booking) }
@@ -85,6 +86,7 @@ spec fn is_covered(forest: Forest, footprint: Footprint, study: Study) -> Bool {
     and (every name in footprint.controls {
       any booking in study.bookings { is_control(forest, name, booking) }
     })
+    and (every booking in study.bookings { booking.protected_until >= footprint.protected_until })
     and every booking in study.bookings {
       booking.years == footprint.years and every other in study.bookings {
         if other.treatment is some(id) and id < forest.treatments.size {

@@ -2,6 +2,49 @@
 
 part of pipeline
 
+proof fn grants_are_protected_as_asked(
+  request: Request,
+  resolved: Resolved,
+  decisions: [Decision],
+  report: Report,
+) {
+  require request.is_read_as(resolved), report.tells(resolved.forest, decisions)
+  require is_permutation(decisions.map(decision => decision.proposal), resolved.proposals)
+  require every at in 0..decisions.size {
+    allocation.is_sound(resolved.forest, resolved.experiments, decisions, at)
+  }
+
+  claim protects_as_asked(report, request)
+
+  spec granted = decisions.filter(decision => decision.verdict is :granted(_))
+  proposal_names_are_distinct(request)
+  harm.grants_stay_sound(resolved.forest, resolved.experiments, decisions)
+  harm.grants_were_asked_for(resolved.proposals, decisions)
+  prove every at, grant in report.grants {
+    every asked in request.proposals {
+      if asked.name == grant.study { has_its_years(asked, grant) }
+    }
+  } by {
+    if resolved.proposals.find(granted[at].proposal) is some(listed) {
+      a_grant_has_its_years(resolved.forest, request.proposals[listed], granted[at], grant)
+    }
+  }
+}
+
+proof fn a_grant_has_its_years(
+  forest: Forest,
+  asked: ProposalEntry,
+  decision: Decision,
+  entry: GrantEntry,
+) {
+  require asked.is_read_as(forest, decision.proposal)
+  require decision.verdict is :granted(grant)
+    and decision.proposal.has_full_sets(forest, grant.study.bookings)
+    and entry.tells(forest, decision.proposal, grant)
+
+  claim asked.name == entry.study and has_its_years(asked, entry)
+}
+
 proof fn experiments_have_plots(request: Request, resolved: Resolved) {
   require request.is_read_as(resolved)
   claim every entry in request.experiments { has_a_plot(entry, request) }
