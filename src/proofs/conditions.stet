@@ -90,10 +90,10 @@ proof fn a_grant_has_its_conditions(
         )
       }
 
-      // It doesn't matter which was decided first, since a clash goes both ways.
       prove every other, rival in report.grants {
         of_grant(entry).is_spared_by(forest, of_grant(rival))
       } by {
+        // It doesn't matter which was decided first, since a clash goes both ways.
         grants_spare_each_other(resolved, granted, report, at, other)
       }
     }

@@ -60,7 +60,7 @@ pub proof fn sound_decisions_do_no_harm(
   }
 }
 
-pub proof fn grants_stay_sound(forest: Forest, experiments: [Study], decisions: [Decision]) {
+proof fn grants_stay_sound(forest: Forest, experiments: [Study], decisions: [Decision]) {
   spec granted = decisions.filter(decision => decision.verdict is :granted(_))
 
   require every at in 0..decisions.size { is_sound(forest, experiments, decisions, at) }

@@ -17,8 +17,6 @@ proof fn grants_are_protected_as_asked(
   claim protects_as_asked(report, request)
 
   spec granted = decisions.filter(decision => decision.verdict is :granted(_))
-  proposal_names_are_distinct(request)
-  harm.grants_stay_sound(resolved.forest, resolved.experiments, decisions)
   harm.grants_were_asked_for(resolved.proposals, decisions)
   prove every at, grant in report.grants {
     every asked in request.proposals {
