@@ -29,9 +29,7 @@
 - If the search can't tell whether a study is in the way, it isn't named. If the proposal surely doesn't fit, the command still exits with 0.
 - If the search can't tell whether a proposal fits, it's undecided, and the command exits with 3. Later proposals are still decided, and their grants are provisional. Their refusals aren't marked, and may name a provisional grant as a blocker.
 - A study's plots that get the same treatment may be within each other's reach, unless it asks for `independent`. Plots that get different treatments may not.
-- An `unexplained` refusal is certain, so it's told which conditions to drop like any other.
-- Only proposals have conditions. A grant that comes back in a later request as an existing experiment no longer keeps its plots undisturbed until it begins.
-- `set_within_m` and `min_area_m2` have no upper limit, and `null` is the same as leaving one out.
+- For `set_within_m` and `min_area_m2`, `null` is the same as leaving one out.
 - A grant is never rearranged to make room for a proposal of lower priority.
 - Among equally disturbed plots, the search favors treated plots that rule out the fewest others, and the nearest comparison plots. If sets with `set_within_m` are hard to fit, their comparison plots may be those that rule out the fewest too. Nothing is random, so the same request gives the same report.
 - Where several groups of blockers would each make room, the one named spares existing experiments first, and then higher priorities, unless `each_must_give_way` is false.
