@@ -72,11 +72,20 @@ def season(seed, side, proposal_count):
     return {"plots": plots, "treatments": treatments, "experiments": experiments, "proposals": proposals}
 
 
-def run(request):
+def plain_season(seed):
+    """Returns a season of 225 plots and 25 proposals that have no conditions."""
+    request = season(seed, side=15, proposal_count=25)
+    for proposal in request["proposals"]:
+        for condition in ["independent", "undisturbed", "set_within_m", "min_area_m2"]:
+            del proposal[condition]
+    return request
+
+
+def run(request, *options):
     """Returns the report, and the processor time that it took."""
     before = os.times().children_user
     result = subprocess.run(
-        [os.environ["PROGRAM"], "-", "--json"], input=json.dumps(request).encode(), stdout=subprocess.PIPE
+        [os.environ["PROGRAM"], "-", "--json", *options], input=json.dumps(request).encode(), stdout=subprocess.PIPE
     )
     report = json.loads(result.stdout)
     is_undecided = any(refusal["reason"] == "undecided" for refusal in report["refusals"])
@@ -137,29 +146,34 @@ def check_dropping(request, refusal):
         assert refusal["study"] in [grant["study"] for grant in report["grants"]]
 
 
-counts, times = Counter(), []
-for seed in range(20):
-    request = season(seed, side=15, proposal_count=25)
+def main():
+    counts, times = Counter(), []
+    for seed in range(20):
+        request = season(seed, side=15, proposal_count=25)
+        report, seconds = run(request)
+        times.append(seconds)
+        check_conditions(request, report)
+        advised = [refusal for refusal in report["refusals"] if refusal["would_fit_dropping"]]
+        if seed < 5:
+            check_dropping(request, advised[0])
+
+        counts.update({"granted": len(report["grants"]), "told what to drop": len(advised)})
+        for refusal in report["refusals"]:
+            counts[refusal["reason"]] += 1
+            for flag in ["lists_every_blocker", "each_must_give_way", "lists_every_condition"]:
+                counts[f"not {flag}"] += not refusal[flag]
+
+    mean = sum(times) / len(times)
+    print(f"{mean:.1f} s a season, and at most {max(times):.1f} s: {dict(counts)}")
+    assert mean < 10
+    assert counts["undecided"] <= 10 and counts["granted"] >= 100
+
+    request = season(0, side=32, proposal_count=100)
     report, seconds = run(request)
-    times.append(seconds)
+    print(f"1024 plots, 100 proposals: {seconds:.1f} s")
     check_conditions(request, report)
-    advised = [refusal for refusal in report["refusals"] if refusal["would_fit_dropping"]]
-    if seed < 5:
-        check_dropping(request, advised[0])
+    assert len(report["grants"]) >= 20
 
-    counts.update({"granted": len(report["grants"]), "told what to drop": len(advised)})
-    for refusal in report["refusals"]:
-        counts[refusal["reason"]] += 1
-        for flag in ["lists_every_blocker", "each_must_give_way", "lists_every_condition"]:
-            counts[f"not {flag}"] += not refusal[flag]
 
-mean = sum(times) / len(times)
-print(f"{mean:.1f} s a season, and at most {max(times):.1f} s: {dict(counts)}")
-assert mean < 10
-assert counts["undecided"] <= 10 and counts["granted"] >= 100
-
-request = season(0, side=32, proposal_count=100)
-report, seconds = run(request)
-print(f"1024 plots, 100 proposals: {seconds:.1f} s")
-check_conditions(request, report)
-assert len(report["grants"]) >= 20
+if __name__ == "__main__":
+    main()
