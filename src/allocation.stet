@@ -144,6 +144,41 @@ pub proof fn later_proposals_change_nothing(
   }
 }
 
+// Until a proposal is left undecided, a higher limit makes the same grants, and they're still firm.
+pub proof fn a_higher_limit_moves_no_firm_grant(
+  forest: Forest,
+  experiments: [Study],
+  proposals: [Proposal],
+  low: WorkLimit,
+  high: WorkLimit,
+  count: Size,
+) {
+  require low <= high, count <= proposals.size
+
+  claim if allocate(forest, experiments, proposals, low) returns first {
+    if allocate(forest, experiments, proposals, high) returns rerun {
+      if every at in 0..count { was_settled(first[at].verdict, rerun[at].verdict) } {
+        every at in 0..count { stands(first[at].verdict, rerun[at].verdict) }
+      }
+    }
+  }
+}
+
+// That the search misses no answer is only tested. So this also supposes that a proposal that had
+// no room in an empty forest isn't granted in the rerun.
+pub spec fn was_settled(first: Verdict, rerun: Verdict) -> Bool {
+  :refused(refusal) = first else return true
+  refusal.reason is not :undecided
+    and if refusal.reason is :no_suitable_ground { rerun is :refused(_) }
+}
+
+pub spec fn stands(first: Verdict, rerun: Verdict) -> Bool {
+  match first {
+    :granted(_) => rerun == first
+    :refused(_) => rerun is :refused(refusal) and refusal.reason is not :undecided
+  }
+}
+
 fn decide(schedule: Schedule, proposal: Proposal, limit: WorkLimit) -> Verdict {
   claim if result is :refused(refusal) {
     refusal.blames_fairly(schedule.forest, schedule.studies, proposal)
