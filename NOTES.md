@@ -18,6 +18,7 @@
 12. A condition is named as one to drop only if the proposal would then really fit at its turn. A refusal names every such condition, or says that its list may be short.
 13. From a study's first year through its `protected_until`, no other grant uses or reaches its plots. A proposal gets plots for all of those years or none, even when a condition is dropped.
 14. `protected_until` never changes where a treatment reaches, or for how long.
+15. At any higher search limit, the same request keeps every firm grant exactly.
 
 ## Other rules
 - A study's "required recovery period" is the longest recovery time among its own treatments. All of its plots, comparison plots too, stay protected at least until that has passed.

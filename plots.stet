@@ -49,7 +49,7 @@ pub type HabitatField = warnings.HabitatField
 pub type Invalid = requests.Invalid
 pub type Kind = requests.Kind
 
-// How much work one search may waste before it gives up.
+// How much work one search may waste before it gives up. A higher limit moves no firm grant.
 pub type WorkLimit = search.WorkLimit
 pub const default_work_limit = search.default_work_limit
 

@@ -162,6 +162,14 @@ pub proof fn a_higher_limit_moves_no_firm_grant(
       }
     }
   }
+
+  if allocate(forest, experiments, proposals, low) returns first {
+    if allocate(forest, experiments, proposals, high) returns rerun {
+      if every at in 0..count { was_settled(first[at].verdict, rerun[at].verdict) } {
+        decisions_stand(forest, experiments, first, rerun, low, high, count)
+      }
+    }
+  }
 }
 
 // That the search misses no answer is only tested. So this also supposes that a proposal that had
@@ -194,8 +202,8 @@ fn decide(schedule: Schedule, proposal: Proposal, limit: WorkLimit) -> Verdict {
   // The search only sees bookings that no study rules out, so no mistake in it could harm one.
   free = proposal.free_candidates(schedule)
   puzzle = Puzzle.new(schedule, proposal, free)
-  improved = match search.fit(puzzle, limit) {
-    :found(answer) => search.improve(puzzle, answer, limit)
+  improved = match search.settle(puzzle, limit) {
+    :found(answer) => search.choose(puzzle, answer)
     :impossible => return :refused(explain(schedule, proposal, is_certain: true, limit: limit))
     :gave_up => return :refused(explain(schedule, proposal, is_certain: false, limit: limit))
   }

@@ -70,11 +70,11 @@ test "a plot counts as disturbed once an earlier study has treated it" {
   expect plots_of(allocate(row("aaaaa"), [future], [proposal([thin])])[0]) == [0, 1]
 }
 
-test "a grant says if the search for less undisturbed ground was cut short" {
+test "the limit doesn't cut short the search for less undisturbed ground" {
   // The disturbed plot can't be burned, but finding that out takes a step back.
   wanted = [proposal([burn])]
   expect allocate(row("aAa"), [], wanted)[0].verdict is :granted(Grant { is_best: true, .. })
-  expect allocate(row("aAa"), [], wanted, 0)[0].verdict is :granted(Grant { is_best: false, .. })
+  expect allocate(row("aAa"), [], wanted, 0)[0].verdict is :granted(Grant { is_best: true, .. })
 }
 
 // The grant for sets of three plots side by side.

@@ -703,3 +703,20 @@ test "a protected_until that isn't a year is refused by its name" with scenarios
     expect result.stderr.contains("{list}[0].protected_until")
   })
 }
+
+test "a grant looks just as hard for disturbed ground at the lowest limit" with scenarios {
+  var asked = request_for_row(["clay", "loam", "clay", "clay", "loam"])
+  for edit plot in asked.plots[3..] { plot.disturbed = true }
+  asked.proposals = [plots.ProposalEntry { ..asking("fire"), treatments: ["burn", "thin"] }]
+  expected = """
+    GRANTED fire, 2027-2029, protected until the end of 2034
+      set 1 (clay, oak, dry): burn P1, thin P4; compare with P3
+      treats 1 undisturbed plot
+    1 granted, 0 not granted
+    """
+
+  with_tool(() => {
+    expect run_command("- --search-limit 0", input: json.encode(asked))
+      == CommandResult { stdout: "{expected}\n" }
+  })
+}

@@ -409,8 +409,7 @@ fn World.check(self, decision: Decision, edit studies: List<Study>, is_hurried: 
 
       cost = @cost(grant.study.bookings, studies)
       expect (grant.undisturbed.treated, grant.undisturbed.in_all) == cost
-      expect grant.is_best or is_hurried
-      if grant.is_best { expect possible.all(other => @cost(other, studies) >= cost) }
+      expect grant.is_best and possible.all(other => @cost(other, studies) >= cost)
       studies.push(grant.study)
     }
   }
@@ -505,6 +504,35 @@ test "a hurried choice of who should give way is right, or says that it may not 
     decision = allocate(forest, studies, [proposal], 0)[0]
     world.check(decision, edit studies, is_hurried: true)
   }
+}
+
+// These forests are too small for a grant's own search to be cut short.
+test "a hurried search for disturbed ground finds the most, or says that it may not have" {
+  set_time_limit(120s)
+  var rng = random.new(0), cut_short = 0
+  for _ in 0..600 {
+    world = random_world(edit rng)
+    var proposal = random_proposal(edit rng, "new")
+    if rng.below(2) == 0 { proposal.conditions = random_conditions(edit rng) }
+    schedule = Schedule.new(Forest.new(world.plots, world.treatments))
+    candidates = proposal.candidates(schedule.forest)
+    puzzle = Puzzle.new(schedule, proposal, candidates)
+    :found(answer) = search.fit(puzzle, default_work_limit) else continue
+    possible = world.possible_grants(proposal, [])
+    for limit in [0, rng.below(30), rng.below(300)] {
+      improved = search.improve(puzzle, answer, limit)
+      bookings = improved.answer.map(id => candidates[id]).sorted_by(booking => booking.plot)
+      cost = world.cost(bookings, [])
+      expect possible.has(bookings) and (improved.cost.treated, improved.cost.in_all) == cost
+      if improved.is_best {
+        expect possible.all(other => world.cost(other, []) >= cost)
+      } else {
+        cut_short += 1
+      }
+    }
+  }
+
+  expect cut_short >= 10
 }
 
 test "lower priorities change no decision, wherever they're listed" (seed: u64, limit: LowLimit) {
@@ -720,7 +748,7 @@ fn count_kinds(limit: WorkLimit) -> Map<Text, Int> {
   for seed in 0..300 {
     for decision in checked_round(u64(seed), limit) {
       counts.increment(match decision.verdict {
-        :granted(grant) => if grant.is_best { "granted" } else { "granted in a hurry" }
+        :granted(_) => "granted"
         :refused(refusal) => refusal.reason.name
       })
     }
@@ -738,7 +766,5 @@ test "the model's forests often lead to each kind of decision" {
 test "with no work to spare, they lead to each way of being cut short" {
   set_time_limit(120s)
   counts = count_kinds(0)
-  for kind in ["granted in a hurry", "blocked", "unexplained", "undecided"] {
-    expect counts[kind] >= 10
-  }
+  for kind in ["granted", "blocked", "unexplained", "undecided"] { expect counts[kind] >= 10 }
 }

@@ -43,6 +43,7 @@ pub fn explain(
 ) -> Refusal {
   claim result.blames_fairly(schedule.forest, schedule.studies, proposal)
   claim result.advises_truly(schedule.forest, schedule.studies, proposal)
+  claim is_reason_given(result.reason, schedule, proposal, is_certain, limit)
 
   var refusal = find_reason(schedule, proposal, is_certain, limit)
   if refusal.reason is :undecided { return refusal }
@@ -86,10 +87,13 @@ fn find_reason(
   limit: WorkLimit,
 ) -> Refusal {
   claim result.blames_fairly(schedule.forest, schedule.studies, proposal)
+  claim is_reason_given(result.reason, schedule, proposal, is_certain, limit)
 
-  candidates = proposal.candidates(schedule.forest)
-  puzzle = Puzzle.new(schedule, proposal, candidates)
-  answer = match search.fit(puzzle, limit) {
+  (candidates, puzzle) = in_empty_forest(schedule, proposal)
+
+  // Unless the refusal is certain, this search says whether later grants are firm.
+  outcome = if is_certain { search.fit(puzzle, limit) } else { search.settle(puzzle, limit) }
+  answer = match outcome {
     :found(answer) => answer
     :impossible => return Refusal { reason: :no_suitable_ground }
     // It may not fit even in an empty forest, so no study can be blamed.
@@ -122,6 +126,31 @@ fn find_reason(
     ),
     each_must_give_way: narrowed.is_exact,
   }
+}
+
+fn in_empty_forest(schedule: Schedule, proposal: Proposal) -> (List<Booking>, Puzzle) {
+  candidates = proposal.candidates(schedule.forest)
+  puzzle = Puzzle.new(schedule, proposal, candidates)
+  (candidates, puzzle)
+}
+
+// A refusal that isn't certain is undecided, unless the search of an empty forest rules it out.
+spec fn is_reason_given(
+  reason: Reason,
+  schedule: Schedule,
+  proposal: Proposal,
+  is_certain: Bool,
+  limit: WorkLimit,
+) -> Bool {
+  if is_certain { return reason is not :undecided }
+  if not (in_empty_forest(schedule, proposal) returns _) { return false }
+  (_, puzzle) = in_empty_forest(schedule, proposal)
+  search.settle(puzzle, limit) returns _
+    and if search.settle(puzzle, limit) is :impossible {
+      reason is :no_suitable_ground
+    } else {
+      reason is :undecided
+    }
 }
 
 // The name of a study that spoils `example`, a grant that the proposal could have in an empty

@@ -20,7 +20,7 @@ pub type Outcome =
   | gave_up
 
 // Looks for any answer that uses none of the choices in `without`. It has several ways to look, so
-// it may waste a few times its limit before it gives up.
+// it may waste a few times its limit before it gives up, and another limit may find another answer.
 pub fn fit(puzzle: Puzzle, limit: WorkLimit, without: [ChoiceId] = []) -> Outcome {
   var search = Search.new(puzzle)
   for id in without { search.close(id) }
@@ -32,6 +32,53 @@ pub fn fit(puzzle: Puzzle, limit: WorkLimit, without: [ChoiceId] = []) -> Outcom
   by_region = fit_by_region(puzzle, limit, without)
   if by_region is not :gave_up { return by_region }
   search.run(limit)
+}
+
+// 0, 1, 2, 5, 10, 20, 50 and so on, as far as an Int goes.
+const stages: List<WorkLimit> =
+  [0] + List.filled_by(3 * 19, at => [1, 2, 5][at % 3] * 10.pow(at / 3))
+
+// Like `fit`, but unless it gives up, every higher limit has the same outcome. It always makes the
+// same searches in the same order, and the limit only says where to stop.
+pub fn settle(puzzle: Puzzle, limit: WorkLimit) -> Outcome {
+  claim any end in 0..=stages.size { stops_at(puzzle, limit, end, result) }
+
+  for at, stage in stages {
+    invariant gets_to(puzzle, limit, at)
+
+    if stage > limit { break }
+    outcome = fit(puzzle, stage)
+    if outcome is not :gave_up { return outcome }
+  }
+
+  :gave_up
+}
+
+spec fn gets_to(puzzle: Puzzle, limit: WorkLimit, end: Int) -> Bool {
+  0 <= end <= stages.size and every at in 0..end {
+    stages[at] <= limit
+      and fit(puzzle, stages[at]) returns _
+      and fit(puzzle, stages[at]) is :gave_up
+  }
+}
+
+spec fn stops_at(puzzle: Puzzle, limit: WorkLimit, end: Int, outcome: Outcome) -> Bool {
+  gets_to(puzzle, limit, end)
+    and if end < stages.size and stages[end] <= limit {
+      outcome is not :gave_up
+        and fit(puzzle, stages[end]) returns _
+        and fit(puzzle, stages[end]) == outcome
+    } else {
+      outcome is :gave_up
+    }
+}
+
+pub proof fn settled_for_good(puzzle: Puzzle, low: WorkLimit, high: WorkLimit) {
+  require low <= high
+
+  claim if settle(puzzle, low) returns first {
+    if settle(puzzle, high) returns rerun { first is :gave_up or rerun == first }
+  }
 }
 
 // Looks for an answer that uses `wanted`. A refusal may need thousands of these searches, so they
@@ -53,6 +100,17 @@ pub fn fit_around(puzzle: Puzzle, wanted: ChoiceId, edit work_left: Int) -> Outc
 
 // `is_best` is false if the limit was reached while a cheaper answer was still possible.
 pub data Improved { answer: List<ChoiceId>, cost: Cost, is_best: Bool }
+
+// How much work may be wasted on choosing a grant's plots. If the caller could raise this, a rerun
+// would move firm grants.
+const grant_work_limit = 20_000_000
+
+// The answer to grant. `known` may come from a hurried search, whose sets are less compact, so it's
+// only used if an unhurried one finds none.
+pub fn choose(puzzle: Puzzle, take known: List<ChoiceId>) -> Improved {
+  start = if fit(puzzle, grant_work_limit) is :found(compact) { compact } else { known }
+  improve(puzzle, start, grant_work_limit)
+}
 
 // Looks for an answer that uses less undisturbed ground. This is apart from `fit`, because
 // disturbed plots may be scattered, and trying them first can waste the limit in a tight forest.

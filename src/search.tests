@@ -67,3 +67,15 @@ test "a search that the regions don't settle goes on to its full limit" {
   expect fit(puzzle, whole.wasted_work) == :impossible
   expect fit(puzzle, whole.wasted_work - 1) == :gave_up
 }
+
+test "an answer says if the search for less undisturbed ground was cut short" {
+  // The disturbed plot can't be burned, but finding that out takes a step back.
+  schedule = Schedule.new(row("aAa"))
+  wanted = proposal([burn])
+  puzzle = Puzzle.new(schedule, wanted, wanted.candidates(schedule.forest))
+  :found(answer) = fit(puzzle, 0) else panic("the proposal fits")
+  expect improve(puzzle, answer, grant_work_limit).is_best
+  expect not improve(puzzle, answer, 0).is_best
+}
+
+expect stages.is_sorted() and stages.has(default_work_limit) and stages.has(10 * default_work_limit)

@@ -59,7 +59,7 @@ fn grant_lines(grant: GrantEntry) -> List<Text> {
   )
 
   if not grant.is_least_disturbing {
-    lines.push("  a higher search limit might find a grant that uses less undisturbed ground")
+    lines.push("  a grant that uses less undisturbed ground might exist")
   }
 
   if grant.is_provisional() { lines.push("  waits on {grant.waits_on.join(" and ")}") }

@@ -47,7 +47,7 @@ test "what a search left open is said" {
   expect of(Report { ..empty_report, grants: [grant], refusals: [refusal, unexplained] }) == """
     GRANTED a, 2030-2031, protected until the end of 2033
       treats 2 undisturbed plots
-      a higher search limit might find a grant that uses less undisturbed ground
+      a grant that uses less undisturbed ground might exist
     REFUSED b: other studies are in the way
       blocked by a at p0, p1, p2, p3, p4, p5, p6, p7 and 2 more
       a higher search limit might find more that's in its way
@@ -96,7 +96,7 @@ test "a provisional grant ends with those that it waits on" {
   expect grant_lines(grant) == [
     "PROVISIONAL c, 2030-2031, protected until the end of 2033",
     "  treats 2 undisturbed plots",
-    "  a higher search limit might find a grant that uses less undisturbed ground",
+    "  a grant that uses less undisturbed ground might exist",
     "  waits on b and a and d",
   ]
 }
