@@ -720,3 +720,60 @@ test "a grant looks just as hard for disturbed ground at the lowest limit" with 
       == CommandResult { stdout: "{expected}\n" }
   })
 }
+
+// The owls' study compared with A, and a burn recovers in three years.
+fn after_the_owls(protected_until: plots.Year, proposals: [plots.ProposalEntry]) -> plots.Request {
+  plots.Request {
+    ..request_on([small_plot("A", 0, disturbed: true), small_plot("B", 120)], proposals),
+    treatments: [
+      plots.TreatmentEntry { name: "burn", buffer_m: 30, downhill_m: 0, recovery_years: 3 },
+    ],
+    experiments: [
+      plots.ExperimentEntry {
+        name: "owls",
+        years: years(2010, 2020),
+        controls: ["A"],
+        protected_until,
+      },
+    ],
+  }
+}
+
+test "a protected_until before its study's last year is refused, with both names" with scenarios {
+  embers = plots.ProposalEntry { ..asking("embers", "burn"), protected_until: 2028 }
+  with_tool(() => {
+    expect run_command("-", input: json.encode(after_the_owls(204, [asking("fire", "burn")])))
+      == CommandResult {
+        exit_code: 1,
+        stderr: "plots: 'owls' has a protected_until of 204, before its last year, 2020\n",
+      }
+
+    expect run_command("-", input: json.encode(after_the_owls(2020, [embers]))) == CommandResult {
+      exit_code: 1,
+      stderr: "plots: 'embers' has a protected_until of 2028, before its last year, 2029\n",
+    }
+  })
+}
+
+test "its last year, or one in its recovery, is accepted and shortens nothing" with scenarios {
+  proposals = [
+    plots.ProposalEntry { ..asking("fire", "burn"), protected_until: 2029 },
+    asking("soon", "burn", 2032),
+    plots.ProposalEntry { ..asking("later", "burn", 2033), protected_until: 2036 },
+  ]
+
+  expected = """
+    GRANTED fire, 2027-2029, protected until the end of 2032
+      set 1 (loam, oak, dry): burn A; compare with B
+      treats only ground that's already disturbed
+    GRANTED later, 2033-2035, protected until the end of 2038
+      set 1 (loam, oak, dry): burn A; compare with B
+      treats only ground that's already disturbed
+    REFUSED soon: other studies are in the way
+      blocked by fire at A, B
+      would fit without fire
+    2 granted, 1 not granted
+    """
+
+  expect_report(after_the_owls(2020, proposals), expected)
+}
