@@ -38,6 +38,9 @@ pub fn decide(request: Request, limit: WorkLimit) -> Report {
   // The years in which a grant is kept from harm take in all that its proposal asked for.
   claim if succeeds { protects_as_asked(result, request) }
 
+  // A year that's before its study's last would protect nothing, so it gets no report.
+  claim if succeeds { has_no_early_year(request) }
+
   // Every grant meets its proposal's conditions, whatever was granted before or after it.
   claim if succeeds {
     any forest: Forest {
@@ -85,6 +88,15 @@ spec fn protects_as_asked(report: Report, request: Request) -> Bool {
 spec fn has_its_years(asked: ProposalEntry, grant: GrantEntry) -> Bool {
   grant.years == asked.years
     and if asked.protected_until is some(until) { grant.protected_until >= until }
+}
+
+spec fn has_no_early_year(request: Request) -> Bool {
+  (every entry in request.experiments {
+    if entry.protected_until is some(until) { until >= entry.years.last }
+  })
+    and every entry in request.proposals {
+      if entry.protected_until is some(until) { until >= entry.years.last }
+    }
 }
 
 spec fn has_a_plot(entry: ExperimentEntry, request: Request) -> Bool {
