@@ -1,8 +1,5 @@
 # Notes
 
-## Open questions
-- Should a `protected_until` that comes before the end of a study's recovery get a warning, or be refused? It can't shorten the protection, since that would break rule 1. Today it's accepted and changes nothing, even if it's before the study begins, and a grant shows the later year.
-
 ## Rules that must always hold
 1. No treatment's buffer or downhill reach touches another study's plot during that study or its recovery period.
 2. No plot is granted while another study holds it.
@@ -19,9 +16,10 @@
 13. From a study's first year through its `protected_until`, no other grant uses or reaches its plots. A proposal gets plots for all of those years or none, even when a condition is dropped.
 14. `protected_until` never changes where a treatment reaches, or for how long.
 15. At any higher search limit, the same request keeps every firm grant exactly.
+16. No request gets a report if a study's `protected_until` is before its last year.
 
 ## Other rules
-- A study's "required recovery period" is the longest recovery time among its own treatments. All of its plots, comparison plots too, stay protected at least until that has passed.
+- A study's "required recovery period" is the longest recovery time among its own treatments. All of its plots, comparison plots too, stay protected at least until that has passed, whatever its `protected_until`.
 - A treatment still reaches its neighbors after its study ends, until its own recovery time has passed.
 - Unless its proposal asks for `undisturbed`, a comparison plot may have been disturbed in the past. "Untouched" means that no treatment reaches it while it's protected, and plots in a set needn't have the same history. Disturbed plots are preferred for comparison too, and a lower priority may treat such a study's comparison plot if that recovers before the study begins.
 - A plot belongs to one study at a time, so two studies can't share a comparison plot.

@@ -421,7 +421,7 @@ test "an experiment that gives an early year is still protected until it has rec
       years: only(2020),
       treated: [TreatedPlot { plot: "A", treatment: "burn" }],
       controls: ["B"],
-      protected_until: each(1, 2020, 2028),
+      protected_until: each(2020, 2028),
     },
   ]
 
@@ -432,7 +432,7 @@ test "an experiment that gives an early year is still protected until it has rec
 
 test "a grant is protected until it has recovered, or until its year if that's later" {
   (year, protected_until, end) = each(
-    (2030, 1, 2039),
+    (2030, 2030, 2039),
     (2030, 2038, 2039),
     (2030, 2040, 2040),
     (2030, 9999, 9999),

@@ -11,7 +11,7 @@ import ./proposals { Positive, Proposal }
 import ./puzzle { FillOrder, Puzzle }
 import ./refusals { Blocker, Refusal }
 import ./report { Report }
-import ./request { ExperimentEntry, PlotEntry, Request, TreatedPlot, TreatmentEntry }
+import ./request { ExperimentEntry, Invalid, PlotEntry, Request, TreatedPlot, TreatmentEntry }
 import ./schedule { Schedule }
 import ./search { WorkLimit, default_work_limit, fit_around }
 import ./studies { Booking, Study, Year, Years }
@@ -616,6 +616,15 @@ test "the years that experiments give count in their clashes, and in no other wa
   for at in 0..studies.size {
     asked = random_protection(edit rng)
     request.experiments[at].protected_until = asked
+    last = request.experiments[at].years.last
+    if asked is some(year) and year < last {
+      expect pipeline.decide(request, default_work_limit) fails Invalid.early_protected_until(
+        _, _, _,
+      )
+      request.experiments[at].protected_until = none
+      continue
+    }
+
     studies[at].bookings = studies[at].bookings.map(booking => protected_through(booking, asked))
   }
 

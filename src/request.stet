@@ -73,6 +73,7 @@ pub type Invalid =
   | no_plots(experiment: Text)
   | no_treatments(proposal: Text)
   | repeated_treatment(proposal: Text, treatment: Text)
+  | early_protected_until(study: Text, until: Year, last: Year)
 
 Invalid is Shown {
   fn text(self) -> Text {
@@ -84,6 +85,8 @@ Invalid is Shown {
       :no_plots(experiment) => "'{experiment}' has no plots"
       :no_treatments(proposal) => "'{proposal}' has no treatments"
       :repeated_treatment(proposal, name) => "'{proposal}' lists the treatment '{name}' twice"
+      :early_protected_until(study, until, last) =>
+        "'{study}' has a protected_until of {until}, before its last year, {last}"
     }
   }
 }
@@ -114,6 +117,13 @@ fn check_no_overlap(plots: [PlotEntry]) {
     if plots[..at].first_where(other => other.bounds.overlaps(plot.bounds)) is some(other) {
       fail Invalid.overlapping_plots(other.name, plot.name)
     }
+  }
+}
+
+// Such a year would protect nothing, and is likely a slip, such as 204 for 2040.
+fn check_protected_until(study: Str, years: Years, asked: Year?) {
+  if asked is some(until) and until < years.last {
+    fail Invalid.early_protected_until(study, until, years.last)
   }
 }
 
@@ -182,6 +192,7 @@ fn ExperimentEntry.resolve(self, forest: Forest, plot_ids: Index, treatment_ids:
   }
 
   if @treated.is_empty() and @controls.is_empty() { fail Invalid.no_plots(@name) }
+  check_protected_until(@name, @years, @protected_until)
   treatments = @treated.map(entry => treatment_ids.find(entry.treatment, @name))
   protected_until = end_of_protection(forest, @years, treatments, @protected_until)
   var bookings = List<Booking>()
@@ -203,6 +214,7 @@ fn ProposalEntry.resolve(self, treatment_ids: Index) -> Proposal {
     if succeeds and treatment_ids.is_of_treatments(forest) { @is_read_as(forest, result) }
   }
 
+  check_protected_until(@name, @years, @protected_until)
   if @treatments.is_empty() { fail Invalid.no_treatments(@name) }
   for at, name in @treatments {
     if @treatments[..at].has(name) { fail Invalid.repeated_treatment(@name, name) }
@@ -284,6 +296,7 @@ internal spec fn TreatmentEntry.is_read_as(self, treatment: Treatment) -> Bool {
 internal spec fn ExperimentEntry.is_read_as(self, forest: Forest, study: Study) -> Bool {
   study.name == @name
     and study.bookings.size > 0
+    and (if @protected_until is some(until) { until >= @years.last })
     and are_booked(forest, @treated, @controls, study.bookings)
     and every booking in study.bookings {
       booking.years == @years
@@ -334,6 +347,7 @@ internal spec fn ProposalEntry.is_read_as(self, forest: Forest, proposal: Propos
     and proposal.priority == @priority
     and proposal.years == @years
     and proposal.protected_until == @protected_until
+    and (if @protected_until is some(until) { until >= @years.last })
     and proposal.sets == @sets
     and proposal.controls_per_set == @controls_per_set
     and proposal.soils == @soils

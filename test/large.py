@@ -172,7 +172,10 @@ for user, more_experiments, more_proposals in [
 
 
 def with_protection(studies):
-    return {name: study | {"protected_until": rng.randint(2020, 2070)} for name, study in studies.items()}
+    return {
+        name: study | {"protected_until": max(rng.randint(2020, 2070), study["years"]["last"])}
+        for name, study in studies.items()
+    }
 
 
 # Every study gives a year, which may be before or after it recovers. The proposals are spread out,
