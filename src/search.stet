@@ -105,6 +105,9 @@ pub data Improved { answer: List<ChoiceId>, cost: Cost, is_best: Bool }
 // would move firm grants.
 const grant_work_limit = 20_000_000
 
+// A treatment can't be undone, so keeping one off undisturbed ground gets this many times the work.
+const effort_to_treat_less = 20
+
 // The answer to grant. `known` may come from a hurried search, whose sets are less compact, so it's
 // only used if an unhurried one finds none.
 pub fn choose(puzzle: Puzzle, take known: List<ChoiceId>) -> Improved {
@@ -116,16 +119,19 @@ pub fn choose(puzzle: Puzzle, take known: List<ChoiceId>) -> Improved {
 // disturbed plots may be scattered, and trying them first can waste the limit in a tight forest.
 pub fn improve(puzzle: Puzzle, take answer: List<ChoiceId>, limit: WorkLimit) -> Improved {
   if puzzle.has_close_sets() and puzzle.sets > 1 { improve_each_set(puzzle, edit answer, limit) }
-  var best = Improved { cost: cost_of(puzzle, answer), answer, is_best: true }
-  var search = Search.new(puzzle)
+  var cost = cost_of(puzzle, answer), search = Search.new(puzzle)
   ideal = least_cost(puzzle, search.take_stock())
-  while best.cost > ideal {
+  while search.wasted_work <= limit * effort_to_treat_less {
+    // Past the limit, it passes over answers that would only have better comparison plots.
+    to_beat = if search.wasted_work > limit { Cost { ..cost, in_all: 0 } } else { cost }
+    if to_beat <= ideal { break }
+
     var stocks = search.take_stock()
     search.count_gaps(edit stocks)
-    if has_room(puzzle, stocks) and least_cost(puzzle, stocks) < best.cost {
+    if has_room(puzzle, stocks) and least_cost(puzzle, stocks) < to_beat {
       if search.is_complete() {
-        best.answer = search.answer()
-        best.cost = cost_of(puzzle, best.answer)
+        answer = search.answer()
+        cost = cost_of(puzzle, answer)
         continue
       }
 
@@ -133,10 +139,9 @@ pub fn improve(puzzle: Puzzle, take answer: List<ChoiceId>, limit: WorkLimit) ->
     }
 
     if not search.step_back() { break }
-    if search.wasted_work > limit { return Improved { ..best, is_best: false } }
   }
 
-  best
+  Improved { answer, cost, is_best: cost == ideal or search.wasted_work <= limit }
 }
 
 fn cost_of(puzzle: Puzzle, answer: [ChoiceId]) -> Cost {

@@ -1,10 +1,11 @@
 #!/usr/bin/env python3
-"""Checks that a small grant treats only disturbed ground, where scattered plots of it would do."""
+"""Checks that a small grant treats only disturbed ground, where scattered plots of it would do. It
+prints how often the search gives up, which README.md gives."""
 
 import random
 
 from grids import grid, proposal
-from seasons import TREATMENTS, distance, run
+from seasons import TREATMENTS, distance, plain_season, run
 
 
 def undisturbed_plots_treated(request, disturbed, sets):
@@ -53,3 +54,11 @@ for seed in range(300):
     if undisturbed_plots_treated(request, disturbed, sets) > 0:
         missed.append(seed)
 assert not missed, f"{len(missed)} grants treat undisturbed ground that they don't need: {missed}"
+
+reports, times = zip(*(run(plain_season(seed)) for seed in range(30)))
+grants = [grant for report in reports for grant in report["grants"]]
+in_doubt = [grant for grant in grants if not grant["is_least_disturbing"]]
+treating = [grant for grant in in_doubt if grant["undisturbed_plots_treated"] > 0]
+print(f"{len(in_doubt)} of {len(grants)} grants are in doubt, and {len(treating)} of those treat undisturbed ground")
+print(f"{sum(times) / len(times):.1f} s a season, and at most {max(times):.1f} s")
+assert 0 < len(in_doubt) < len(grants) / 5 and max(times) < 10
