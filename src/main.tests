@@ -777,3 +777,67 @@ test "its last year, or one in its recovery, is accepted and shortens nothing" w
 
   expect_report(after_the_owls(2020, proposals), expected)
 }
+
+fn thinning(name: Str, trees: Str, priority: Int, first: Int = 2027) -> plots.ProposalEntry {
+  plots.ProposalEntry { ..asking(name, "thin", first), trees: [trees], priority }
+}
+
+// "fire" is second in priority, and is undecided at limit 0. Far from its oaks, the pines and the
+// ashes each have room for one set.
+fn beside_an_undecided_fire(others: [plots.ProposalEntry]) -> plots.Request {
+  var asked = fire_and_gaps()
+  asked.plots.extend([
+    small_plot("R1", 0, 1000, trees: "pine", disturbed: true),
+    small_plot("R2", 300, 1000, trees: "pine"),
+    small_plot("S1", 0, 2000, trees: "ash", disturbed: true),
+    small_plot("S2", 300, 2000, trees: "ash"),
+  ])
+
+  asked.proposals = [
+    plots.ProposalEntry { ..asked.proposals[0], priority: 2, trees: ["oak"] },
+    thinning("ash gaps", "ash", 4),
+    thinning("ash seedlings", "ash", 5, 2028),
+    plots.ProposalEntry { ..thinning("wide ash", "ash", 6), sets: 2 },
+  ]
+
+  asked.proposals.extend(others)
+  asked
+}
+
+test "a refusal after a provisional grant is provisional, whoever blocks it" with scenarios {
+  asked = beside_an_undecided_fire([
+    thinning("pine gaps", "pine", 1),
+    thinning("pine seedlings", "pine", 3, 2028),
+    thinning("pine litter", "pine", 7, 2029),
+  ])
+
+  expected = """
+    GRANTED pine gaps, 2027-2029, protected until the end of 2031
+      set 1 (loam, pine, dry): thin R1; compare with R2
+      treats only ground that's already disturbed
+    PROVISIONAL ash gaps, 2027-2029, protected until the end of 2031
+      set 1 (loam, ash, dry): thin S1; compare with S2
+      treats only ground that's already disturbed
+      waits on fire
+    UNDECIDED fire: the search reached its limit, so it holds no plots
+      a higher search limit might find more that's in its way
+    REFUSED pine seedlings: other studies are in the way
+      blocked by pine gaps at R1, R2
+      would fit without pine gaps
+    PROVISIONALLY REFUSED ash seedlings: other studies are in the way
+      blocked by ash gaps at S1, S2
+      would fit without ash gaps
+      waits on fire
+    REFUSED wide ash: it wouldn't fit even in an empty forest
+    PROVISIONALLY REFUSED pine litter: other studies are in the way
+      blocked by pine gaps at R1, R2
+      would fit without pine gaps
+      waits on fire
+    1 granted, 1 provisional, 5 not granted
+    """
+
+  with_tool(() => {
+    expect run_command("- --search-limit 0", input: json.encode(asked))
+      == CommandResult { exit_code: 3, stdout: "{expected}\n" }
+  })
+}
