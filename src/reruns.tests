@@ -8,6 +8,7 @@ import ./report { Report }
 import ./request { PlotEntry, ProposalEntry, Request, TreatmentEntry }
 import ./search { default_work_limit }
 import ./studies { Years }
+import ./summary
 
 // Six proposals, listed by priority, compete for rows of four 10 m plots that are 10 m apart.
 fn random_request(edit rng: Rng) -> Request {
@@ -66,4 +67,24 @@ test "every higher limit keeps each firm grant exactly" (seed: u64) {
     firm = first.grants.filter(grant => not grant.is_provisional())
     for rerun in reports[at + 1..] { expect rerun.grants.first_items(firm.size) == firm }
   }
+}
+
+// Few requests have a refusal that's overturned, so this counts them.
+test "no higher limit grants a proposal that was printed as plainly refused" {
+  set_time_limit(120s)
+  var overturned = 0
+  for seed in 0..300 {
+    reports = reports_for(u64(seed))
+    for at, first in reports {
+      granted = reports[at + 1..].flat_map(rerun => rerun.grants.map(grant => grant.study))
+      text = summary.of(first)
+      for refusal in first.refusals {
+        if refusal.reason is :undecided or not granted.has(refusal.study) { continue }
+        expect not text.lines().any(line => line.starts_with("REFUSED {refusal.study}:"))
+        overturned += 1
+      }
+    }
+  }
+
+  expect overturned >= 10
 }
