@@ -17,6 +17,7 @@
 14. `protected_until` never changes where a treatment reaches, or for how long.
 15. At any higher search limit, the same request keeps every firm grant exactly.
 16. No request gets a report if a study's `protected_until` is before its last year.
+17. A refusal that's neither provisional nor undecided never becomes a grant at a higher limit.
 
 ## Other rules
 - A study's "required recovery period" is the longest recovery time among its own treatments. All of its plots, comparison plots too, stay protected at least until that has passed, whatever its `protected_until`.
@@ -26,7 +27,7 @@
 - If existing experiments already spoil each other, the clash is reported and the proposals are decided as usual.
 - A study blocks a proposal when it clashes with some whole grant that the proposal could have had in an empty forest. Its absence alone needn't make room. An undecided proposal is told of such studies too, though it might fit beside them.
 - If the search can't tell whether a study is in the way, it isn't named. If the proposal surely doesn't fit, the command still exits with 0.
-- If the search can't tell whether a proposal fits, it's undecided, and the command exits with 3. Later proposals are still decided, and their grants are provisional. Their refusals aren't marked, and may name a provisional grant as a blocker.
+- If the search can't tell whether a proposal fits, it's undecided, and the command exits with 3. Later proposals are still decided, and their grants are provisional. A refusal may name a provisional grant as a blocker.
 - A study's plots that get the same treatment may be within each other's reach, unless it asks for `independent`. Plots that get different treatments may not.
 - For `set_within_m` and `min_area_m2`, `null` is the same as leaving one out.
 - A grant is never rearranged to make room for a proposal of lower priority.

@@ -36,6 +36,7 @@ test "a grant names its plots, and a refusal its blockers" {
       each_must_give_way: true,
       would_fit_dropping: [],
       lists_every_condition: true,
+      waits_on: [],
     },
     RefusalEntry {
       study: "alder fire",
@@ -46,6 +47,7 @@ test "a grant names its plots, and a refusal its blockers" {
       each_must_give_way: true,
       would_fit_dropping: [],
       lists_every_condition: true,
+      waits_on: [],
     },
   ]
 }
@@ -157,6 +159,7 @@ test "no study is blamed if the search can't tell whether the proposal could eve
     each_must_give_way: true,
     would_fit_dropping: [],
     lists_every_condition: true,
+    waits_on: [],
   }
 
   expect decide(request, 0).refusals == [refusal]
@@ -202,6 +205,7 @@ test "a study isn't named for ground on which no set could go" {
       each_must_give_way: true,
       would_fit_dropping: [],
       lists_every_condition: true,
+      waits_on: [],
     },
   ]
 }
@@ -448,4 +452,24 @@ test "a grant is protected until it has recovered, or until its year if that's l
   report = decide(request)
   expect report.grants.map(grant => grant.protected_until) == [end]
   expect report.refusals[0].blocked_by == [BlockerEntry { study: "new", plots: ["A", "B"] }]
+}
+
+test "an unexplained refusal is provisional too, and waits on each undecided proposal before it" {
+  var request = request_for(List.filled_by(6, at => (at * 120, "dry")))
+  request.proposals = [
+    ProposalEntry { ..asking("burn", sets: 3), name: "first" },
+    ProposalEntry { ..asking("thin"), name: "second" },
+    ProposalEntry { ..asking("burn", sets: 3, year: 2060), name: "third" },
+    ProposalEntry { ..asking("burn", sets: 3), name: "fourth" },
+    ProposalEntry { ..asking("burn", sets: 3, year: 2090), name: "fifth" },
+  ]
+
+  report = decide(request, 0)
+  expect report.refusals.map(refusal => refusal.waits_on) == [[], [], ["first", "third"], []]
+  expect summary.of(report).contains("""
+    PROVISIONALLY REFUSED fourth: it doesn't fit, and the search reached its limit before finding why
+      a higher search limit might find more that's in its way
+      waits on first and third
+    UNDECIDED fifth
+    """)
 }

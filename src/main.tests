@@ -515,7 +515,7 @@ test "a refusal names each condition that would be enough to drop by itself" wit
 
 const conditions_report: [u8] = embed "golden/conditions.json"
 
-test "--json ends each refusal with the conditions to drop" with scenarios {
+test "--json has each refusal's conditions to drop" with scenarios {
   map = [
     small_plot("P1", 0, drains_to: "P2"),
     small_plot("P2", 50),
@@ -839,5 +839,16 @@ test "a refusal after a provisional grant is provisional, whoever blocks it" wit
   with_tool(() => {
     expect run_command("- --search-limit 0", input: json.encode(asked))
       == CommandResult { exit_code: 3, stdout: "{expected}\n" }
+  })
+}
+
+const refused_report: [u8] = embed "golden/refused.json"
+
+test "--json ends each refusal with those that it waits on" with scenarios {
+  with_tool(() => {
+    expect run_command(
+      "- --json --search-limit 0",
+      input: json.encode(beside_an_undecided_fire([])),
+    ) == CommandResult { exit_code: 3, stdout: refused_report.utf8_lossy() }
   })
 }

@@ -24,6 +24,7 @@ pub fn decide(request: Request, limit: WorkLimit) -> Report {
         request.is_read_as(resolved)
           and result.tells(resolved.forest, decisions)
           and result.tells_who_waits(decisions)
+          and result.tells_which_refusals_wait(decisions)
       }
     }
   }

@@ -58,7 +58,12 @@ pub data RefusalEntry {
   would_fit_dropping: List<Condition>,
   // False if the search gave up while that list might have had another.
   lists_every_condition: Bool,
+  // If a provisional grant may be what keeps it out, the proposals that were left undecided before
+  // this one. The refusal is then provisional.
+  waits_on: List<Text>,
 }
+
+pub fn RefusalEntry.is_provisional(self) -> Bool { not @waits_on.is_empty() }
 
 pub data BlockerEntry { study: Text, plots: List<Text> }
 
@@ -77,6 +82,7 @@ internal fn Report.new(
 
   claim result.tells(forest, decisions)
   claim result.tells_who_waits(decisions)
+  claim result.tells_which_refusals_wait(decisions)
   claim result.existing_clashes == old existing_clashes
   claim result.spoiled_controls == old spoiled_controls
   claim result.unknown_ground == old unknown_ground
@@ -89,15 +95,21 @@ internal fn Report.new(
     unknown_ground,
   }
 
-  var undecided = List<Text>()
+  var undecided = List<Text>(), is_ground_in_doubt = false
   for turn, decision in decisions {
     invariant undecided == undecided_in(decisions[..turn])
+    invariant is_ground_in_doubt == follows_a_provisional_grant(decisions, turn)
 
     proposal = decision.proposal
     match decision.verdict {
-      :granted(grant) => report.grants.push(grant_entry(forest, proposal, grant, undecided))
+      :granted(grant) => {
+        report.grants.push(grant_entry(forest, proposal, grant, undecided))
+        if not undecided.is_empty() { is_ground_in_doubt = true }
+      }
       :refused(refusal) => {
-        report.refusals.push(refusal_entry(forest, proposal, refusal))
+        is_provisional = is_ground_in_doubt and refusal.reason is :blocked | :unexplained
+        waits_on: [Text] = if is_provisional { undecided } else { [] }
+        report.refusals.push(refusal_entry(forest, proposal, refusal, waits_on))
         if refusal.reason is :undecided { undecided.push(proposal.name) }
       }
     }
@@ -157,8 +169,13 @@ fn plot_set(forest: Forest, bookings: [Booking]) -> PlotSet {
   }
 }
 
-fn refusal_entry(forest: Forest, proposal: Proposal, refusal: Refusal) -> RefusalEntry {
-  claim result.tells(forest, proposal, refusal)
+fn refusal_entry(
+  forest: Forest,
+  proposal: Proposal,
+  refusal: Refusal,
+  waits_on: [Text],
+) -> RefusalEntry {
+  claim result.tells(forest, proposal, refusal) and result.waits_on == waits_on
 
   RefusalEntry {
     study: proposal.name,
@@ -172,6 +189,7 @@ fn refusal_entry(forest: Forest, proposal: Proposal, refusal: Refusal) -> Refusa
     each_must_give_way: refusal.each_must_give_way,
     would_fit_dropping: refusal.would_fit_dropping,
     lists_every_condition: refusal.lists_every_condition,
+    waits_on,
   }
 }
 
@@ -197,6 +215,29 @@ internal spec fn Report.tells_who_waits(self, decisions: [Decision]) -> Bool {
     any turn, decision in decisions {
       decision.proposal.name == grant.study and grant.waits_on == undecided_in(decisions[..turn])
     }
+  }
+}
+
+// So does a `blocked` or `unexplained` refusal after any provisional grant. No other refusal waits.
+internal spec fn Report.tells_which_refusals_wait(self, decisions: [Decision]) -> Bool {
+  every refusal in @refusals {
+    any turn, decision in decisions {
+      decision.proposal.name == refusal.study
+        and if refusal.reason is :blocked | :unexplained
+            and follows_a_provisional_grant(decisions, turn) {
+              refusal.waits_on == undecided_in(decisions[..turn])
+            } else {
+              refusal.waits_on.is_empty()
+            }
+    }
+  }
+}
+
+spec fn follows_a_provisional_grant(decisions: [Decision], turn: Int) -> Bool {
+  any earlier, decision in decisions {
+    earlier < turn
+      and decision.verdict is :granted(_)
+      and undecided_in(decisions[..earlier]).size > 0
   }
 }
 

@@ -73,7 +73,7 @@ test "every higher limit keeps each firm grant exactly" (seed: u64) {
 test "no higher limit grants a proposal that was printed as plainly refused" {
   set_time_limit(120s)
   var overturned = 0
-  for seed in 0..300 {
+  for seed in 0..800 {
     reports = reports_for(u64(seed))
     for at, first in reports {
       granted = reports[at + 1..].flat_map(rerun => rerun.grants.map(grant => grant.study))

@@ -62,7 +62,7 @@ fn grant_lines(grant: GrantEntry) -> List<Text> {
     lines.push("  a grant that uses less undisturbed ground might exist")
   }
 
-  if grant.is_provisional() { lines.push("  waits on {grant.waits_on.join(" and ")}") }
+  if grant.is_provisional() { lines.push(waiting_line(grant.waits_on)) }
 
   lines
 }
@@ -73,11 +73,12 @@ fn set_text(set: PlotSet) -> Text {
 }
 
 fn refusal_lines(refusal: RefusalEntry) -> List<Text> {
+  refused = if refusal.is_provisional() { "PROVISIONALLY REFUSED" } else { "REFUSED" }
   var lines: List<Text> = [
     match refusal.reason {
-      :no_suitable_ground => "REFUSED {refusal.study}: it wouldn't fit even in an empty forest"
-      :blocked => "REFUSED {refusal.study}: other studies are in the way"
-      :unexplained => "REFUSED {refusal.study}: it doesn't fit, and the search reached its limit before finding why"
+      :no_suitable_ground => "{refused} {refusal.study}: it wouldn't fit even in an empty forest"
+      :blocked => "{refused} {refusal.study}: other studies are in the way"
+      :unexplained => "{refused} {refusal.study}: it doesn't fit, and the search reached its limit before finding why"
       :undecided => "UNDECIDED {refusal.study}: the search reached its limit, so it holds no plots"
     },
   ]
@@ -107,8 +108,12 @@ fn refusal_lines(refusal: RefusalEntry) -> List<Text> {
     lines.push("  a higher search limit might find a condition to drop")
   }
 
+  if refusal.is_provisional() { lines.push(waiting_line(refusal.waits_on)) }
+
   lines
 }
+
+fn waiting_line(undecided: [Text]) -> Text { "  waits on {undecided.join(" and ")}" }
 
 // A list may have hundreds of plots. The JSON report has them all.
 fn shortened(plots: [Text]) -> Text {

@@ -31,6 +31,7 @@ test "what a search left open is said" {
     each_must_give_way: false,
     would_fit_dropping: [],
     lists_every_condition: true,
+    waits_on: [],
   }
 
   unexplained = RefusalEntry {
@@ -42,6 +43,7 @@ test "what a search left open is said" {
     each_must_give_way: true,
     would_fit_dropping: [],
     lists_every_condition: true,
+    waits_on: [],
   }
 
   expect of(Report { ..empty_report, grants: [grant], refusals: [refusal, unexplained] }) == """
@@ -111,6 +113,7 @@ test "a refusal ends with the conditions to drop, and then any doubt about them"
     each_must_give_way: false,
     would_fit_dropping: [:independent, :min_area_m2],
     lists_every_condition: false,
+    waits_on: [],
   }
 
   expect refusal_lines(refusal) == [

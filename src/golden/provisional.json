@@ -39,7 +39,8 @@
       "would_fit_without": [],
       "each_must_give_way": true,
       "would_fit_dropping": [],
-      "lists_every_condition": true
+      "lists_every_condition": true,
+      "waits_on": []
     }
   ],
   "existing_clashes": [],
