@@ -37,3 +37,18 @@ STRICT = {"independent": True, "set_within_m": 500}
 
 refusal = timely_refusal(crowded(50, 300, proposal(30) | STRICT), most_seconds=10)
 assert len(refusal["blocked_by"]) == 300 and len(refusal["would_fit_without"]) <= 126
+
+refusal = timely_refusal(crowded(70, 600, proposal(30) | STRICT), most_seconds=20)
+assert len(refusal["blocked_by"]) == 600 and len(refusal["would_fit_without"]) <= 131
+
+# Any such refusal is quick, and haste doesn't make its advice false.
+for seed in range(1, 7):
+    rng = random.Random(seed)
+    side = rng.randint(30, 50)
+    conditions = {"independent": True, "set_within_m": rng.choice([None, 400, 500, 800])}
+    request = crowded(side, side * side // 8, proposal(side * side // rng.randint(70, 100)) | conditions, seed)
+    giving_way = timely_refusal(request, most_seconds=10)["would_fit_without"]
+    staying = [each for each in request["experiments"] if each["name"] not in giving_way]
+    assert len(staying) > len(request["experiments"]) / 3
+    report, _ = run(request | {"experiments": staying})
+    assert all(refusal["reason"] == "undecided" for refusal in report["refusals"])
