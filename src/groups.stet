@@ -24,7 +24,7 @@ type Gap { group: Size, role: Size, missing: Int, spare: Int }
 
 // Searches just the choices that some set could use. Without the others, the stock is nearer the
 // truth, and more stands come apart.
-fn fit_usable(puzzle: Puzzle, limit: WorkLimit, without: [ChoiceId]) -> Outcome {
+fn fit_usable(puzzle: Puzzle, limit: WorkLimit, without: [ChoiceId], edit wasted: Int) -> Outcome {
   closed = Set.of(without)
   open = puzzle.ids().filter(id => not closed.has(id))
   one_set = Puzzle { ..puzzle.with_only(open), sets: 1 }
@@ -33,19 +33,21 @@ fn fit_usable(puzzle: Puzzle, limit: WorkLimit, without: [ChoiceId]) -> Outcome 
     if fit_around(one_set, at, edit work_left) is not :impossible { usable.push(id) }
   }
 
+  wasted += limit - work_left
   var smaller = puzzle.with_only(usable)
   smaller.split_habitats()
-  outcome = fit_in_each_order(smaller, limit)
+  outcome = fit_in_each_order(smaller, limit, edit wasted)
   if outcome is :found(answer) { :found(answer.map(id => usable[id])) } else { outcome }
 }
 
-fn fit_in_each_order(take puzzle: Puzzle, limit: WorkLimit) -> Outcome {
+fn fit_in_each_order(take puzzle: Puzzle, limit: WorkLimit, edit wasted: Int) -> Outcome {
   for order in FillOrder.all {
     puzzle.fill_order = order
     var search = Search.new(puzzle)
     whole = search.run(limit)
+    wasted += search.wasted_work
     if whole is not :gave_up { return whole }
-    by_region = fit_by_region(puzzle, limit, [])
+    by_region = fit_by_region(puzzle, limit, [], edit wasted)
     if by_region is not :gave_up { return by_region }
   }
 

@@ -88,19 +88,38 @@ pub fn Survey.complete(edit self, limit: WorkLimit) -> Bool {
 // `is_exact` is false if a study was left out because a search gave up.
 pub data Narrowed { left_out: List<StudyId> = [], is_exact: Bool = true }
 
+// How many times its limit `narrow` may waste on searches for a whole new answer. A limit below the
+// default already keeps those short, so it counts as the default.
+const usual_allowance = 20
+const allowance_while_exact = 60
+
 // Starts from an answer for the empty forest, and puts back each study that still leaves one.
 // Returns those that it couldn't put back. Experiments are tried first, and then grants by
 // priority, so that the studies it names are the ones with the least right to stay.
+//
+// There may be hundreds of studies. So once the usual allowance is spent, a short search moves just
+// the sets that a study spoils, and a whole search only follows to keep the result exact.
 pub fn Survey.narrow(edit self, limit: WorkLimit) -> Narrowed {
-  var in_use = Set.of(@known), ruled_out = List<ChoiceId>(), narrowed = Narrowed {}
+  var answer = copy @known, ruled_out = List<ChoiceId>(), narrowed = Narrowed {}, wasted = 0
   for study in 0..@obstacles.size {
     size_before = ruled_out.size
     ruled_out.extend(@obstacles[study].rules_out)
-    if not @obstacles[study].rules_out.any(id => in_use.has(id)) { continue }
-    outcome = search.fit(@puzzle, limit, without: ruled_out)
+    if not answer.any(id => @ruled_out_by[id].has(study)) { continue }
+
+    limits_spent = wasted / max(limit, search.default_work_limit)
+    allowance = if narrowed.is_exact { allowance_while_exact } else { usual_allowance }
+    var outcome = search.Outcome.gave_up
+    if limits_spent >= usual_allowance {
+      outcome = search.move_sets(@puzzle, answer, limit / 100, ruled_out)
+    }
+
+    if outcome is :gave_up and limits_spent < allowance {
+      outcome = search.fit_without(@puzzle, limit, ruled_out, edit wasted)
+    }
+
     if outcome is :found(another) {
       @note(another)
-      in_use = Set.of(another)
+      answer = another
     } else {
       ruled_out.truncate(size_before)
       narrowed.left_out.push(study)

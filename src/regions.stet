@@ -8,7 +8,12 @@ type Region = List<ChoiceId>
 
 // Tries each habitat as a region. Habitats may crowd each other, so if that settles nothing, it
 // joins those that do.
-fn fit_by_region(puzzle: Puzzle, limit: WorkLimit, without: [ChoiceId]) -> Outcome {
+fn fit_by_region(
+  puzzle: Puzzle,
+  limit: WorkLimit,
+  without: [ChoiceId],
+  edit wasted: Int,
+) -> Outcome {
   closed = Set.of(without)
   var habitats = List.filled(puzzle.habitat_count, List<ChoiceId>())
   for id, choice in puzzle.choices {
@@ -17,11 +22,15 @@ fn fit_by_region(puzzle: Puzzle, limit: WorkLimit, without: [ChoiceId]) -> Outco
 
   habitats.retain(ids => not ids.is_empty())
   if habitats.size == 1 { return :gave_up }
-  outcome = fit_in_turn(puzzle, habitats, limit)
+  outcome = fit_in_turn(puzzle, habitats, limit, edit wasted)
   if outcome is not :gave_up { return outcome }
 
   joined = join_rivals(puzzle, habitats)
-  if 1 < joined.size < habitats.size { fit_in_turn(puzzle, joined, limit) } else { :gave_up }
+  if 1 < joined.size < habitats.size {
+    fit_in_turn(puzzle, joined, limit, edit wasted)
+  } else {
+    :gave_up
+  }
 }
 
 // Joins regions until no choice has a rival in another.
@@ -39,7 +48,7 @@ fn join_rivals(puzzle: Puzzle, regions: [Region]) -> List<Region> {
   apart
 }
 
-fn fit_in_turn(puzzle: Puzzle, regions: [Region], limit: WorkLimit) -> Outcome {
+fn fit_in_turn(puzzle: Puzzle, regions: [Region], limit: WorkLimit, edit wasted: Int) -> Outcome {
   // The small ones go first, and leave the rest of their share of the work to the large.
   queue = regions.sorted_by(region => region.size)
 
@@ -49,6 +58,7 @@ fn fit_in_turn(puzzle: Puzzle, regions: [Region], limit: WorkLimit) -> Outcome {
     room += fill(puzzle, region, puzzle.sets - room, queue.size - at, edit work_left).most_sets
   }
 
+  wasted += limit - work_left
   if room < puzzle.sets { return :impossible }
 
   // Each takes as many sets as it can beside those that are already placed.
@@ -63,6 +73,7 @@ fn fit_in_turn(puzzle: Puzzle, regions: [Region], limit: WorkLimit) -> Outcome {
     }
   }
 
+  wasted += limit - work_left
   if answer.size / puzzle.set_size() == puzzle.sets { :found(answer) } else { :gave_up }
 }
 

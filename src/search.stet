@@ -19,19 +19,34 @@ pub type Outcome =
   | impossible
   | gave_up
 
-// Looks for any answer that uses none of the choices in `without`. It has several ways to look, so
-// it may waste a few times its limit before it gives up, and another limit may find another answer.
-pub fn fit(puzzle: Puzzle, limit: WorkLimit, without: [ChoiceId] = []) -> Outcome {
+// Looks for any answer. It has several ways to look, so it may waste a few times its limit before
+// it gives up, and another limit may find another answer.
+pub fn fit(puzzle: Puzzle, limit: WorkLimit) -> Outcome {
+  var wasted = 0
+  fit_without(puzzle, limit, [], edit wasted)
+}
+
+// Like `fit`, but it uses none of the choices in `without`, and adds what it wastes to `wasted`.
+pub fn fit_without(
+  puzzle: Puzzle,
+  limit: WorkLimit,
+  without: [ChoiceId],
+  edit wasted: Int,
+) -> Outcome {
   var search = Search.new(puzzle)
   for id in without { search.close(id) }
 
   // Most puzzles are easy, and this search gives the most compact answer.
-  quick = search.run(limit / 16)
-  if quick is not :gave_up { return quick }
-  if puzzle.has_close_sets() { return fit_usable(puzzle, limit, without) }
-  by_region = fit_by_region(puzzle, limit, without)
-  if by_region is not :gave_up { return by_region }
-  search.run(limit)
+  var outcome = search.run(limit / 16)
+  if puzzle.has_close_sets() {
+    if outcome is :gave_up { outcome = fit_usable(puzzle, limit, without, edit wasted) }
+  } else {
+    if outcome is :gave_up { outcome = fit_by_region(puzzle, limit, without, edit wasted) }
+    if outcome is :gave_up { outcome = search.run(limit) }
+  }
+
+  wasted += search.wasted_work
+  outcome
 }
 
 // 0, 1, 2, 5, 10, 20, 50 and so on, as far as an Int goes.
@@ -96,6 +111,33 @@ pub fn fit_around(puzzle: Puzzle, wanted: ChoiceId, edit work_left: Int) -> Outc
   // The answer has none of its rivals, so it can take its role's place in the first set.
   if edit outcome is :found(answer) and not answer.has(wanted) { answer[choice.role] = wanted }
   outcome
+}
+
+// Moves just the sets of `answer` that use a choice in `without`, to ground that the others leave
+// open. That's far quicker than placing them all. If it finds no answer, there may still be one.
+pub fn move_sets(
+  puzzle: Puzzle,
+  answer: [ChoiceId],
+  limit: WorkLimit,
+  without: [ChoiceId],
+) -> Outcome {
+  var is_open = List.filled(puzzle.choices.size, true)
+  for id in without { is_open[id] = false }
+
+  var staying = List<ChoiceId>()
+  for set in answer.chunks(puzzle.set_size()) {
+    if set.all(id => is_open[id]) { staying.extend(set) }
+  }
+
+  for id in staying {
+    is_open[id] = false
+    for rival in puzzle.choices[id].rivals { is_open[rival] = false }
+  }
+
+  open = puzzle.ids().filter(id => is_open[id])
+  moving = Puzzle { ..puzzle.with_only(open), sets: puzzle.sets - staying.size / puzzle.set_size() }
+  :found(moved) = fit(moving, limit) else return :gave_up
+  :found(staying + moved.map(id => open[id]))
 }
 
 // `is_best` is false if the limit was reached while a cheaper answer was still possible.

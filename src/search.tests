@@ -1,3 +1,5 @@
+import random
+import ./conditions { Conditions }
 import ./fixtures { burn, fertilize, proposal, row, thin }
 import ./proposals { Proposal }
 import ./schedule { Schedule }
@@ -79,3 +81,35 @@ test "an answer says if the search for less undisturbed ground was cut short" {
 }
 
 expect stages.is_sorted() and stages.has(default_work_limit) and stages.has(10 * default_work_limit)
+
+test "sets that are moved make a whole answer with those that stay" (seed: u64) {
+  var rng = random.new(seed)
+  schedule = Schedule.new(row("a".repeat(40) + "b".repeat(40)))
+  wanted = Proposal {
+    ..proposal(if rng.below(2) == 0 { [burn] } else { [burn, fertilize] }, sets: 1 + rng.below(4)),
+    conditions: each(Conditions {}, Conditions { set_within_m: 740, independent: true }),
+  }
+
+  candidates = wanted.candidates(schedule.forest)
+  puzzle = Puzzle.new(schedule, wanted, candidates)
+  :found(answer) = fit(puzzle, default_work_limit) else panic("the row has room to spare")
+  without = puzzle.ids().filter(_ => rng.below(10) == 0) + [answer[rng.below(answer.size)]]
+  :found(moved) = move_sets(puzzle, answer, default_work_limit, without) else panic("it still has")
+  expect wanted.is_filled_by(schedule.forest, moved.map(id => candidates[id]))
+  expect not moved.any(id => without.has(id))
+  for set in answer.chunks(puzzle.set_size()) {
+    expect set.any(id => without.has(id)) or set.all(id => moved.has(id))
+  }
+}
+
+test "a set that can't move by itself doesn't make the puzzle impossible" {
+  // Two burns fit only at one end, with their comparison plots at the other.
+  schedule = Schedule.new(row("aaaaa"))
+  wanted = proposal([burn], sets: 2)
+  puzzle = Puzzle.new(schedule, wanted, wanted.candidates(schedule.forest))
+  :found(answer) = fit(puzzle, default_work_limit) else panic("the proposal fits")
+  expect move_sets(puzzle, answer, default_work_limit, answer[..1]) == :gave_up
+
+  var wasted = 0
+  expect fit_without(puzzle, default_work_limit, answer[..1], edit wasted) is :found(_)
+}
