@@ -69,6 +69,7 @@ pub fn settle(puzzle: Puzzle, limit: WorkLimit) -> Outcome {
   :gave_up
 }
 
+// Each stage before `end` is within the limit, and gives up.
 spec fn gets_to(puzzle: Puzzle, limit: WorkLimit, end: Int) -> Bool {
   0 <= end <= stages.size and every at in 0..end {
     stages[at] <= limit
@@ -77,6 +78,7 @@ spec fn gets_to(puzzle: Puzzle, limit: WorkLimit, end: Int) -> Bool {
   }
 }
 
+// The stage at `end` is the first to settle the puzzle, or the first that's out of reach.
 spec fn stops_at(puzzle: Puzzle, limit: WorkLimit, end: Int, outcome: Outcome) -> Bool {
   gets_to(puzzle, limit, end)
     and if end < stages.size and stages[end] <= limit {

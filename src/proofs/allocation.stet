@@ -112,6 +112,7 @@ proof fn a_decision_stands(
       }
     }
   } by {
+    // Both runs had the same schedule at this turn, so only the limit differs.
     studies_settle_the_rest(one, other)
     a_verdict_stands(one, first.proposal, low, high)
   }

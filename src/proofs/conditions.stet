@@ -122,6 +122,8 @@ proof fn grants_spare_each_other(
       and granted[at].verdict is :granted(grant)
       and granted[other].verdict is :granted(rival) {
     grants_are_covered(forest, report.grants[at], granted[at].proposal, grant)
+
+    // The rival's entry in the report has to match its bookings too.
     grants_are_covered(forest, report.grants[other], granted[other].proposal, rival)
     coexisting_spares(forest, a, grant.study, b, rival.study)
   }
