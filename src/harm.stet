@@ -1,5 +1,6 @@
-// Rules 1, 2, 10 and 13 as a manager would check them: from the names in the request and the
-// report, a plot and a year at a time. This module is only for proofs.
+// Says that no study spoils another, and that conditions are never bent, as a manager would check
+// it: from the names in the request and the report, a plot and a year at a time. This module is
+// only for proofs.
 
 import ./allocation { Decision, Grant, coexist, is_sound }
 import ./forest { Forest, Plot, PlotId }
