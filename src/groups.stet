@@ -26,21 +26,20 @@ type Gap { group: Size, role: Size, missing: Int, spare: Int }
 // truth, and more stands come apart.
 fn fit_usable(puzzle: Puzzle, limit: WorkLimit, without: [ChoiceId], edit wasted: Int) -> Outcome {
   closed = Set.of(without)
-  open = puzzle.ids().filter(id => not closed.has(id))
-  one_set = Puzzle { ..puzzle.with_only(open), sets: 1 }
+  one_set = Subpuzzle(puzzle, puzzle.ids().filter(id => not closed.has(id)), sets: 1)
   var usable = List<ChoiceId>(), work_left = Int(limit)
-  for at, id in open {
-    if fit_around(one_set, at, edit work_left) is not :impossible { usable.push(id) }
+  for id in one_set.puzzle.ids() {
+    if fit_around(one_set.puzzle, id, edit work_left) is not :impossible { usable.push(id) }
   }
 
   wasted += limit - work_left
-  var smaller = puzzle.with_only(usable)
-  smaller.split_habitats()
-  outcome = fit_in_each_order(smaller, limit, edit wasted)
-  if outcome is :found(answer) { :found(answer.map(id => usable[id])) } else { outcome }
+  var smaller = Subpuzzle(puzzle, one_set.to_whole(usable), puzzle.sets)
+  smaller.puzzle.split_habitats()
+  outcome = fit_in_each_order(edit smaller.puzzle, limit, edit wasted)
+  if outcome is :found(answer) { :found(smaller.to_whole(answer)) } else { outcome }
 }
 
-fn fit_in_each_order(take puzzle: Puzzle, limit: WorkLimit, edit wasted: Int) -> Outcome {
+fn fit_in_each_order(edit puzzle: Puzzle, limit: WorkLimit, edit wasted: Int) -> Outcome {
   for order in FillOrder.all {
     puzzle.fill_order = order
     var search = Search.new(puzzle)
@@ -59,20 +58,10 @@ fn fit_in_each_order(take puzzle: Puzzle, limit: WorkLimit, edit wasted: Int) ->
 fn improve_each_set(puzzle: Puzzle, edit answer: List<ChoiceId>, limit: WorkLimit) {
   size = puzzle.set_size()
   for start in 0..answer.size by size {
-    var closed = Set<ChoiceId>()
-    for id in answer[..start] + answer[start + size..] {
-      closed.add(id)
-      closed.extend(puzzle.choices[id].rivals)
-    }
-
-    open = puzzle.ids().filter(id => not closed.has(id))
-    one_set = Puzzle { ..puzzle.with_only(open), sets: 1 }
-    present: List<ChoiceId> = answer[start..start + size].map(
-      id => open.find(id) else panic("an answer has no rivals in it")
-    )
-    for at, id in improve(one_set, present, limit / puzzle.sets).answer {
-      answer[start + at] = open[id]
-    }
+    one_set = Subpuzzle.beside(puzzle, staying: answer[..start] + answer[start + size..])
+    present = one_set.from_whole(answer[start..start + size])
+    improved = improve(one_set.puzzle, present, limit / puzzle.sets)
+    for at, id in one_set.to_whole(improved.answer) { answer[start + at] = id }
   }
 }
 

@@ -154,24 +154,3 @@ pub fn Puzzle.are_mates(self, a: ChoiceId, b: ChoiceId) -> Bool {
   @choices[a].habitat == @choices[b].habitat
     and @conditions.allow_together(@choices[a].bounds, @choices[b].bounds)
 }
-
-// The puzzle that has just these choices, numbered afresh.
-pub fn Puzzle.with_only(self, ids: [ChoiceId]) -> Puzzle {
-  require ids.is_sorted()
-
-  var new_ids = Map<ChoiceId, ChoiceId>(), habitats = Map<Size, Size>()
-  for at, id in ids { new_ids[id] = at }
-
-  var choices = List<Choice>()
-  for id in ids {
-    choice = @choices[id]
-    unused_number = habitats.size
-    choices.push(Choice {
-      ..choice,
-      habitat: habitats.get_or_insert(choice.habitat, unused_number),
-      rivals: choice.rivals.filter_map(rival => new_ids.get(rival)),
-    })
-  }
-
-  Puzzle { ..self, choices, habitat_count: habitats.size }
-}

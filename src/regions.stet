@@ -83,22 +83,23 @@ type Filling { answer: List<ChoiceId>, most_sets: Int }
 // Finds as many sets as it can in a region, up to `wanted`. Each search may waste one of `shares`
 // equal parts of the work that's left.
 fn fill(puzzle: Puzzle, region: Region, wanted: Int, shares: Int, edit work_left: Int) -> Filling {
-  var part = puzzle.with_only(region)
+  var part = Subpuzzle(puzzle, region, wanted)
   var best = Filling { answer: [], most_sets: min(wanted, region.size / puzzle.set_size()) }
   var fewest = 1, most = best.most_sets
   while fewest <= most {
-    part.sets = (fewest + most) / 2
-    var search = Search.new(part)
+    sets = (fewest + most) / 2
+    part.puzzle.sets = sets
+    var search = Search.new(part.puzzle)
     match search.run(max(work_left / shares, 0)) {
       :found(answer) => {
-        best.answer = answer.map(id => region[id])
-        fewest = part.sets + 1
+        best.answer = part.to_whole(answer)
+        fewest = sets + 1
       }
       :impossible => {
-        best.most_sets = part.sets - 1
-        most = part.sets - 1
+        best.most_sets = sets - 1
+        most = sets - 1
       }
-      :gave_up => most = part.sets - 1
+      :gave_up => most = sets - 1
     }
 
     work_left -= search.wasted_work

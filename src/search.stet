@@ -8,6 +8,7 @@ part groups, regions
 
 import ./puzzle { ChoiceId, FillOrder, Puzzle }
 import ./stock { Cost, Stock, has_room, least_cost }
+import ./subpuzzle { Subpuzzle }
 
 // The problem is NP-hard, so a search may give up. Its limit is on wasted work, counted in looks
 // at a choice, so that a large proposal isn't cut off just for being large.
@@ -123,23 +124,15 @@ pub fn move_sets(
   limit: WorkLimit,
   without: [ChoiceId],
 ) -> Outcome {
-  var is_open = List.filled(puzzle.choices.size, true)
-  for id in without { is_open[id] = false }
-
+  closed = Set.of(without)
   var staying = List<ChoiceId>()
   for set in answer.chunks(puzzle.set_size()) {
-    if set.all(id => is_open[id]) { staying.extend(set) }
+    if not set.any(id => closed.has(id)) { staying.extend(set) }
   }
 
-  for id in staying {
-    is_open[id] = false
-    for rival in puzzle.choices[id].rivals { is_open[rival] = false }
-  }
-
-  open = puzzle.ids().filter(id => is_open[id])
-  moving = Puzzle { ..puzzle.with_only(open), sets: puzzle.sets - staying.size / puzzle.set_size() }
-  :found(moved) = fit(moving, limit) else return :gave_up
-  :found(staying + moved.map(id => open[id]))
+  moving = Subpuzzle.beside(puzzle, staying, without)
+  :found(moved) = fit(moving.puzzle, limit) else return :gave_up
+  :found(staying + moving.to_whole(moved))
 }
 
 // `is_best` is false if the limit was reached while a cheaper answer was still possible.
