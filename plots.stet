@@ -11,7 +11,7 @@ import ./src/proposals
 import ./src/refusals
 import ./src/report as reports
 import ./src/request as requests
-import ./src/search
+import ./src/search/work
 import ./src/studies
 import ./src/warnings
 
@@ -50,8 +50,8 @@ pub type Invalid = requests.Invalid
 pub type Kind = requests.Kind
 
 // How much work one search may waste before it gives up. A higher limit moves no firm grant.
-pub type WorkLimit = search.WorkLimit
-pub const default_work_limit = search.default_work_limit
+pub type WorkLimit = work.WorkLimit
+pub const default_work_limit = work.default_work_limit
 
 // An unknown field is an error, since a misspelled `drains_to` or `controls` would otherwise leave
 // plots unprotected.

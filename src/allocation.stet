@@ -7,7 +7,8 @@ import ./proposals { Proposal }
 import ./puzzle { Puzzle }
 import ./refusals { Refusal, explain }
 import ./schedule { Schedule, leaves_alone, studies_settle_the_rest }
-import ./search { WorkLimit }
+import ./search
+import ./search/work { WorkLimit }
 import ./stock { Cost }
 import ./studies { Study }
 
@@ -31,7 +32,7 @@ pub fn allocate(
   forest: Forest,
   experiments: [Study],
   proposals: [Proposal],
-  limit: WorkLimit = search.default_work_limit,
+  limit: WorkLimit = work.default_work_limit,
 ) -> List<Decision> {
   claim result.map(decision => decision.proposal) == by_priority(proposals)
   claim every at in 0..result.size { is_sound(forest, experiments, result, at) }

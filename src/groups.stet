@@ -24,33 +24,29 @@ type Gap { group: Size, role: Size, missing: Int, spare: Int }
 
 // Searches just the choices that some set could use. Without the others, the stock is nearer the
 // truth, and more stands come apart.
-fn fit_usable(puzzle: Puzzle, limit: WorkLimit, without: [ChoiceId], edit wasted: Int) -> Outcome {
+fn fit_usable(puzzle: Puzzle, limit: WorkLimit, without: [ChoiceId]) -> Attempt {
   closed = Set.of(without)
   one_set = Subpuzzle(puzzle, puzzle.ids().filter(id => not closed.has(id)), sets: 1)
-  var usable = List<ChoiceId>(), work_left = Int(limit)
-  for id in one_set.puzzle.ids() {
-    if fit_around(one_set.puzzle, id, edit work_left) is not :impossible { usable.push(id) }
-  }
+  var probe = Probe.new(one_set.puzzle, limit)
+  usable = one_set.puzzle.ids().filter(id => probe.fit_around(id) is not :impossible)
 
-  wasted += limit - work_left
   var smaller = Subpuzzle(puzzle, one_set.to_whole(usable), puzzle.sets)
   smaller.puzzle.split_habitats()
-  outcome = fit_in_each_order(edit smaller.puzzle, limit, edit wasted)
-  if outcome is :found(answer) { :found(smaller.to_whole(answer)) } else { outcome }
+  var attempt = fit_in_each_order(edit smaller.puzzle, limit)
+  if edit attempt.outcome is :found(answer) { answer = smaller.to_whole(answer) }
+  attempt.after(probe.work)
 }
 
-fn fit_in_each_order(edit puzzle: Puzzle, limit: WorkLimit, edit wasted: Int) -> Outcome {
+fn fit_in_each_order(edit puzzle: Puzzle, limit: WorkLimit) -> Attempt {
+  var attempt = Attempt { outcome: :gave_up }
   for order in FillOrder.all {
     puzzle.fill_order = order
     var search = Search.new(puzzle)
-    whole = search.run(limit)
-    wasted += search.wasted_work
-    if whole is not :gave_up { return whole }
-    by_region = fit_by_region(puzzle, limit, [], edit wasted)
-    if by_region is not :gave_up { return by_region }
+    attempt = search.run(limit).or_else(() => fit_by_region(puzzle, limit, [])).after(attempt.work)
+    if attempt.outcome is not :gave_up { break }
   }
 
-  :gave_up
+  attempt
 }
 
 // Moves each set in turn to the most disturbed ground that the others leave open. A search of all

@@ -13,7 +13,8 @@ import ./refusals { Blocker, Refusal }
 import ./report { Report }
 import ./request { ExperimentEntry, Invalid, PlotEntry, Request, TreatedPlot, TreatmentEntry }
 import ./schedule { Schedule }
-import ./search { WorkLimit, default_work_limit, fit_around }
+import ./search { Probe }
+import ./search/work { WorkLimit, default_work_limit }
 import ./studies { Booking, Study, Year, Years }
 import ./summary
 import ./warnings { existing_clashes }
@@ -684,9 +685,9 @@ fn World.check_searches_around(self, proposal: Proposal, orders: [FillOrder]) {
   candidates = proposal.candidates(schedule.forest)
   for fill_order in orders {
     puzzle = Puzzle { ..Puzzle.new(schedule, proposal, candidates), fill_order }
-    var work_left = default_work_limit
+    var probe = Probe.new(puzzle, default_work_limit)
     for wanted, booking in candidates {
-      outcome = fit_around(puzzle, wanted, edit work_left)
+      outcome = probe.fit_around(wanted)
       if outcome is :found(answer) {
         expect answer.has(wanted)
         for set in answer.chunks(answer.size / proposal.sets) {

@@ -6,7 +6,8 @@ import ./draft { Draft }
 import ./forest { PlotId }
 import ./puzzle { ChoiceId, Puzzle }
 import ./schedule { StudyId }
-import ./search { WorkLimit }
+import ./search { Probe }
+import ./search/work { Outcome, WorkLimit, default_work_limit }
 import ./studies { Booking }
 
 pub data Obstacle {
@@ -72,10 +73,10 @@ pub fn Survey.complete(edit self, limit: WorkLimit) -> Bool {
     if @is_in_doubt(id) and draft.bring_in(id) { @note(draft.answer) }
   }
 
-  var work_left = Int(limit), unsettled = List<ChoiceId>()
+  var probe = Probe.new(@puzzle, limit), unsettled = List<ChoiceId>()
   for id in 0..@puzzle.choices.size {
     if not @is_in_doubt(id) { continue }
-    match search.fit_around(@puzzle, id, edit work_left) {
+    match probe.fit_around(id) {
       :found(answer) => @note(answer)
       :impossible => {}
       :gave_up => unsettled.push(id)
@@ -106,15 +107,17 @@ pub fn Survey.narrow(edit self, limit: WorkLimit) -> Narrowed {
     ruled_out.extend(@obstacles[study].rules_out)
     if not answer.any(id => @ruled_out_by[id].has(study)) { continue }
 
-    limits_spent = wasted / max(limit, search.default_work_limit)
+    limits_spent = wasted / max(limit, default_work_limit)
     allowance = if narrowed.is_exact { allowance_while_exact } else { usual_allowance }
-    var outcome = search.Outcome.gave_up
+    var outcome = Outcome.gave_up
     if limits_spent >= usual_allowance {
       outcome = search.move_sets(@puzzle, answer, limit / 100, ruled_out)
     }
 
     if outcome is :gave_up and limits_spent < allowance {
-      outcome = search.fit_without(@puzzle, limit, ruled_out, edit wasted)
+      attempt = search.fit_without(@puzzle, limit, ruled_out)
+      wasted += attempt.work
+      outcome = attempt.outcome
     }
 
     if outcome is :found(another) {

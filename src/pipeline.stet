@@ -11,7 +11,7 @@ import ./proposals { Proposal }
 import ./refusals { Refusal }
 import ./report { GrantEntry, Report, undecided_in }
 import ./request { ExperimentEntry, ProposalEntry, Request, Resolved, are_distinct }
-import ./search { WorkLimit }
+import ./search/work { WorkLimit }
 import ./warnings { existing_clashes, spoiled_controls, unknown_ground }
 
 pub fn decide(request: Request, limit: WorkLimit) -> Report {

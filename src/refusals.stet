@@ -7,7 +7,8 @@ import ./obstacles { Narrowed, Survey }
 import ./proposals { Proposal }
 import ./puzzle { Puzzle }
 import ./schedule { Schedule, StudyId, leaves_alone }
-import ./search { WorkLimit }
+import ./search
+import ./search/work { WorkLimit }
 import ./studies { Booking, Study }
 
 pub type Reason =

@@ -5,7 +5,7 @@ import ./studies { Booking, Study }
 fn refusal(letters: Str, held: [Booking], wanted: Proposal, is_certain: Bool = true) -> Refusal {
   var schedule = Schedule.new(row(letters))
   for at, booking in held { schedule.add(Study { name: "s{at}", bookings: [booking] }) }
-  explain(schedule, wanted, is_certain, search.default_work_limit)
+  explain(schedule, wanted, is_certain, work.default_work_limit)
 }
 
 fn watched(plot: PlotId) -> Booking { control(plot, 2030, 2030) }

@@ -8,12 +8,7 @@ type Region = List<ChoiceId>
 
 // Tries each habitat as a region. Habitats may crowd each other, so if that settles nothing, it
 // joins those that do.
-fn fit_by_region(
-  puzzle: Puzzle,
-  limit: WorkLimit,
-  without: [ChoiceId],
-  edit wasted: Int,
-) -> Outcome {
+fn fit_by_region(puzzle: Puzzle, limit: WorkLimit, without: [ChoiceId]) -> Attempt {
   closed = Set.of(without)
   var habitats = List.filled(puzzle.habitat_count, List<ChoiceId>())
   for id, choice in puzzle.choices {
@@ -21,16 +16,12 @@ fn fit_by_region(
   }
 
   habitats.retain(ids => not ids.is_empty())
-  if habitats.size == 1 { return :gave_up }
-  outcome = fit_in_turn(puzzle, habitats, limit, edit wasted)
-  if outcome is not :gave_up { return outcome }
-
-  joined = join_rivals(puzzle, habitats)
-  if 1 < joined.size < habitats.size {
-    fit_in_turn(puzzle, joined, limit, edit wasted)
-  } else {
-    :gave_up
-  }
+  if habitats.size == 1 { return Attempt { outcome: :gave_up } }
+  fit_in_turn(puzzle, habitats, limit).or_else(() => {
+    joined = join_rivals(puzzle, habitats)
+    if not (1 < joined.size < habitats.size) { return Attempt { outcome: :gave_up } }
+    fit_in_turn(puzzle, joined, limit)
+  })
 }
 
 // Joins regions until no choice has a rival in another.
@@ -48,49 +39,56 @@ fn join_rivals(puzzle: Puzzle, regions: [Region]) -> List<Region> {
   apart
 }
 
-fn fit_in_turn(puzzle: Puzzle, regions: [Region], limit: WorkLimit, edit wasted: Int) -> Outcome {
+fn fit_in_turn(puzzle: Puzzle, regions: [Region], limit: WorkLimit) -> Attempt {
   // The small ones go first, and leave the rest of their share of the work to the large.
   queue = regions.sorted_by(region => region.size)
+  count_room(puzzle, queue, limit).or_else(() => place_in_turn(puzzle, queue, limit))
+}
 
-  // No region has more room beside the others than it has alone.
-  var work_left = Int(limit), room = 0
+// No region has more room beside the others than it has alone, so this may rule out any answer.
+fn count_room(puzzle: Puzzle, queue: [Region], limit: WorkLimit) -> Attempt {
+  var room = 0, work = 0
   for at, region in queue {
-    room += fill(puzzle, region, puzzle.sets - room, queue.size - at, edit work_left).most_sets
+    filling = fill(puzzle, region, puzzle.sets - room, rest_of(limit, work), queue.size - at)
+    room += filling.most_sets
+    work += filling.work
   }
 
-  wasted += limit - work_left
-  if room < puzzle.sets { return :impossible }
+  Attempt { outcome: if room < puzzle.sets { :impossible } else { :gave_up }, work }
+}
 
-  // Each takes as many sets as it can beside those that are already placed.
-  var answer = List<ChoiceId>(), closed = Set<ChoiceId>()
-  work_left = limit
+// Each region takes as many sets as it can beside those that are already placed.
+fn place_in_turn(puzzle: Puzzle, queue: [Region], limit: WorkLimit) -> Attempt {
+  var answer = List<ChoiceId>(), closed = Set<ChoiceId>(), work = 0
   for at, region in queue {
     missing = puzzle.sets - answer.size / puzzle.set_size()
     open = region.filter(id => not closed.has(id))
-    for id in fill(puzzle, open, missing, queue.size - at, edit work_left).answer {
-      answer.push(id)
-      closed.extend(puzzle.choices[id].rivals)
-    }
+    filling = fill(puzzle, open, missing, rest_of(limit, work), queue.size - at)
+    answer.extend(filling.answer)
+    for id in filling.answer { closed.extend(puzzle.choices[id].rivals) }
+    work += filling.work
   }
 
-  wasted += limit - work_left
-  if answer.size / puzzle.set_size() == puzzle.sets { :found(answer) } else { :gave_up }
+  is_whole = answer.size / puzzle.set_size() == puzzle.sets
+  Attempt { outcome: if is_whole { :found(answer) } else { :gave_up }, work }
 }
 
 // `most_sets` may be more than `answer` has, if a search gave up.
-type Filling { answer: List<ChoiceId>, most_sets: Int }
+type Filling { answer: List<ChoiceId> = [], most_sets: Int, work: Int = 0 }
 
 // Finds as many sets as it can in a region, up to `wanted`. Each search may waste one of `shares`
-// equal parts of the work that's left.
-fn fill(puzzle: Puzzle, region: Region, wanted: Int, shares: Int, edit work_left: Int) -> Filling {
+// equal parts of what's left of the limit.
+fn fill(puzzle: Puzzle, region: Region, wanted: Int, limit: WorkLimit, shares: Int) -> Filling {
   var part = Subpuzzle(puzzle, region, wanted)
-  var best = Filling { answer: [], most_sets: min(wanted, region.size / puzzle.set_size()) }
+  var best = Filling { most_sets: min(wanted, region.size / puzzle.set_size()) }
   var fewest = 1, most = best.most_sets
   while fewest <= most {
     sets = (fewest + most) / 2
     part.puzzle.sets = sets
     var search = Search.new(part.puzzle)
-    match search.run(max(work_left / shares, 0)) {
+    attempt = search.run(rest_of(limit, best.work) / shares)
+    best.work += attempt.work
+    match attempt.outcome {
       :found(answer) => {
         best.answer = part.to_whole(answer)
         fewest = sets + 1
@@ -101,8 +99,6 @@ fn fill(puzzle: Puzzle, region: Region, wanted: Int, shares: Int, edit work_left
       }
       :gave_up => most = sets - 1
     }
-
-    work_left -= search.wasted_work
   }
 
   best

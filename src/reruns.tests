@@ -6,7 +6,7 @@ import ./geometry { Rectangle }
 import ./pipeline
 import ./report { Report }
 import ./request { PlotEntry, ProposalEntry, Request, TreatmentEntry }
-import ./search { default_work_limit }
+import ./search/work { default_work_limit }
 import ./studies { Years }
 import ./summary
 

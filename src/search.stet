@@ -7,47 +7,26 @@
 part groups, regions
 
 import ./puzzle { ChoiceId, FillOrder, Puzzle }
+import ./search/work { Attempt, Outcome, WorkLimit, rest_of }
 import ./stock { Cost, Stock, has_room, least_cost }
 import ./subpuzzle { Subpuzzle }
 
-// The problem is NP-hard, so a search may give up. Its limit is on wasted work, counted in looks
-// at a choice, so that a large proposal isn't cut off just for being large.
-pub type WorkLimit = Int where it >= 0
-pub const default_work_limit = 20_000_000
-
-pub type Outcome =
-  | found(List<ChoiceId>)  // In the order that `Proposal.is_filled_by` expects.
-  | impossible
-  | gave_up
-
 // Looks for any answer. It has several ways to look, so it may waste a few times its limit before
 // it gives up, and another limit may find another answer.
-pub fn fit(puzzle: Puzzle, limit: WorkLimit) -> Outcome {
-  var wasted = 0
-  fit_without(puzzle, limit, [], edit wasted)
-}
+pub fn fit(puzzle: Puzzle, limit: WorkLimit) -> Outcome { fit_without(puzzle, limit, []).outcome }
 
-// Like `fit`, but it uses none of the choices in `without`, and adds what it wastes to `wasted`.
-pub fn fit_without(
-  puzzle: Puzzle,
-  limit: WorkLimit,
-  without: [ChoiceId],
-  edit wasted: Int,
-) -> Outcome {
+// Like `fit`, but it uses none of the choices in `without`, and says how much work it wasted.
+pub fn fit_without(puzzle: Puzzle, limit: WorkLimit, without: [ChoiceId]) -> Attempt {
   var search = Search.new(puzzle)
   for id in without { search.close(id) }
 
   // Most puzzles are easy, and this search gives the most compact answer.
-  var outcome = search.run(limit / 16)
+  first_try = search.run(limit / 16)
   if puzzle.has_close_sets() {
-    if outcome is :gave_up { outcome = fit_usable(puzzle, limit, without, edit wasted) }
+    first_try.or_else(() => fit_usable(puzzle, limit, without))
   } else {
-    if outcome is :gave_up { outcome = fit_by_region(puzzle, limit, without, edit wasted) }
-    if outcome is :gave_up { outcome = search.run(limit) }
+    first_try.or_else(() => fit_by_region(puzzle, limit, without)).or_else(() => search.run(limit))
   }
-
-  wasted += search.wasted_work
-  outcome
 }
 
 // 0, 1, 2, 5, 10, 20, 50 and so on, as far as an Int goes.
@@ -99,17 +78,21 @@ pub proof fn settled_for_good(puzzle: Puzzle, low: WorkLimit, high: WorkLimit) {
   }
 }
 
-// Looks for an answer that uses `wanted`. A refusal may need thousands of these searches, so they
-// share one limit, and each takes all of its work from `work_left`, wasted or not.
-pub fn fit_around(puzzle: Puzzle, wanted: ChoiceId, edit work_left: Int) -> Outcome {
-  limit = WorkLimit.of(work_left) else return :gave_up
-  choice = puzzle.choices[wanted]
-  var search = Search.new(puzzle)
+// Searches for answers that use a given choice. A refusal may need thousands of these searches, so
+// they share one limit, and all of their work counts toward it, wasted or not.
+pub type Probe { puzzle: read Puzzle, limit: WorkLimit, pub readonly work: Int = 0 }
+
+pub fn Probe.new(puzzle: Puzzle, limit: WorkLimit) -> Probe { Probe { puzzle, limit } }
+
+pub fn Probe.fit_around(edit self, wanted: ChoiceId) -> Outcome {
+  if @work > @limit { return :gave_up }
+  choice = @puzzle.choices[wanted]
+  var search = Search.new(@puzzle)
   search.first_habitat = choice.habitat
   for id in choice.rivals { search.close(id) }
-  if puzzle.has_close_sets() { search.insist_on(wanted) }
-  var outcome = search.run(limit)
-  work_left -= search.wasted_work + (search.picks.size + 1) * puzzle.choices.size
+  if @puzzle.has_close_sets() { search.insist_on(wanted) }
+  var outcome = search.run(rest_of(@limit, @work)).outcome
+  @work += search.wasted_work + (search.picks.size + 1) * @puzzle.choices.size
 
   // The answer has none of its rivals, so it can take its role's place in the first set.
   if edit outcome is :found(answer) and not answer.has(wanted) { answer[choice.role] = wanted }
@@ -213,7 +196,13 @@ fn Search.new(puzzle: Puzzle) -> Search {
 }
 
 // A search that gave up can be run again with a higher limit, and goes on from where it was.
-fn Search.run(edit self, limit: WorkLimit) -> Outcome {
+fn Search.run(edit self, limit: WorkLimit) -> Attempt {
+  wasted_before = @wasted_work
+  outcome = @go_on(limit)
+  Attempt { outcome, work: @wasted_work - wasted_before }
+}
+
+fn Search.go_on(edit self, limit: WorkLimit) -> Outcome {
   while @wasted_work <= limit {
     if has_room(@puzzle, @take_stock()) {
       if @is_complete() { return :found(@answer()) }

@@ -3,6 +3,7 @@ import ./conditions { Conditions }
 import ./fixtures { burn, fertilize, proposal, row, thin }
 import ./proposals { Proposal }
 import ./schedule { Schedule }
+import ./search/work { default_work_limit }
 
 // The plots that are found in an empty row, or none if it's impossible.
 fn plots_for(wanted: Proposal, letters: Str) -> List<Int>? {
@@ -55,9 +56,9 @@ test "searches around a choice share their limit, even if they waste nothing" {
   schedule = Schedule.new(row("aaaa"))
   wanted = proposal([thin])
   puzzle = Puzzle.new(schedule, wanted, wanted.candidates(schedule.forest))
-  var work_left = 0
-  expect fit_around(puzzle, 0, edit work_left) is :found(_)
-  expect fit_around(puzzle, 0, edit work_left) == :gave_up
+  var probe = Probe.new(puzzle, 0)
+  expect probe.fit_around(0) is :found(_)
+  expect probe.fit_around(0) == :gave_up
 }
 
 test "a search that the regions don't settle goes on to its full limit" {
@@ -65,7 +66,7 @@ test "a search that the regions don't settle goes on to its full limit" {
   wanted = proposal([burn], sets: 4)
   puzzle = Puzzle.new(schedule, wanted, wanted.candidates(schedule.forest))
   var whole = Search.new(puzzle)
-  expect whole.run(default_work_limit) == :impossible
+  expect whole.run(default_work_limit).outcome == :impossible
   expect fit(puzzle, whole.wasted_work) == :impossible
   expect fit(puzzle, whole.wasted_work - 1) == :gave_up
 }
@@ -109,7 +110,5 @@ test "a set that can't move by itself doesn't make the puzzle impossible" {
   puzzle = Puzzle.new(schedule, wanted, wanted.candidates(schedule.forest))
   :found(answer) = fit(puzzle, default_work_limit) else panic("the proposal fits")
   expect move_sets(puzzle, answer, default_work_limit, answer[..1]) == :gave_up
-
-  var wasted = 0
-  expect fit_without(puzzle, default_work_limit, answer[..1], edit wasted) is :found(_)
+  expect fit_without(puzzle, default_work_limit, answer[..1]).outcome is :found(_)
 }
