@@ -7,7 +7,7 @@ import ./proposals { Proposal }
 import ./puzzle { Puzzle }
 import ./refusals { Refusal, explain }
 import ./schedule { Schedule, leaves_alone, studies_settle_the_rest }
-import ./search
+import ./search/search
 import ./search/work { WorkLimit }
 import ./stock { Cost }
 import ./studies { Study }

@@ -3,7 +3,7 @@ import ./conditions { Conditions }
 import ./fixtures { burn, fertilize, proposal, row, thin }
 import ./proposals { Proposal }
 import ./schedule { Schedule }
-import ./search
+import ./search/search
 import ./search/work { default_work_limit }
 
 // Brings in each candidate in turn, and returns the plots of those that couldn't be. It's none if

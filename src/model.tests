@@ -13,7 +13,7 @@ import ./refusals { Blocker, Refusal }
 import ./report { Report }
 import ./request { ExperimentEntry, Invalid, PlotEntry, Request, TreatedPlot, TreatmentEntry }
 import ./schedule { Schedule }
-import ./search { Probe }
+import ./search/search { Probe }
 import ./search/work { WorkLimit, default_work_limit }
 import ./studies { Booking, Study, Year, Years }
 import ./summary

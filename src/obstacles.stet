@@ -6,7 +6,7 @@ import ./draft { Draft }
 import ./forest { PlotId }
 import ./puzzle { ChoiceId, Puzzle }
 import ./schedule { StudyId }
-import ./search { Probe }
+import ./search/search { Probe }
 import ./search/work { Outcome, WorkLimit, default_work_limit }
 import ./studies { Booking }
 

@@ -7,7 +7,7 @@ import ./obstacles { Narrowed, Survey }
 import ./proposals { Proposal }
 import ./puzzle { Puzzle }
 import ./schedule { Schedule, StudyId, leaves_alone }
-import ./search
+import ./search/search
 import ./search/work { WorkLimit }
 import ./studies { Booking, Study }
 

@@ -1,9 +1,9 @@
 import random
-import ./conditions { Conditions }
-import ./fixtures { burn, fertilize, proposal, row, thin }
-import ./proposals { Proposal }
-import ./schedule { Schedule }
-import ./search/work { default_work_limit }
+import ../conditions { Conditions }
+import ../fixtures { burn, fertilize, proposal, row, thin }
+import ../proposals { Proposal }
+import ../schedule { Schedule }
+import ./work { default_work_limit }
 
 // The plots that are found in an empty row, or none if it's impossible.
 fn plots_for(wanted: Proposal, letters: Str) -> List<Int>? {
@@ -65,10 +65,10 @@ test "a search that the regions don't settle goes on to its full limit" {
   schedule = Schedule.new(row("aaaaaaaa"))
   wanted = proposal([burn], sets: 4)
   puzzle = Puzzle.new(schedule, wanted, wanted.candidates(schedule.forest))
-  var whole = Search.new(puzzle)
+  var whole = Search<LooseSets>(puzzle)
   expect whole.run(default_work_limit).outcome == :impossible
-  expect fit(puzzle, whole.wasted_work) == :impossible
-  expect fit(puzzle, whole.wasted_work - 1) == :gave_up
+  expect fit(puzzle, whole.board.wasted_work) == :impossible
+  expect fit(puzzle, whole.board.wasted_work - 1) == :gave_up
 }
 
 test "an answer says if the search for less undisturbed ground was cut short" {
