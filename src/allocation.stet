@@ -7,9 +7,10 @@ import ./proposals { Proposal }
 import ./puzzle { Puzzle }
 import ./refusals { Refusal, explain }
 import ./schedule { Schedule, leaves_alone, studies_settle_the_rest }
-import ./search/search
+import ./search/improvement
+import ./search/stages
+import ./search/stock { Cost }
 import ./search/work { WorkLimit }
-import ./stock { Cost }
 import ./studies { Study }
 
 // `is_best` is false if the search gave up while a grant of less undisturbed ground was possible.
@@ -203,8 +204,8 @@ fn decide(schedule: Schedule, proposal: Proposal, limit: WorkLimit) -> Verdict {
   // The search only sees bookings that no study rules out, so no mistake in it could harm one.
   free = proposal.free_candidates(schedule)
   puzzle = Puzzle.new(schedule, proposal, free)
-  improved = match search.settle(puzzle, limit) {
-    :found(answer) => search.choose(puzzle, answer)
+  improved = match stages.settle(puzzle, limit) {
+    :found(answer) => improvement.choose(puzzle, answer)
     :impossible => return :refused(explain(schedule, proposal, is_certain: true, limit: limit))
     :gave_up => return :refused(explain(schedule, proposal, is_certain: false, limit: limit))
   }

@@ -3,6 +3,8 @@
 import ./forest { Forest, Habitat, Plot, PlotId, Treatment, TreatmentId }
 import ./geometry { Rectangle }
 import ./proposals { Positive, Proposal }
+import ./puzzle { Puzzle }
+import ./schedule { Schedule }
 import ./studies { Booking, Year, Years }
 
 // In a row, `thin` reaches no other plot, `burn` reaches the next plot on each side, and
@@ -45,4 +47,10 @@ pub fn control(plot: PlotId, first: Year, last: Year) -> Booking {
 // A proposal for the year 2030.
 pub fn proposal(treatments: [TreatmentId], sets: Positive = 1) -> Proposal {
   Proposal { name: "new", priority: 1, years: Years { first: 2030, last: 2030 }, sets, treatments }
+}
+
+// The proposal's puzzle in a row that has no studies.
+pub fn puzzle_for(wanted: Proposal, letters: Str) -> Puzzle {
+  schedule = Schedule.new(row(letters))
+  Puzzle.new(schedule, wanted, wanted.candidates(schedule.forest))
 }

@@ -13,7 +13,9 @@ import ./refusals { Blocker, Refusal }
 import ./report { Report }
 import ./request { ExperimentEntry, Invalid, PlotEntry, Request, TreatedPlot, TreatmentEntry }
 import ./schedule { Schedule }
-import ./search/search { Probe }
+import ./search/improvement
+import ./search/probe { Probe }
+import ./search/strategies
 import ./search/work { WorkLimit, default_work_limit }
 import ./studies { Booking, Study, Year, Years }
 import ./summary
@@ -518,10 +520,10 @@ test "a hurried search for disturbed ground finds the most, or says that it may 
     schedule = Schedule.new(Forest.new(world.plots, world.treatments))
     candidates = proposal.candidates(schedule.forest)
     puzzle = Puzzle.new(schedule, proposal, candidates)
-    :found(answer) = search.fit(puzzle, default_work_limit) else continue
+    :found(answer) = strategies.fit(puzzle, default_work_limit) else continue
     possible = world.possible_grants(proposal, [])
     for limit in [0, rng.below(30), rng.below(300)] {
-      improved = search.improve(puzzle, answer, limit)
+      improved = improvement.improve(puzzle, answer, limit)
       bookings = improved.answer.map(id => candidates[id]).sorted_by(booking => booking.plot)
       cost = world.cost(bookings, [])
       expect possible.has(bookings) and (improved.cost.treated, improved.cost.in_all) == cost

@@ -2,11 +2,13 @@
 // since no answer may be able to use that choice. So a study is only named along with an answer for
 // the empty forest that it spoils.
 
-import ./draft { Draft }
 import ./forest { PlotId }
 import ./puzzle { ChoiceId, Puzzle }
 import ./schedule { StudyId }
-import ./search/search { Probe }
+import ./search/draft { Draft }
+import ./search/probe { Probe }
+import ./search/refitting
+import ./search/strategies
 import ./search/work { Outcome, WorkLimit, default_work_limit }
 import ./studies { Booking }
 
@@ -111,11 +113,11 @@ pub fn Survey.narrow(edit self, limit: WorkLimit) -> Narrowed {
     allowance = if narrowed.is_exact { allowance_while_exact } else { usual_allowance }
     var outcome = Outcome.gave_up
     if limits_spent >= usual_allowance {
-      outcome = search.move_sets(@puzzle, answer, limit / 100, ruled_out)
+      outcome = refitting.move_sets(@puzzle, answer, limit / 100, ruled_out)
     }
 
     if outcome is :gave_up and limits_spent < allowance {
-      attempt = search.fit_without(@puzzle, limit, ruled_out)
+      attempt = strategies.fit_without(@puzzle, limit, ruled_out)
       wasted += attempt.work
       outcome = attempt.outcome
     }

@@ -6,7 +6,7 @@ test "a study that has to give way is known to be in the way, before any other s
   wanted = proposal([thin])
   candidates = wanted.candidates(schedule.forest)
   puzzle = Puzzle.new(schedule, wanted, candidates)
-  :found(answer) = search.fit(puzzle, 0) else panic("the proposal fits")
+  :found(answer) = strategies.fit(puzzle, 0) else panic("the proposal fits")
 
   // Study 0 holds both plots of soil a, and study 1 both of soil b.
   ruled_out_by: List<List<StudyId>> = candidates.map(booking => [booking.plot / 2])

@@ -7,7 +7,8 @@ import ./obstacles { Narrowed, Survey }
 import ./proposals { Proposal }
 import ./puzzle { Puzzle }
 import ./schedule { Schedule, StudyId, leaves_alone }
-import ./search/search
+import ./search/stages
+import ./search/strategies
 import ./search/work { WorkLimit }
 import ./studies { Booking, Study }
 
@@ -66,7 +67,7 @@ fn would_fit(schedule: Schedule, proposal: Proposal, limit: WorkLimit) -> Bool? 
   claim if result == true { can_fit(schedule.forest, schedule.studies, proposal) }
 
   free = proposal.free_candidates(schedule)
-  match search.fit(Puzzle.new(schedule, proposal, free), limit) {
+  match strategies.fit(Puzzle.new(schedule, proposal, free), limit) {
     :found(answer) => {
       bookings = answer.map(id => free[id])
       if not proposal.is_filled_by(schedule.forest, bookings) {
@@ -93,7 +94,7 @@ fn find_reason(
   (candidates, puzzle) = in_empty_forest(schedule, proposal)
 
   // Unless the refusal is certain, this search says whether later grants are firm.
-  outcome = if is_certain { search.fit(puzzle, limit) } else { search.settle(puzzle, limit) }
+  outcome = if is_certain { strategies.fit(puzzle, limit) } else { stages.settle(puzzle, limit) }
   answer = match outcome {
     :found(answer) => answer
     :impossible => return Refusal { reason: :no_suitable_ground }
@@ -146,8 +147,8 @@ spec fn is_reason_given(
   if is_certain { return reason is not :undecided }
   if not (in_empty_forest(schedule, proposal) returns _) { return false }
   (_, puzzle) = in_empty_forest(schedule, proposal)
-  search.settle(puzzle, limit) returns _
-    and if search.settle(puzzle, limit) is :impossible {
+  stages.settle(puzzle, limit) returns _
+    and if stages.settle(puzzle, limit) is :impossible {
       reason is :no_suitable_ground
     } else {
       reason is :undecided

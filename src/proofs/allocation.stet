@@ -128,10 +128,10 @@ proof fn a_verdict_stands(schedule: Schedule, proposal: Proposal, low: WorkLimit
   }
 
   prove every puzzle: Puzzle {
-    if search.settle(puzzle, low) returns first {
-      if search.settle(puzzle, high) returns rerun { first is :gave_up or rerun == first }
+    if stages.settle(puzzle, low) returns first {
+      if stages.settle(puzzle, high) returns rerun { first is :gave_up or rerun == first }
     }
   } by {
-    search.settled_for_good(puzzle, low, high)
+    stages.settled_for_good(puzzle, low, high)
   }
 }

@@ -1,8 +1,8 @@
 // Finds all of a proposal's sets at once, by backtracking.
 
 import ../puzzle { ChoiceId, Puzzle }
-import ../stock { Stock, has_room }
 import ./board { Board }
+import ./stock { Stock, has_room }
 import ./work { Attempt, Outcome, WorkLimit }
 
 // How a search builds up its sets. A puzzle that has close sets needs `CloseSets`, and any other

@@ -1,7 +1,7 @@
 // Which of a puzzle's choices a search has picked, and which that leaves open.
 
 import ../puzzle { ChoiceId, Puzzle }
-import ../stock { Stock }
+import ./stock { Stock }
 
 type State = open | picked | closed
 

@@ -3,9 +3,9 @@
 // another.
 
 import ../puzzle { ChoiceId, Puzzle }
-import ../stock { Stock }
 import ./backtracking { Sets }
 import ./board { Board }
+import ./stock { Stock }
 
 // A set that has been begun. `mates` has every choice that could still join it, and some that have
 // since been closed.

@@ -3,9 +3,9 @@
 // that are still open, and hand them out at the end.
 
 import ../puzzle { ChoiceId, Puzzle }
-import ../stock { Stock }
 import ./backtracking { Sets }
 import ./board { Board }
+import ./stock { Stock }
 
 // If a choice is `wanted`, the first set has to be in its habitat.
 internal type LooseSets { wanted: ChoiceId? = none }

@@ -2,8 +2,8 @@
 // of one stand with each arrangement of the others, though they seldom matter to each other.
 
 import ../puzzle { ChoiceId, Puzzle }
-import ../subpuzzle { Subpuzzle }
 import ./backtracking { Search, Sets }
+import ./subpuzzle { Subpuzzle }
 import ./work { Attempt, WorkLimit, rest_of }
 
 // Some choices, in order. A habitat is never split between regions, so neither is a set.

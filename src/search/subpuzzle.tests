@@ -1,11 +1,8 @@
-import ./fixtures { burn, proposal, row }
-import ./schedule { Schedule }
+import ../fixtures { burn, proposal, puzzle_for }
 
 test "the sets that stay leave the others what they don't use or reach" {
   // Each plot has two choices: to be burned, and then to be compared with.
-  schedule = Schedule.new(row("aaaaaa"))
-  wanted = proposal([burn], sets: 3)
-  whole = Puzzle.new(schedule, wanted, wanted.candidates(schedule.forest))
+  whole = puzzle_for(proposal([burn], sets: 3), "aaaaaa")
 
   // Plot 0 is burned and compared with plot 3, and plot 5 may not be burned.
   rest = Subpuzzle.beside(whole, staying: [0, 7], without: [10])

@@ -1,7 +1,7 @@
 // An answer that's changed a few plots at a time. Where there's room to spare, this finds an answer
 // with a given choice far more quickly than a search. Where it fails, there may still be one.
 
-import ./puzzle { ChoiceId, Puzzle }
+import ../puzzle { ChoiceId, Puzzle }
 
 pub type Draft {
   puzzle: read Puzzle,

@@ -1,10 +1,10 @@
 import random
-import ./conditions { Conditions }
-import ./fixtures { burn, fertilize, proposal, row, thin }
-import ./proposals { Proposal }
-import ./schedule { Schedule }
-import ./search/search
-import ./search/work { default_work_limit }
+import ../conditions { Conditions }
+import ../fixtures { burn, fertilize, proposal, row, thin }
+import ../proposals { Proposal }
+import ../schedule { Schedule }
+import ./strategies
+import ./work { default_work_limit }
 
 // Brings in each candidate in turn, and returns the plots of those that couldn't be. It's none if
 // the proposal doesn't fit at all.
@@ -12,7 +12,7 @@ fn plots_left_out(wanted: Proposal, letters: Str) -> List<Int>? {
   schedule = Schedule.new(row(letters))
   candidates = wanted.candidates(schedule.forest)
   puzzle = Puzzle.new(schedule, wanted, candidates)
-  :found(answer) = search.fit(puzzle, default_work_limit) else return none
+  :found(answer) = strategies.fit(puzzle, default_work_limit) else return none
   var draft = Draft.new(puzzle, answer), left_out = List<Int>()
   for id, booking in candidates {
     before = copy draft.answer

@@ -1,6 +1,6 @@
 // A puzzle that's cut down to some of its choices, so that a search looks at no others.
 
-import ./puzzle { Choice, ChoiceId, Puzzle }
+import ../puzzle { Choice, ChoiceId, Puzzle }
 
 pub type Subpuzzle {
   pub puzzle: Puzzle,         // Its choices and habitats are numbered afresh.

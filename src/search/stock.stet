@@ -1,8 +1,8 @@
 // Counts what each habitat still has to offer, so that the search can abandon a branch early. Each
 // bound here has to be optimistic, or the search would miss answers.
 
-import ./forest { PlotId }
-import ./puzzle { Choice, Puzzle }
+import ../forest { PlotId }
+import ../puzzle { Choice, Puzzle }
 
 // How many undisturbed plots an answer uses. Fewer treated is better, and then fewer in all.
 pub data Cost { treated: Int, in_all: Int }
