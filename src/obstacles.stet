@@ -7,9 +7,8 @@ import ./puzzle { ChoiceId, Puzzle }
 import ./schedule { StudyId }
 import ./search/draft { Draft }
 import ./search/probe { Probe }
-import ./search/refitting
-import ./search/strategies
-import ./search/work { Outcome, WorkLimit, default_work_limit }
+import ./search/refitting { Refitter }
+import ./search/work { WorkLimit }
 import ./studies { Booking }
 
 pub data Obstacle {
@@ -91,46 +90,25 @@ pub fn Survey.complete(edit self, limit: WorkLimit) -> Bool {
 // `is_exact` is false if a study was left out because a search gave up.
 pub data Narrowed { left_out: List<StudyId> = [], is_exact: Bool = true }
 
-// How many times its limit `narrow` may waste on searches for a whole new answer. A limit below the
-// default already keeps those short, so it counts as the default.
-const usual_allowance = 20
-const allowance_while_exact = 60
-
 // Starts from an answer for the empty forest, and puts back each study that still leaves one.
 // Returns those that it couldn't put back. Experiments are tried first, and then grants by
 // priority, so that the studies it names are the ones with the least right to stay.
-//
-// There may be hundreds of studies. So once the usual allowance is spent, a short search moves just
-// the sets that a study spoils, and a whole search only follows to keep the result exact.
 pub fn Survey.narrow(edit self, limit: WorkLimit) -> Narrowed {
-  var answer = copy @known, ruled_out = List<ChoiceId>(), narrowed = Narrowed {}, wasted = 0
+  var answer = copy @known, ruled_out = List<ChoiceId>(), left_out = List<StudyId>()
+  var refitter = Refitter.new(@puzzle, limit)
   for study in 0..@obstacles.size {
     size_before = ruled_out.size
     ruled_out.extend(@obstacles[study].rules_out)
     if not answer.any(id => @ruled_out_by[id].has(study)) { continue }
 
-    limits_spent = wasted / max(limit, default_work_limit)
-    allowance = if narrowed.is_exact { allowance_while_exact } else { usual_allowance }
-    var outcome = Outcome.gave_up
-    if limits_spent >= usual_allowance {
-      outcome = refitting.move_sets(@puzzle, answer, limit / 100, ruled_out)
-    }
-
-    if outcome is :gave_up and limits_spent < allowance {
-      attempt = strategies.fit_without(@puzzle, limit, ruled_out)
-      wasted += attempt.work
-      outcome = attempt.outcome
-    }
-
-    if outcome is :found(another) {
+    if refitter.refit(answer, ruled_out) is some(another) {
       @note(another)
       answer = another
     } else {
       ruled_out.truncate(size_before)
-      narrowed.left_out.push(study)
-      if outcome is :gave_up { narrowed.is_exact = false }
+      left_out.push(study)
     }
   }
 
-  narrowed
+  Narrowed { left_out, is_exact: not refitter.has_given_up }
 }

@@ -1,5 +1,6 @@
 import ./fixtures { proposal, row, thin }
 import ./schedule { Schedule }
+import ./search/strategies
 
 test "a study that has to give way is known to be in the way, before any other search" {
   schedule = Schedule.new(row("aabb"))

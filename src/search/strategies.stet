@@ -22,7 +22,9 @@ pub fn fit_without(puzzle: Puzzle, limit: WorkLimit, without: [ChoiceId]) -> Att
   }
 }
 
-// Most puzzles are easy, and the plain search gives the most compact answer.
+// The plain search goes first, since most puzzles are easy, and it gives the most compact answer.
+// A puzzle that outlasts a small share of the limit is usually settled sooner another way. With all
+// of the limit here, test/seasons.py's seasons take about a quarter longer.
 fn first_try(limit: WorkLimit) -> WorkLimit { limit / 16 }
 
 fn fit_loose_sets(puzzle: Puzzle, limit: WorkLimit, without: [ChoiceId]) -> Attempt {
