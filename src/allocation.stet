@@ -3,6 +3,7 @@
 part proofs/allocation
 
 import ./forest { Forest }
+import ./ground { Ground }
 import ./proposals { Proposal }
 import ./puzzle { Puzzle }
 import ./refusals { Refusal, explain }
@@ -201,17 +202,14 @@ fn decide(schedule: Schedule, proposal: Proposal, limit: WorkLimit) -> Verdict {
       and every other in schedule.studies { coexist(schedule.forest, grant.study, other) }
   }
 
-  // The search only sees bookings that no study rules out, so no mistake in it could harm one.
-  free = proposal.free_candidates(schedule)
-  puzzle = Puzzle.new(schedule, proposal, free)
-  improved = match stages.settle(puzzle, limit) {
-    :found(answer) => improvement.choose(puzzle, answer)
+  free = Ground.beside_studies(schedule, proposal)
+  improved = match stages.settle(free.puzzle, limit) {
+    :found(answer) => improvement.choose(free.puzzle, answer)
     :impossible => return :refused(explain(schedule, proposal, is_certain: true, limit: limit))
     :gave_up => return :refused(explain(schedule, proposal, is_certain: false, limit: limit))
   }
 
-  bookings = improved.answer.map(id => free[id])
-  if not proposal.is_filled_by(schedule.forest, bookings) { panic("the search's answer is wrong") }
+  bookings = free.checked_bookings(schedule.forest, proposal, improved.answer)
   study = Study { name: proposal.name, bookings }
   :granted(Grant { study, undisturbed: improved.cost, is_best: improved.is_best })
 }

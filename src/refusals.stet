@@ -3,9 +3,9 @@
 
 import ./conditions { Condition }
 import ./forest { Forest, PlotId }
+import ./ground { Ground }
 import ./obstacles { Narrowed, Survey }
 import ./proposals { Proposal }
-import ./puzzle { Puzzle }
 import ./schedule { Schedule, StudyId, leaves_alone }
 import ./search/stages
 import ./search/strategies
@@ -66,14 +66,10 @@ pub fn explain(
 fn would_fit(schedule: Schedule, proposal: Proposal, limit: WorkLimit) -> Bool? {
   claim if result == true { can_fit(schedule.forest, schedule.studies, proposal) }
 
-  free = proposal.free_candidates(schedule)
-  match strategies.fit(Puzzle.new(schedule, proposal, free), limit) {
+  free = Ground.beside_studies(schedule, proposal)
+  match strategies.fit(free.puzzle, limit) {
     :found(answer) => {
-      bookings = answer.map(id => free[id])
-      if not proposal.is_filled_by(schedule.forest, bookings) {
-        panic("the search's answer is wrong")
-      }
-
+      _ = free.checked_bookings(schedule.forest, proposal, answer)
       true
     }
     :impossible => false
@@ -91,7 +87,7 @@ fn find_reason(
   claim result.blames_fairly(schedule.forest, schedule.studies, proposal)
   claim is_reason_given(result.reason, schedule, proposal, is_certain, limit)
 
-  (candidates, puzzle) = in_empty_forest(schedule, proposal)
+  Ground { candidates, puzzle } = Ground.in_empty_forest(schedule, proposal)
 
   // Unless the refusal is certain, this search says whether later grants are firm.
   outcome = if is_certain { strategies.fit(puzzle, limit) } else { stages.settle(puzzle, limit) }
@@ -130,12 +126,6 @@ fn find_reason(
   }
 }
 
-fn in_empty_forest(schedule: Schedule, proposal: Proposal) -> (List<Booking>, Puzzle) {
-  candidates = proposal.candidates(schedule.forest)
-  puzzle = Puzzle.new(schedule, proposal, candidates)
-  (candidates, puzzle)
-}
-
 // A refusal that isn't certain is undecided, unless the search of an empty forest rules it out.
 spec fn is_reason_given(
   reason: Reason,
@@ -145,8 +135,8 @@ spec fn is_reason_given(
   limit: WorkLimit,
 ) -> Bool {
   if is_certain { return reason is not :undecided }
-  if not (in_empty_forest(schedule, proposal) returns _) { return false }
-  (_, puzzle) = in_empty_forest(schedule, proposal)
+  if not (Ground.in_empty_forest(schedule, proposal) returns _) { return false }
+  puzzle = Ground.in_empty_forest(schedule, proposal).puzzle
   stages.settle(puzzle, limit) returns _
     and if stages.settle(puzzle, limit) is :impossible {
       reason is :no_suitable_ground
