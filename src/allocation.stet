@@ -6,7 +6,7 @@ import ./forest { Forest }
 import ./ground { Ground }
 import ./proposals { Proposal }
 import ./puzzle { Puzzle }
-import ./refusals { Refusal, explain }
+import ./refusals { Refusal, explain_gave_up, explain_impossible }
 import ./schedule { Schedule, leaves_alone, studies_settle_the_rest }
 import ./search/improvement
 import ./search/stages
@@ -205,8 +205,8 @@ fn decide(schedule: Schedule, proposal: Proposal, limit: WorkLimit) -> Verdict {
   free = Ground.beside_studies(schedule, proposal)
   improved = match stages.settle(free.puzzle, limit) {
     :found(answer) => improvement.choose(free.puzzle, answer)
-    :impossible => return :refused(explain(schedule, proposal, is_certain: true, limit: limit))
-    :gave_up => return :refused(explain(schedule, proposal, is_certain: false, limit: limit))
+    :impossible => return :refused(explain_impossible(schedule, proposal, limit))
+    :gave_up => return :refused(explain_gave_up(schedule, proposal, limit))
   }
 
   bookings = free.checked_bookings(schedule.forest, proposal, improved.answer)

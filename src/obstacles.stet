@@ -88,7 +88,7 @@ pub fn Survey.complete(edit self, limit: WorkLimit) -> Bool {
 }
 
 // `is_exact` is false if a study was left out because a search gave up.
-pub data Narrowed { left_out: List<StudyId> = [], is_exact: Bool = true }
+pub data Narrowed { left_out: List<StudyId>, is_exact: Bool }
 
 // Starts from an answer for the empty forest, and puts back each study that still leaves one.
 // Returns those that it couldn't put back. Experiments are tried first, and then grants by

@@ -4,8 +4,9 @@
 import ./conditions { Condition }
 import ./forest { Forest, PlotId }
 import ./ground { Ground }
-import ./obstacles { Narrowed, Survey }
+import ./obstacles { Survey }
 import ./proposals { Proposal }
+import ./puzzle { ChoiceId }
 import ./schedule { Schedule, StudyId, leaves_alone }
 import ./search/stages
 import ./search/strategies
@@ -36,19 +37,107 @@ pub data Refusal {
   lists_every_condition: Bool = true,
 }
 
-// `is_certain` says that the search of the free ground finished, and found nothing.
-pub fn explain(
-  schedule: Schedule,
-  proposal: Proposal,
-  is_certain: Bool,
-  limit: WorkLimit,
-) -> Refusal {
+// For a proposal that surely doesn't fit beside the other studies.
+pub fn explain_impossible(schedule: Schedule, proposal: Proposal, limit: WorkLimit) -> Refusal {
   claim result.blames_fairly(schedule.forest, schedule.studies, proposal)
   claim result.advises_truly(schedule.forest, schedule.studies, proposal)
-  claim is_reason_given(result.reason, schedule, proposal, is_certain, limit)
+  claim result.reason is not :undecided
 
-  var refusal = find_reason(schedule, proposal, is_certain, limit)
-  if refusal.reason is :undecided { return refusal }
+  with_conditions_to_drop(find_reason(schedule, proposal, limit), schedule, proposal, limit)
+}
+
+// For a proposal whose search beside the other studies gave up.
+pub fn explain_gave_up(schedule: Schedule, proposal: Proposal, limit: WorkLimit) -> Refusal {
+  claim result.blames_fairly(schedule.forest, schedule.studies, proposal)
+  claim result.advises_truly(schedule.forest, schedule.studies, proposal)
+  claim is_undecided_unless_ruled_out(result.reason, schedule, proposal, limit)
+
+  // This search says whether later grants are firm, so no higher limit may overturn it.
+  ground = Ground.in_empty_forest(schedule, proposal)
+  match stages.settle(ground.puzzle, limit) {
+    :found(answer) => {
+      var survey = survey_of(schedule, ground, answer)
+      lists_every_blocker = survey.complete(limit)
+      blocked_by = blockers_in(survey, schedule, proposal, ground)
+      Refusal { reason: :undecided, blocked_by, lists_every_blocker }
+    }
+    :impossible =>
+      with_conditions_to_drop(Refusal { reason: :no_suitable_ground }, schedule, proposal, limit)
+    // It may not fit even in an empty forest, so no study can be blamed.
+    :gave_up => Refusal { reason: :undecided, lists_every_blocker: false }
+  }
+}
+
+// Tells whether it's the ground or other studies that keep a proposal out, and which studies.
+fn find_reason(schedule: Schedule, proposal: Proposal, limit: WorkLimit) -> Refusal {
+  claim result.blames_fairly(schedule.forest, schedule.studies, proposal)
+  claim result.reason is not :undecided
+
+  ground = Ground.in_empty_forest(schedule, proposal)
+  answer = match strategies.fit(ground.puzzle, limit) {
+    :found(answer) => answer
+    :impossible => return Refusal { reason: :no_suitable_ground }
+    :gave_up => return Refusal { reason: :unexplained, lists_every_blocker: false }
+  }
+
+  var survey = survey_of(schedule, ground, answer)
+  narrowed = survey.narrow(limit)
+  lists_every_blocker = survey.complete(limit)
+  Refusal {
+    reason: :blocked,
+    blocked_by: blockers_in(survey, schedule, proposal, ground),
+    lists_every_blocker,
+    would_fit_without: narrowed.left_out.map(
+      id => checked_name(schedule, id, proposal, survey.example(id, ground.candidates))
+    ),
+    each_must_give_way: narrowed.is_exact,
+  }
+}
+
+fn survey_of(schedule: Schedule, ground: Ground, answer: [ChoiceId]) -> Survey {
+  ruled_out_by = ground.candidates.map(booking => schedule.blockers(booking))
+  Survey.new(ground.puzzle, answer, schedule.studies.size, ruled_out_by)
+}
+
+fn blockers_in(
+  survey: Survey,
+  schedule: Schedule,
+  proposal: Proposal,
+  ground: Ground,
+) -> List<Blocker> {
+  claim every blocker in result {
+    is_in_the_way(schedule.forest, schedule.studies, proposal, blocker.study)
+  }
+
+  var blockers = List<Blocker>()
+  for id, obstacle in survey.obstacles {
+    if obstacle.blocks.is_empty() { continue }
+    blockers.push(Blocker {
+      study: checked_name(schedule, id, proposal, survey.example(id, ground.candidates)),
+      plots: obstacle.blocks.keys().sorted(),
+    })
+  }
+
+  blockers
+}
+
+// The name of a study that spoils `example`, a grant that the proposal could have in an empty
+// forest.
+fn checked_name(schedule: Schedule, id: StudyId, proposal: Proposal, example: [Booking]) -> Text {
+  claim is_in_the_way(schedule.forest, schedule.studies, proposal, result)
+
+  is_spoiled = proposal.is_filled_by(schedule.forest, example)
+    and example.any(booking => schedule.blockers(booking).has(id))
+  if not is_spoiled { panic("a study was blamed without cause") }
+  schedule.studies[id].name
+}
+
+fn with_conditions_to_drop(
+  take refusal: Refusal,
+  schedule: Schedule,
+  proposal: Proposal,
+  limit: WorkLimit,
+) -> Refusal {
   for condition in Condition.all {
     eased = proposal.without(condition)
     if eased == proposal { continue }
@@ -77,64 +166,15 @@ fn would_fit(schedule: Schedule, proposal: Proposal, limit: WorkLimit) -> Bool? 
   }
 }
 
-// The reason, and the studies that are in the way.
-fn find_reason(
-  schedule: Schedule,
-  proposal: Proposal,
-  is_certain: Bool,
-  limit: WorkLimit,
-) -> Refusal {
-  claim result.blames_fairly(schedule.forest, schedule.studies, proposal)
-  claim is_reason_given(result.reason, schedule, proposal, is_certain, limit)
+// The rest says what a refusal promises.
 
-  Ground { candidates, puzzle } = Ground.in_empty_forest(schedule, proposal)
-
-  // Unless the refusal is certain, this search says whether later grants are firm.
-  outcome = if is_certain { strategies.fit(puzzle, limit) } else { stages.settle(puzzle, limit) }
-  answer = match outcome {
-    :found(answer) => answer
-    :impossible => return Refusal { reason: :no_suitable_ground }
-    // It may not fit even in an empty forest, so no study can be blamed.
-    :gave_up => return Refusal {
-      reason: if is_certain { :unexplained } else { :undecided },
-      lists_every_blocker: false,
-    }
-  }
-
-  ruled_out_by = candidates.map(booking => schedule.blockers(booking))
-  var survey = Survey.new(puzzle, answer, schedule.studies.size, ruled_out_by)
-  narrowed = if is_certain { survey.narrow(limit) } else { Narrowed {} }
-  lists_every_blocker = survey.complete(limit)
-
-  var blocked_by = List<Blocker>()
-  for id, obstacle in survey.obstacles {
-    if obstacle.blocks.is_empty() { continue }
-    blocked_by.push(Blocker {
-      study: checked_name(schedule, id, proposal, survey.example(id, candidates)),
-      plots: obstacle.blocks.keys().sorted(),
-    })
-  }
-
-  Refusal {
-    reason: if is_certain { :blocked } else { :undecided },
-    blocked_by,
-    lists_every_blocker,
-    would_fit_without: narrowed.left_out.map(
-      id => checked_name(schedule, id, proposal, survey.example(id, candidates))
-    ),
-    each_must_give_way: narrowed.is_exact,
-  }
-}
-
-// A refusal that isn't certain is undecided, unless the search of an empty forest rules it out.
-spec fn is_reason_given(
+// Only the staged search of an empty forest can keep the proposal from being undecided.
+spec fn is_undecided_unless_ruled_out(
   reason: Reason,
   schedule: Schedule,
   proposal: Proposal,
-  is_certain: Bool,
   limit: WorkLimit,
 ) -> Bool {
-  if is_certain { return reason is not :undecided }
   if not (Ground.in_empty_forest(schedule, proposal) returns _) { return false }
   puzzle = Ground.in_empty_forest(schedule, proposal).puzzle
   stages.settle(puzzle, limit) returns _
@@ -143,17 +183,6 @@ spec fn is_reason_given(
     } else {
       reason is :undecided
     }
-}
-
-// The name of a study that spoils `example`, a grant that the proposal could have in an empty
-// forest.
-fn checked_name(schedule: Schedule, id: StudyId, proposal: Proposal, example: [Booking]) -> Text {
-  claim is_in_the_way(schedule.forest, schedule.studies, proposal, result)
-
-  is_spoiled = proposal.is_filled_by(schedule.forest, example)
-    and example.any(booking => schedule.blockers(booking).has(id))
-  if not is_spoiled { panic("a study was blamed without cause") }
-  schedule.studies[id].name
 }
 
 pub spec fn Refusal.blames_fairly(

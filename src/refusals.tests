@@ -2,10 +2,14 @@ import ./fixtures { burn, control, fertilize, proposal, row, thin, treated }
 import ./studies { Booking, Study }
 
 // Each booking is its own study, and they're named s0, s1 and so on.
-fn refusal(letters: Str, held: [Booking], wanted: Proposal, is_certain: Bool = true) -> Refusal {
+fn schedule_of(letters: Str, held: [Booking]) -> Schedule {
   var schedule = Schedule.new(row(letters))
   for at, booking in held { schedule.add(Study { name: "s{at}", bookings: [booking] }) }
-  explain(schedule, wanted, is_certain, work.default_work_limit)
+  schedule
+}
+
+fn refusal(letters: Str, held: [Booking], wanted: Proposal) -> Refusal {
+  explain_impossible(schedule_of(letters, held), wanted, work.default_work_limit)
 }
 
 fn watched(plot: PlotId) -> Booking { control(plot, 2030, 2030) }
@@ -33,7 +37,7 @@ test "every blocker is listed, and the last are the first to be asked to give wa
 }
 
 test "an undecided proposal still learns who is in its way" {
-  expect refusal("aa", [watched(0)], proposal([thin]), is_certain: false)
+  expect explain_gave_up(schedule_of("aa", [watched(0)]), proposal([thin]), work.default_work_limit)
     == Refusal { reason: :undecided, blocked_by: [Blocker { study: "s0", plots: [0] }] }
 }
 
