@@ -417,7 +417,7 @@ test "plots that no close set could use don't join the stands on each side" {
   expect decide(request, 1_000_000).refusals.map(refusal => refusal.reason) == reasons
 }
 
-test "an experiment that gives an early year is still protected until it has recovered" {
+test "a protected_until that's no later than an experiment's recovery doesn't shorten it" {
   var request = request_for([(0, "dry"), (500, "dry")])
   request.experiments = [
     ExperimentEntry {

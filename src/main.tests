@@ -842,13 +842,13 @@ test "a refusal after a provisional grant is provisional, whoever blocks it" wit
   })
 }
 
-const refused_report: [u8] = embed "golden/refused.json"
+const provisional_refusals: [u8] = embed "golden/provisional_refusals.json"
 
 test "--json ends each refusal with those that it waits on" with scenarios {
   with_tool(() => {
     expect run_command(
       "- --json --search-limit 0",
       input: json.encode(beside_an_undecided_fire([])),
-    ) == CommandResult { exit_code: 3, stdout: refused_report.utf8_lossy() }
+    ) == CommandResult { exit_code: 3, stdout: provisional_refusals.utf8_lossy() }
   })
 }

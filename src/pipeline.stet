@@ -23,11 +23,22 @@ pub fn decide(request: Request, limit: WorkLimit) -> Report {
       ) returns decisions {
         request.is_read_as(resolved)
           and result.tells(resolved.forest, decisions)
-          and result.tells_who_waits(decisions)
+          and result.tells_which_grants_wait(decisions)
           and result.tells_which_refusals_wait(decisions)
       }
     }
   }
+
+  // Every experiment has a plot on the map, or keeping its plots from harm would protect nothing.
+  claim if succeeds {
+    every entry in request.experiments { has_a_plot(entry, request) }
+  }
+
+  // A year that's before its study's last would protect nothing, so it gets no report.
+  claim if succeeds { has_no_early_year(request) }
+
+  // Every proposal is answered, and one that's granted gets all of its sets.
+  claim if succeeds { answers_each(result, request) }
 
   // No grant in the report harms, or is harmed by, another or an experiment in the request.
   claim if succeeds {
@@ -39,23 +50,12 @@ pub fn decide(request: Request, limit: WorkLimit) -> Report {
   // The years in which a grant is kept from harm take in all that its proposal asked for.
   claim if succeeds { protects_as_asked(result, request) }
 
-  // A year that's before its study's last would protect nothing, so it gets no report.
-  claim if succeeds { has_no_early_year(request) }
-
   // Every grant meets its proposal's conditions, whatever was granted before or after it.
   claim if succeeds {
     any forest: Forest {
       request.describes(forest) and bends_no_condition(result, request, forest)
     }
   }
-
-  // Every experiment has a plot on the map, or the claim above wouldn't protect it from anything.
-  claim if succeeds {
-    every entry in request.experiments { has_a_plot(entry, request) }
-  }
-
-  // Every proposal is answered, and one that's granted gets all of its sets.
-  claim if succeeds { answers_each(result, request) }
 
   // No grant looks firm while a proposal with a better right to the ground is undecided.
   claim if succeeds { waits_on_the_undecided(result, request) }
@@ -69,13 +69,39 @@ pub fn decide(request: Request, limit: WorkLimit) -> Report {
     spoiled_controls(resolved.forest, resolved.experiments),
     unknown_ground(resolved.forest, resolved.proposals),
   )
-  proof sound_decisions_do_no_harm(request, resolved, decisions, report)
-  proof sound_decisions_bend_no_condition(request, resolved, decisions, report)
-  proof grants_are_protected_as_asked(request, resolved, decisions, report)
   proof experiments_have_plots(request, resolved)
   proof each_proposal_is_answered(request, resolved, decisions, report)
+  proof sound_decisions_do_no_harm(request, resolved, decisions, report)
+  proof grants_are_protected_as_asked(request, resolved, decisions, report)
+  proof sound_decisions_bend_no_condition(request, resolved, decisions, report)
   proof later_grants_wait(request, resolved, decisions, report)
   report
+}
+
+spec fn has_a_plot(entry: ExperimentEntry, request: Request) -> Bool {
+  any plot in request.plots {
+    entry.controls.has(plot.name) or any treated in entry.treated { treated.plot == plot.name }
+  }
+}
+
+spec fn has_no_early_year(request: Request) -> Bool {
+  (every entry in request.experiments {
+    if entry.protected_until is some(until) { until >= entry.years.last }
+  })
+    and every entry in request.proposals {
+      if entry.protected_until is some(until) { until >= entry.years.last }
+    }
+}
+
+spec fn answers_each(report: Report, request: Request) -> Bool {
+  report.grants.size + report.refusals.size == request.proposals.size
+    and every entry in request.proposals { answers(report, entry) }
+}
+
+spec fn answers(report: Report, entry: ProposalEntry) -> Bool {
+  (any refusal in report.refusals { refusal.study == entry.name }) or any grant in report.grants {
+    grant.study == entry.name and grant.years == entry.years and grant.sets.size == entry.sets
+  }
 }
 
 spec fn protects_as_asked(report: Report, request: Request) -> Bool {
@@ -89,32 +115,6 @@ spec fn protects_as_asked(report: Report, request: Request) -> Bool {
 spec fn has_its_years(asked: ProposalEntry, grant: GrantEntry) -> Bool {
   grant.years == asked.years
     and if asked.protected_until is some(until) { grant.protected_until >= until }
-}
-
-spec fn has_no_early_year(request: Request) -> Bool {
-  (every entry in request.experiments {
-    if entry.protected_until is some(until) { until >= entry.years.last }
-  })
-    and every entry in request.proposals {
-      if entry.protected_until is some(until) { until >= entry.years.last }
-    }
-}
-
-spec fn has_a_plot(entry: ExperimentEntry, request: Request) -> Bool {
-  any plot in request.plots {
-    entry.controls.has(plot.name) or any treated in entry.treated { treated.plot == plot.name }
-  }
-}
-
-spec fn answers_each(report: Report, request: Request) -> Bool {
-  report.grants.size + report.refusals.size == request.proposals.size
-    and every entry in request.proposals { answers(report, entry) }
-}
-
-spec fn answers(report: Report, entry: ProposalEntry) -> Bool {
-  (any refusal in report.refusals { refusal.study == entry.name }) or any grant in report.grants {
-    grant.study == entry.name and grant.years == entry.years and grant.sets.size == entry.sets
-  }
 }
 
 spec fn waits_on_the_undecided(report: Report, request: Request) -> Bool {

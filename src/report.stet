@@ -81,7 +81,7 @@ internal fn Report.new(
   }
 
   claim result.tells(forest, decisions)
-  claim result.tells_who_waits(decisions)
+  claim result.tells_which_grants_wait(decisions)
   claim result.tells_which_refusals_wait(decisions)
   claim result.existing_clashes == old existing_clashes
   claim result.spoiled_controls == old spoiled_controls
@@ -210,7 +210,7 @@ internal spec fn Report.tells(self, forest: Forest, decisions: [Decision]) -> Bo
 }
 
 // Each grant waits on just the proposals that were left undecided before its turn, in that order.
-internal spec fn Report.tells_who_waits(self, decisions: [Decision]) -> Bool {
+internal spec fn Report.tells_which_grants_wait(self, decisions: [Decision]) -> Bool {
   every grant in @grants {
     any turn, decision in decisions {
       decision.proposal.name == grant.study and grant.waits_on == undecided_in(decisions[..turn])
@@ -218,7 +218,8 @@ internal spec fn Report.tells_who_waits(self, decisions: [Decision]) -> Bool {
   }
 }
 
-// So does a `blocked` or `unexplained` refusal after any provisional grant. No other refusal waits.
+// A `blocked` or `unexplained` refusal after any provisional grant waits on the same ones that a
+// grant would. No other refusal waits.
 internal spec fn Report.tells_which_refusals_wait(self, decisions: [Decision]) -> Bool {
   every refusal in @refusals {
     any turn, decision in decisions {

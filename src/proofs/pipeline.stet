@@ -106,7 +106,7 @@ proof fn later_grants_wait(
   spec decided = decisions.map(decision => decision.proposal)
 
   require request.is_read_as(resolved)
-  require report.tells(resolved.forest, decisions), report.tells_who_waits(decisions)
+  require report.tells(resolved.forest, decisions), report.tells_which_grants_wait(decisions)
   require every at in 1..decided.size { decided[at - 1].priority <= decided[at].priority }
   require keeps_ties(decided, resolved.proposals, (a, b) => a.priority < b.priority)
 
