@@ -1,11 +1,32 @@
 // These tests run the real main on a simulated machine.
-import server/scenarios { CommandResult, run_command }
 
-const creek: [u8] = embed "../examples/creek.json"
+import plots {
+  ExperimentEntry, PlotEntry, ProposalEntry, Rectangle, Report, Request, TreatmentEntry,
+}
+import server/scenarios { CommandResult, run_command }
+import ./cases/parts {
+  asking, burn_and_thin, creek, ranked, request_on, row, small_plot, treating, years,
+}
 
 fn with_tool(scene: fn()) {
   files: [(Str, [u8])] = [("creek.json", creek)]
   scenarios.run(main, autostart: false, files: files, scene)
+}
+
+// The command prints just these lines for the request.
+fn expect_report(asked: Request, expected: Str, options: Str = "", exit_code: Int = 0) {
+  with_tool(() => {
+    expect run_command("- {options}", input: json.encode(asked))
+      == CommandResult { exit_code, stdout: "{expected}\n" }
+  })
+}
+
+// The command prints no report for the input, and gives this reason.
+fn expect_invalid(input: Str, reason: Str) {
+  with_tool(() => {
+    expect run_command("-", input: input)
+      == CommandResult { exit_code: 1, stderr: "plots: {reason}\n" }
+  })
 }
 
 test "the example is decided as the README shows" with scenarios {
@@ -34,7 +55,7 @@ test "--json prints the library's report" with scenarios {
   with_tool(() => {
     result = run_command("creek.json --json")
     expect result.exit_code == 0
-    expect json.decode_strict<plots.Report>(result.stdout) == plots.decide(plots.parse(creek))
+    expect json.decode_strict<Report>(result.stdout) == plots.decide(plots.parse(creek))
   })
 }
 
@@ -64,7 +85,7 @@ test "each kind of trouble has its exit code" with scenarios {
 
 test "a refusal that's certain but unexplained isn't undecided" with scenarios {
   var asked = plots.parse(creek)
-  asked.experiments.push(plots.ExperimentEntry {
+  asked.experiments.push(ExperimentEntry {
     name: "frogs",
     years: asked.proposals[3].years,
     controls: ["C1"],
@@ -77,47 +98,14 @@ test "a refusal that's certain but unexplained isn't undecided" with scenarios {
     0 granted, 1 not granted
     """
 
-  with_tool(() => {
-    expect run_command("- --search-limit 0", input: json.encode(asked))
-      == CommandResult { stdout: "{expected}\n" }
-  })
+  expect_report(asked, expected, "--search-limit 0")
 }
-
-// Plots P1, P2 and so on are 100 m squares, 10 m apart. Only `burn` reaches the next one.
-fn request_for_row(soils: [Str]) -> plots.Request {
-  plots.Request {
-    plots: List.filled_by(soils.size, at => plots.PlotEntry {
-      name: "P{at + 1}",
-      bounds: plots.Rectangle { west: at * 110, south: 0, east: at * 110 + 100, north: 100 },
-      soil: soils[at],
-      trees: "oak",
-      drainage: "dry",
-    }),
-    treatments: [
-      plots.TreatmentEntry { name: "burn", buffer_m: 10, downhill_m: 0, recovery_years: 5 },
-      plots.TreatmentEntry { name: "thin", buffer_m: 0, downhill_m: 0, recovery_years: 2 },
-    ],
-  }
-}
-
-fn years(first: Int, last: Int) -> plots.Years { plots.Years { first, last } }
 
 // "fire" fits, but a search with no work to spare can't tell, and "gaps" takes a plot that it
 // needs.
-fn fire_and_gaps() -> plots.Request {
-  fire = plots.ProposalEntry {
-    name: "fire",
-    priority: 1,
-    years: years(2027, 2029),
-    sets: 2,
-    treatments: ["burn"],
-  }
-
-  gaps = plots.ProposalEntry { ..fire, name: "gaps", priority: 2, sets: 1, treatments: ["thin"] }
-  plots.Request {
-    ..request_for_row(["clay", "clay", "loam", "clay", "loam", "loam"]),
-    proposals: [fire, gaps],
-  }
+fn fire_and_gaps() -> Request {
+  map = row(["clay", "clay", "loam", "clay", "loam", "loam"])
+  request_on(map, burn_and_thin, [asking("fire", "burn", sets: 2), asking("gaps", "thin")])
 }
 
 test "a grant that's decided after an undecided proposal is provisional" with scenarios {
@@ -131,10 +119,7 @@ test "a grant that's decided after an undecided proposal is provisional" with sc
     0 granted, 1 provisional, 1 not granted
     """
 
-  with_tool(() => {
-    expect run_command("- --search-limit 0", input: json.encode(fire_and_gaps()))
-      == CommandResult { exit_code: 3, stdout: "{expected}\n" }
-  })
+  expect_report(fire_and_gaps(), expected, "--search-limit 0", exit_code: 3)
 }
 
 test "it waits on each that came before it, whatever their years" with scenarios {
@@ -142,9 +127,9 @@ test "it waits on each that came before it, whatever their years" with scenarios
   fire = asked.proposals[0]
   gaps = asked.proposals[1]
   asked.proposals = [
-    plots.ProposalEntry { ..gaps, name: "late gaps", priority: 4, years: years(2050, 2051) },
-    plots.ProposalEntry { ..fire, name: "early fire", priority: 3, years: years(2015, 2016) },
-    plots.ProposalEntry { ..gaps, name: "first gaps", priority: 1, years: years(2070, 2071) },
+    ProposalEntry { ..gaps, name: "late gaps", priority: 4, years: years(2050, 2051) },
+    ProposalEntry { ..fire, name: "early fire", priority: 3, years: years(2015, 2016) },
+    ProposalEntry { ..gaps, name: "first gaps", priority: 1, years: years(2070, 2071) },
     fire,
     gaps,
   ]
@@ -168,32 +153,26 @@ test "it waits on each that came before it, whatever their years" with scenarios
     1 granted, 2 provisional, 2 not granted
     """
 
-  with_tool(() => {
-    expect run_command("- --search-limit 0", input: json.encode(asked))
-      == CommandResult { exit_code: 3, stdout: "{expected}\n" }
-  })
+  expect_report(asked, expected, "--search-limit 0", exit_code: 3)
 }
 
 test "an experiment with no plots is refused" with scenarios {
   var asked = plots.parse(creek)
   asked.experiments[0].controls = []
-  asked.proposals = [plots.ProposalEntry { ..asked.proposals[1], sets: 1 }]
-  with_tool(() => {
-    expect run_command("-", input: json.encode(asked))
-      == CommandResult { exit_code: 1, stderr: "plots: 'salamanders' has no plots\n" }
-  })
+  asked.proposals = [ProposalEntry { ..asked.proposals[1], sets: 1 }]
+  expect_invalid(json.encode(asked), "'salamanders' has no plots")
 }
 
 test "a soil, trees or drainage that no plot has gets a warning" with scenarios {
   var asked = plots.parse(creek)
   asked.proposals = [
-    plots.ProposalEntry {
+    ProposalEntry {
       ..asked.proposals[2],
       trees: ["oak", "beech"],
       soils: ["oak", "loam", "oak"],
       drainages: ["Moist", "moist"],
     },
-    plots.ProposalEntry { ..asked.proposals[0], trees: ["Pine"] },
+    ProposalEntry { ..asked.proposals[0], trees: ["Pine"] },
   ]
 
   expected = """
@@ -208,19 +187,13 @@ test "a soil, trees or drainage that no plot has gets a warning" with scenarios 
     1 granted, 1 not granted
     """
 
-  with_tool(() => {
-    expect run_command("-", input: json.encode(asked)) == CommandResult { stdout: "{expected}\n" }
-  })
-}
-
-fn treating(name: Str, during: plots.Years, treatment: Str, plot: Str) -> plots.ExperimentEntry {
-  plots.ExperimentEntry { name, years: during, treated: [plots.TreatedPlot { plot, treatment }] }
+  expect_report(asked, expected)
 }
 
 test "an experiment that reaches its own comparison plots gets a warning" with scenarios {
-  var asked = request_for_row(["loam"; 6])
+  var asked = request_on(row(["loam"; 6]), burn_and_thin)
   for at in 0..5 { asked.plots[at].drains_to = ["P{at + 2}"] }
-  asked.treatments[0] = plots.TreatmentEntry {
+  asked.treatments[0] = TreatmentEntry {
     name: "fertilize",
     buffer_m: 0,
     downhill_m: 120,
@@ -228,22 +201,15 @@ test "an experiment that reaches its own comparison plots gets a warning" with s
   }
 
   asked.experiments = [
-    plots.ExperimentEntry {
-      ..treating("old nitrogen", years(2000, 2003), "fertilize", "P2"),
-      controls: ["P5", "P4", "P1", "P3", "P4"],
-    },
-    plots.ExperimentEntry {
-      ..treating("sound", years(2010, 2012), "fertilize", "P6"),
-      controls: ["P5"],
-    },
-    plots.ExperimentEntry {
-      ..treating("before and after", years(2011, 2012), "thin", "P5"),
-      controls: ["P5"],
-    },
+    treating("old nitrogen", years(2000, 2003), "fertilize", "P2", controls: [
+      "P5", "P4", "P1", "P3", "P4",
+    ]),
+    treating("sound", years(2010, 2012), "fertilize", "P6", controls: ["P5"]),
+    treating("before and after", years(2011, 2012), "thin", "P5", controls: ["P5"]),
   ]
 
   asked.proposals = [
-    plots.ProposalEntry {
+    ProposalEntry {
       name: "bog",
       priority: 1,
       years: years(2027, 2028),
@@ -262,91 +228,31 @@ test "an experiment that reaches its own comparison plots gets a warning" with s
     0 granted, 1 not granted
     """
 
-  with_tool(() => {
-    expect run_command("-", input: json.encode(asked)) == CommandResult { stdout: "{expected}\n" }
-  })
+  expect_report(asked, expected)
 }
 
-const provisional_report: [u8] = embed "golden/provisional.json"
+const provisional_report: Str = embed "golden/provisional.json"
 
 test "--json has what a grant waits on, and ends with the warnings" with scenarios {
   var asked = fire_and_gaps()
   asked.proposals[1].drainages = ["dry", "wet"]
   asked.experiments = [
-    plots.ExperimentEntry {
-      ..treating("old burn", years(1990, 1991), "burn", "P2"),
-      controls: ["P3", "P5", "P1"],
-    },
+    treating("old burn", years(1990, 1991), "burn", "P2", controls: ["P3", "P5", "P1"]),
   ]
 
-  with_tool(() => {
-    expect run_command("- --json --search-limit 0", input: json.encode(asked))
-      == CommandResult { exit_code: 3, stdout: provisional_report.utf8_lossy() }
-  })
+  expect_report(asked, provisional_report.trim_end(), "--json --search-limit 0", exit_code: 3)
 }
 
 test "a negative number in a condition is refused by its name" with scenarios {
   field = each("set_within_m", "min_area_m2")
   input = json.encode(fire_and_gaps()).replace(`"sets":2`, "\"sets\":2,\"{field}\":-1")
-  with_tool(() => {
-    expect run_command("-", input: input) == CommandResult {
-      exit_code: 1,
-      stderr: "plots: \"proposals[0].{field}\": must be at least 0\n",
-    }
-  })
+  expect_invalid(input, "\"proposals[0].{field}\": must be at least 0")
 }
 
-// A 20 m square.
-fn small_plot(
-  name: Str,
-  west: Int,
-  south: Int = 0,
-  soil: Str = "loam",
-  trees: Str = "oak",
-  drains_to: Str? = none,
-  disturbed: Bool = false,
-) -> plots.PlotEntry {
-  plots.PlotEntry {
-    name,
-    bounds: plots.Rectangle { west, south, east: west + 20, north: south + 20 },
-    soil,
-    trees,
-    drainage: "dry",
-    drains_to: if drains_to is some(next) { [next] } else { [] },
-    disturbed,
-  }
-}
-
-// Gives the proposals their priorities in the order listed.
-fn request_on(map: [plots.PlotEntry], proposals: [plots.ProposalEntry]) -> plots.Request {
-  plots.Request {
-    plots: map,
-    treatments: [
-      plots.TreatmentEntry { name: "fertilize", buffer_m: 10, downhill_m: 200, recovery_years: 2 },
-      plots.TreatmentEntry { name: "thin", buffer_m: 5, downhill_m: 0, recovery_years: 2 },
-    ],
-    proposals: List.filled_by(proposals.size, at => plots.ProposalEntry {
-      ..proposals[at],
-      priority: at + 1,
-    }),
-  }
-}
-
-fn asking(name: Str, treatment: Str = "fertilize", first: Int = 2027) -> plots.ProposalEntry {
-  plots.ProposalEntry {
-    name,
-    priority: 1,
-    years: years(first, first + 2),
-    sets: 1,
-    treatments: [treatment],
-  }
-}
-
-fn expect_report(asked: plots.Request, expected: Str) {
-  with_tool(() => {
-    expect run_command("-", input: json.encode(asked)) == CommandResult { stdout: "{expected}\n" }
-  })
-}
+const fertilize_and_thin: List<TreatmentEntry> = [
+  TreatmentEntry { name: "fertilize", buffer_m: 10, downhill_m: 200, recovery_years: 2 },
+  TreatmentEntry { name: "thin", buffer_m: 5, downhill_m: 0, recovery_years: 2 },
+]
 
 test "independent replicates are out of each other's reach, in any habitat" with scenarios {
   map = [
@@ -362,8 +268,18 @@ test "independent replicates are out of each other's reach, in any habitat" with
   ]
 
   proposals = [
-    plots.ProposalEntry { ..asking("oak nitrogen"), sets: 2, trees: ["oak"], independent: true },
-    plots.ProposalEntry { ..asking("pine nitrogen"), sets: 2, trees: ["pine"], independent: true },
+    ProposalEntry {
+      ..asking("oak nitrogen", "fertilize"),
+      sets: 2,
+      trees: ["oak"],
+      independent: true,
+    },
+    ProposalEntry {
+      ..asking("pine nitrogen", "fertilize"),
+      sets: 2,
+      trees: ["pine"],
+      independent: true,
+    },
   ]
 
   expected = """
@@ -376,15 +292,15 @@ test "independent replicates are out of each other's reach, in any habitat" with
     1 granted, 1 not granted
     """
 
-  expect_report(request_on(map, proposals), expected)
+  expect_report(request_on(map, fertilize_and_thin, proposals), expected)
 }
 
 test "an undisturbed grant's plots may be treated afterward, but not beforehand" with scenarios {
   map = [small_plot("P1", 0, drains_to: "P2"), small_plot("P2", 50)]
   proposals = [
-    plots.ProposalEntry { ..asking("old growth", first: 2040), undisturbed: true },
-    asking("early"),
-    asking("late", first: 2045),
+    ProposalEntry { ..asking("old growth", "fertilize", 2040), undisturbed: true },
+    asking("early", "fertilize"),
+    asking("late", "fertilize", 2045),
   ]
 
   expected = """
@@ -400,23 +316,20 @@ test "an undisturbed grant's plots may be treated afterward, but not beforehand"
     2 granted, 1 not granted
     """
 
-  expect_report(request_on(map, proposals), expected)
+  expect_report(request_on(map, fertilize_and_thin, proposals), expected)
 }
 
 test "a study that treated a plot long ago blocks one that needs it undisturbed" with scenarios {
   map = [small_plot("P1", 0, drains_to: "P2"), small_plot("P2", 50), small_plot("P3", 80)]
   proposals = [
-    plots.ProposalEntry { ..asking("old growth", first: 2040), undisturbed: true },
-    asking("early"),
-    plots.ProposalEntry { ..asking("second look", first: 2060), undisturbed: true },
+    ProposalEntry { ..asking("old growth", "fertilize", 2040), undisturbed: true },
+    asking("early", "fertilize"),
+    ProposalEntry { ..asking("second look", "fertilize", 2060), undisturbed: true },
   ]
 
-  var asked = request_on(map, proposals)
+  var asked = request_on(map, fertilize_and_thin, proposals)
   asked.experiments = [
-    plots.ExperimentEntry {
-      ..treating("old nitrogen", years(1990, 1992), "fertilize", "P3"),
-      controls: ["P1"],
-    },
+    treating("old nitrogen", years(1990, 1992), "fertilize", "P3", controls: ["P1"]),
   ]
 
   expected = """
@@ -441,9 +354,9 @@ test "a study that treated a plot long ago blocks one that needs it undisturbed"
 test "every two plots in a set are close enough, even two comparison plots" with scenarios {
   map = [small_plot("P1", 26, 26, disturbed: true), small_plot("P2", 0), small_plot("P3", 50, 60)]
   proposals = [
-    plots.ProposalEntry { ..asking("touching", "thin"), set_within_m: 0 },
-    plots.ProposalEntry { ..asking("tight", "thin"), controls_per_set: 2, set_within_m: 49 },
-    plots.ProposalEntry { ..asking("close", "thin"), controls_per_set: 2, set_within_m: 50 },
+    ProposalEntry { ..asking("touching", "thin"), set_within_m: 0 },
+    ProposalEntry { ..asking("tight", "thin"), controls_per_set: 2, set_within_m: 49 },
+    ProposalEntry { ..asking("close", "thin"), controls_per_set: 2, set_within_m: 50 },
   ]
 
   expected = """
@@ -457,7 +370,7 @@ test "every two plots in a set are close enough, even two comparison plots" with
     1 granted, 2 not granted
     """
 
-  expect_report(request_on(map, proposals), expected)
+  expect_report(request_on(map, fertilize_and_thin, proposals), expected)
 }
 
 test "a set leaves its nearest comparison plot to one that has no other" with scenarios {
@@ -469,7 +382,7 @@ test "a set leaves its nearest comparison plot to one that has no other" with sc
     small_plot("P5", 900, disturbed: true),
   ]
 
-  proposals = [plots.ProposalEntry { ..asking("gaps", "thin"), sets: 2, set_within_m: 40 }]
+  proposals = [ProposalEntry { ..asking("gaps", "thin"), sets: 2, set_within_m: 40 }]
   expected = """
     GRANTED gaps, 2027-2029, protected until the end of 2031
       set 1 (loam, oak, dry): thin P2; compare with P1
@@ -478,7 +391,7 @@ test "a set leaves its nearest comparison plot to one that has no other" with sc
     1 granted, 0 not granted
     """
 
-  expect_report(request_on(map, proposals), expected)
+  expect_report(request_on(map, fertilize_and_thin, proposals), expected)
 }
 
 test "a refusal names each condition that would be enough to drop by itself" with scenarios {
@@ -487,17 +400,17 @@ test "a refusal names each condition that would be enough to drop by itself" wit
     small_plot("P2", 100),
     small_plot("P3", 140, disturbed: true),
   ]
-  map[0].bounds = plots.Rectangle { west: 0, south: 0, east: 25, north: 16 }
-  map[2].bounds = plots.Rectangle { west: 140, south: 0, east: 159, north: 21 }
+  map[0].bounds = Rectangle { west: 0, south: 0, east: 25, north: 16 }
+  map[2].bounds = Rectangle { west: 140, south: 0, east: 159, north: 21 }
   proposals = [
-    plots.ProposalEntry {
-      ..asking("either"),
+    ProposalEntry {
+      ..asking("either", "fertilize"),
       min_area_m2: 400,
       set_within_m: 20,
       independent: true,
     },
-    plots.ProposalEntry { ..asking("neither"), min_area_m2: 401, set_within_m: 19 },
-    plots.ProposalEntry { ..asking("large"), min_area_m2: 400 },
+    ProposalEntry { ..asking("neither", "fertilize"), min_area_m2: 401, set_within_m: 19 },
+    ProposalEntry { ..asking("large", "fertilize"), min_area_m2: 400 },
   ]
 
   expected = """
@@ -510,10 +423,10 @@ test "a refusal names each condition that would be enough to drop by itself" wit
     1 granted, 2 not granted
     """
 
-  expect_report(request_on(map, proposals), expected)
+  expect_report(request_on(map, fertilize_and_thin, proposals), expected)
 }
 
-const conditions_report: [u8] = embed "golden/conditions.json"
+const conditions_report: Str = embed "golden/conditions.json"
 
 test "--json has each refusal's conditions to drop" with scenarios {
   map = [
@@ -524,49 +437,45 @@ test "--json has each refusal's conditions to drop" with scenarios {
   ]
 
   proposals = [
-    plots.ProposalEntry {
-      ..asking("all four"),
+    ProposalEntry {
+      ..asking("all four", "fertilize"),
       independent: true,
       undisturbed: true,
       set_within_m: 30,
       min_area_m2: 400,
     },
-    plots.ProposalEntry { ..asking("old pines"), trees: ["pine"], undisturbed: true },
-    plots.ProposalEntry { ..asking("plain", first: 2028), trees: ["oak"] },
+    ProposalEntry { ..asking("old pines", "fertilize"), trees: ["pine"], undisturbed: true },
+    ProposalEntry { ..asking("plain", "fertilize", 2028), trees: ["oak"] },
   ]
 
-  with_tool(() => {
-    expect run_command("- --json", input: json.encode(request_on(map, proposals)))
-      == CommandResult { stdout: conditions_report.utf8_lossy() }
-  })
+  expect_report(
+    request_on(map, fertilize_and_thin, proposals),
+    conditions_report.trim_end(),
+    "--json",
+  )
 }
 
 // A burn reaches 15 m, feeding only reaches downhill, and thinning reaches no other plot.
-fn request_with_fire(map: [plots.PlotEntry], proposals: [plots.ProposalEntry]) -> plots.Request {
-  plots.Request {
-    ..request_on(map, proposals),
-    treatments: [
-      plots.TreatmentEntry { name: "burn", buffer_m: 15, downhill_m: 0, recovery_years: 2 },
-      plots.TreatmentEntry { name: "feed", buffer_m: 0, downhill_m: 100, recovery_years: 1 },
-      plots.TreatmentEntry { name: "thin", buffer_m: 0, downhill_m: 0, recovery_years: 1 },
-    ],
-  }
-}
+const burn_feed_and_thin: List<TreatmentEntry> = [
+  TreatmentEntry { name: "burn", buffer_m: 15, downhill_m: 0, recovery_years: 2 },
+  TreatmentEntry { name: "feed", buffer_m: 0, downhill_m: 100, recovery_years: 1 },
+  TreatmentEntry { name: "thin", buffer_m: 0, downhill_m: 0, recovery_years: 1 },
+]
 
-fn loam_pair() -> List<plots.PlotEntry> {
+fn loam_pair() -> List<PlotEntry> {
   [small_plot("P1", 0, disturbed: true), small_plot("P2", 200)]
 }
 
 test "no grant reaches an experiment's plots through the year that it gives" with scenarios {
   map = loam_pair() + [small_plot("W1", 30, soil: "peat"), small_plot("W2", 230, soil: "peat")]
   proposals = [
-    plots.ProposalEntry { ..asking("early fire", "burn", 2030), soils: ["loam"] },
-    plots.ProposalEntry { ..asking("late fire", "burn", 2031), soils: ["loam"] },
+    ProposalEntry { ..asking("early fire", "burn", 2030), soils: ["loam"] },
+    ProposalEntry { ..asking("late fire", "burn", 2031), soils: ["loam"] },
   ]
 
-  var asked = request_with_fire(map, proposals)
+  var asked = request_on(map, burn_feed_and_thin, proposals)
   asked.experiments = [
-    plots.ExperimentEntry {
+    ExperimentEntry {
       name: "salamanders",
       years: years(2015, 2020),
       controls: ["W1", "W2"],
@@ -588,17 +497,15 @@ test "no grant reaches an experiment's plots through the year that it gives" wit
 }
 
 test "experiments clash if one reaches a plot that the other still has protected" with scenarios {
-  var asked = request_with_fire(loam_pair() + [small_plot("P3", 230), small_plot("P4", 400)], [])
+  var asked =
+    request_on(loam_pair() + [small_plot("P3", 230), small_plot("P4", 400)], burn_feed_and_thin)
   asked.experiments = [
-    plots.ExperimentEntry {
+    ExperimentEntry {
       ..treating("old gaps", years(2010, 2012), "thin", "P1"),
       controls: ["P2"],
       protected_until: 2030,
     },
-    plots.ExperimentEntry {
-      ..treating("ridge fire", years(2025, 2027), "burn", "P3"),
-      controls: ["P4"],
-    },
+    treating("ridge fire", years(2025, 2027), "burn", "P3", controls: ["P4"]),
   ]
 
   expected = """
@@ -609,13 +516,13 @@ test "experiments clash if one reaches a plot that the other still has protected
   expect_report(asked, expected)
 }
 
-fn long_fire() -> plots.ProposalEntry {
-  plots.ProposalEntry { ..asking("fire", "burn"), soils: ["loam"], protected_until: 2040 }
+fn long_fire() -> ProposalEntry {
+  ProposalEntry { ..asking("fire", "burn"), soils: ["loam"], protected_until: 2040 }
 }
 
 test "a neighbor may begin once a burn has recovered, while it's still protected" with scenarios {
   clay = [small_plot("Q1", 30, soil: "clay", disturbed: true), small_plot("Q2", 100, soil: "clay")]
-  gaps = plots.ProposalEntry { ..asking("gaps", "thin", 2032), soils: ["clay"] }
+  gaps = ProposalEntry { ..asking("gaps", "thin", 2032), soils: ["clay"] }
   expected = """
     GRANTED fire, 2027-2029, protected until the end of 2040
       set 1 (loam, oak, dry): burn P1; compare with P2
@@ -626,7 +533,7 @@ test "a neighbor may begin once a burn has recovered, while it's still protected
     2 granted, 0 not granted
     """
 
-  expect_report(request_with_fire(loam_pair() + clay, [long_fire(), gaps]), expected)
+  expect_report(request_on(loam_pair() + clay, burn_feed_and_thin, [long_fire(), gaps]), expected)
 }
 
 test "a grant holds its plots through the year that it gives, and no longer" with scenarios {
@@ -644,7 +551,7 @@ test "a grant holds its plots through the year that it gives, and no longer" wit
     2 granted, 1 not granted
     """
 
-  expect_report(request_with_fire(loam_pair(), proposals), expected)
+  expect_report(request_on(loam_pair(), burn_feed_and_thin, proposals), expected)
 }
 
 test "runoff is kept from a comparison plot that's still protected" with scenarios {
@@ -653,7 +560,7 @@ test "runoff is kept from a comparison plot that's still protected" with scenari
     small_plot("Q2", 600, soil: "clay"),
   ]
 
-  nitrogen = plots.ProposalEntry { ..asking("nitrogen", "feed", 2035), soils: ["clay"] }
+  nitrogen = ProposalEntry { ..asking("nitrogen", "feed", 2035), soils: ["clay"] }
   expected = """
     GRANTED fire, 2027-2029, protected until the end of 2040
       set 1 (loam, oak, dry): burn P1; compare with P2
@@ -664,22 +571,26 @@ test "runoff is kept from a comparison plot that's still protected" with scenari
     2 granted, 0 not granted
     """
 
-  expect_report(request_with_fire(loam_pair() + clay, [long_fire(), nitrogen]), expected)
+  expect_report(
+    request_on(loam_pair() + clay, burn_feed_and_thin, [long_fire(), nitrogen]),
+    expected,
+  )
 }
 
-const protection_report: [u8] = embed "golden/protection.json"
+const protection_report: Str = embed "golden/protection.json"
 
 test "a proposal gets all of its years or none, even if it drops a condition" with scenarios {
   proposals = [
     asking("future", "thin", 2040),
-    plots.ProposalEntry { ..asking("long watch", "thin"), protected_until: 2040, min_area_m2: 400 },
-    plots.ProposalEntry { ..asking("shorter watch", "thin"), protected_until: 2039 },
+    ProposalEntry { ..asking("long watch", "thin"), protected_until: 2040, min_area_m2: 400 },
+    ProposalEntry { ..asking("shorter watch", "thin"), protected_until: 2039 },
   ]
 
-  with_tool(() => {
-    expect run_command("- --json", input: json.encode(request_with_fire(loam_pair(), proposals)))
-      == CommandResult { stdout: protection_report.utf8_lossy() }
-  })
+  expect_report(
+    request_on(loam_pair(), burn_feed_and_thin, proposals),
+    protection_report.trim_end(),
+    "--json",
+  )
 }
 
 fn creek_protecting(study: Str, until: Str) -> Text {
@@ -705,9 +616,9 @@ test "a protected_until that isn't a year is refused by its name" with scenarios
 }
 
 test "a grant looks just as hard for disturbed ground at the lowest limit" with scenarios {
-  var asked = request_for_row(["clay", "loam", "clay", "clay", "loam"])
+  var asked = request_on(row(["clay", "loam", "clay", "clay", "loam"]), burn_and_thin)
   for edit plot in asked.plots[3..] { plot.disturbed = true }
-  asked.proposals = [plots.ProposalEntry { ..asking("fire"), treatments: ["burn", "thin"] }]
+  asked.proposals = [ProposalEntry { ..asking("fire", "burn"), treatments: ["burn", "thin"] }]
   expected = """
     GRANTED fire, 2027-2029, protected until the end of 2034
       set 1 (clay, oak, dry): burn P1, thin P4; compare with P3
@@ -715,51 +626,47 @@ test "a grant looks just as hard for disturbed ground at the lowest limit" with 
     1 granted, 0 not granted
     """
 
-  with_tool(() => {
-    expect run_command("- --search-limit 0", input: json.encode(asked))
-      == CommandResult { stdout: "{expected}\n" }
-  })
+  expect_report(asked, expected, "--search-limit 0")
 }
 
-// The owls' study compared with A, and a burn recovers in three years.
-fn after_the_owls(protected_until: plots.Year, proposals: [plots.ProposalEntry]) -> plots.Request {
-  plots.Request {
-    ..request_on([small_plot("A", 0, disturbed: true), small_plot("B", 120)], proposals),
-    treatments: [
-      plots.TreatmentEntry { name: "burn", buffer_m: 30, downhill_m: 0, recovery_years: 3 },
-    ],
-    experiments: [
-      plots.ExperimentEntry {
-        name: "owls",
-        years: years(2010, 2020),
-        controls: ["A"],
-        protected_until,
-      },
-    ],
-  }
+// The owls' study gives its own last year, which is the earliest that's valid.
+const owl_wood = Request {
+  plots: [small_plot("A", 0, disturbed: true), small_plot("B", 120)],
+  treatments: [TreatmentEntry { name: "burn", buffer_m: 30, downhill_m: 0, recovery_years: 3 }],
+  experiments: [
+    ExperimentEntry {
+      name: "owls",
+      years: years(2010, 2020),
+      controls: ["A"],
+      protected_until: 2020,
+    },
+  ],
 }
 
 test "a protected_until before its study's last year is refused, with both names" with scenarios {
-  embers = plots.ProposalEntry { ..asking("embers", "burn"), protected_until: 2028 }
-  with_tool(() => {
-    expect run_command("-", input: json.encode(after_the_owls(204, [asking("fire", "burn")])))
-      == CommandResult {
-        exit_code: 1,
-        stderr: "plots: 'owls' has a protected_until of 204, before its last year, 2020\n",
-      }
+  var asked = Request { ..owl_wood, proposals: [asking("fire", "burn")] }
+  asked.experiments[0].protected_until = 204
+  expect_invalid(
+    json.encode(asked),
+    "'owls' has a protected_until of 204, before its last year, 2020",
+  )
 
-    expect run_command("-", input: json.encode(after_the_owls(2020, [embers]))) == CommandResult {
-      exit_code: 1,
-      stderr: "plots: 'embers' has a protected_until of 2028, before its last year, 2029\n",
-    }
-  })
+  asked = Request {
+    ..owl_wood,
+    proposals: [ProposalEntry { ..asking("embers", "burn"), protected_until: 2028 }],
+  }
+
+  expect_invalid(
+    json.encode(asked),
+    "'embers' has a protected_until of 2028, before its last year, 2029",
+  )
 }
 
 test "its last year, or one in its recovery, is accepted and shortens nothing" with scenarios {
   proposals = [
-    plots.ProposalEntry { ..asking("fire", "burn"), protected_until: 2029 },
+    ProposalEntry { ..asking("fire", "burn"), protected_until: 2029 },
     asking("soon", "burn", 2032),
-    plots.ProposalEntry { ..asking("later", "burn", 2033), protected_until: 2036 },
+    ProposalEntry { ..asking("later", "burn", 2033), protected_until: 2036 },
   ]
 
   expected = """
@@ -775,16 +682,16 @@ test "its last year, or one in its recovery, is accepted and shortens nothing" w
     2 granted, 1 not granted
     """
 
-  expect_report(after_the_owls(2020, proposals), expected)
+  expect_report(Request { ..owl_wood, proposals: ranked(proposals) }, expected)
 }
 
-fn thinning(name: Str, trees: Str, priority: Int, first: Int = 2027) -> plots.ProposalEntry {
-  plots.ProposalEntry { ..asking(name, "thin", first), trees: [trees], priority }
+fn thinning(name: Str, trees: Str, priority: Int, first: Int = 2027) -> ProposalEntry {
+  ProposalEntry { ..asking(name, "thin", first), trees: [trees], priority }
 }
 
 // "fire" is second in priority, and is undecided at limit 0. Far from its oaks, the pines and the
 // ashes each have room for one set.
-fn beside_an_undecided_fire(others: [plots.ProposalEntry]) -> plots.Request {
+fn beside_an_undecided_fire(others: [ProposalEntry]) -> Request {
   var asked = fire_and_gaps()
   asked.plots.extend([
     small_plot("R1", 0, 1000, trees: "pine", disturbed: true),
@@ -794,10 +701,10 @@ fn beside_an_undecided_fire(others: [plots.ProposalEntry]) -> plots.Request {
   ])
 
   asked.proposals = [
-    plots.ProposalEntry { ..asked.proposals[0], priority: 2, trees: ["oak"] },
+    ProposalEntry { ..asked.proposals[0], priority: 2, trees: ["oak"] },
     thinning("ash gaps", "ash", 4),
     thinning("ash seedlings", "ash", 5, 2028),
-    plots.ProposalEntry { ..thinning("wide ash", "ash", 6), sets: 2 },
+    ProposalEntry { ..thinning("wide ash", "ash", 6), sets: 2 },
   ]
 
   asked.proposals.extend(others)
@@ -836,19 +743,16 @@ test "a refusal after a provisional grant is provisional, whoever blocks it" wit
     1 granted, 1 provisional, 5 not granted
     """
 
-  with_tool(() => {
-    expect run_command("- --search-limit 0", input: json.encode(asked))
-      == CommandResult { exit_code: 3, stdout: "{expected}\n" }
-  })
+  expect_report(asked, expected, "--search-limit 0", exit_code: 3)
 }
 
-const provisional_refusals: [u8] = embed "golden/provisional_refusals.json"
+const provisional_refusals: Str = embed "golden/provisional_refusals.json"
 
 test "--json ends each refusal with those that it waits on" with scenarios {
-  with_tool(() => {
-    expect run_command(
-      "- --json --search-limit 0",
-      input: json.encode(beside_an_undecided_fire([])),
-    ) == CommandResult { exit_code: 3, stdout: provisional_refusals.utf8_lossy() }
-  })
+  expect_report(
+    beside_an_undecided_fire([]),
+    provisional_refusals.trim_end(),
+    "--json --search-limit 0",
+    exit_code: 3,
+  )
 }
