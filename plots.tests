@@ -1,6 +1,9 @@
+import ./src/cases/parts {
+  asking, asking_for_both, bare_refusal, burn_and_thin, creek, drawn_map, request_on, row,
+  row_too_short_for_three_burns, small_plot, three_burns, treating, watching, wide_thin_and_burn,
+  years,
+}
 import ./src/summary
-
-const creek: [u8] = embed "examples/creek.json"
 
 test "a grant names its plots, and a refusal its blockers" {
   report = decide(parse(creek))
@@ -25,30 +28,14 @@ test "a grant names its plots, and a refusal its blockers" {
 
   expect report.refusals == [
     RefusalEntry {
-      study: "oak nitrogen",
-      reason: :blocked,
+      ..bare_refusal("oak nitrogen", :blocked),
       blocked_by: [
         BlockerEntry { study: "salamanders", plots: ["S1", "S2", "S3", "S4", "S5"] },
         BlockerEntry { study: "pine fire", plots: ["S4", "S5"] },
       ],
-      lists_every_blocker: true,
       would_fit_without: ["salamanders", "pine fire"],
-      each_must_give_way: true,
-      would_fit_dropping: [],
-      lists_every_condition: true,
-      waits_on: [],
     },
-    RefusalEntry {
-      study: "alder fire",
-      reason: :no_suitable_ground,
-      blocked_by: [],
-      lists_every_blocker: true,
-      would_fit_without: [],
-      each_must_give_way: true,
-      would_fit_dropping: [],
-      lists_every_condition: true,
-      waits_on: [],
-    },
+    bare_refusal("alder fire", :no_suitable_ground),
   ]
 }
 
@@ -81,108 +68,71 @@ test "experiments that already clash are reported, and change no other decision"
   expect decide(request) == Report { ..before, existing_clashes: [("salamanders", "spill")] }
 }
 
-// Plots are 100 m squares in a row, given by their west edges and drainages, and named A, B and so
-// on. Only `burn` reaches other plots, and it recovers more slowly than `thin`.
-fn request_for(row: [(Int, Str)]) -> Request {
-  Request {
-    plots: List.filled_by(row.size, at => PlotEntry {
-      name: "ABCDEFGH"[at..at + 1],
-      bounds: Rectangle { west: row[at].0, south: 0, east: row[at].0 + 100, north: 100 },
-      soil: "loam",
-      trees: "oak",
-      drainage: row[at].1,
-    }),
-    treatments: [
-      TreatmentEntry { name: "thin", buffer_m: 0, downhill_m: 0, recovery_years: 2 },
-      TreatmentEntry { name: "burn", buffer_m: 50, downhill_m: 0, recovery_years: 9 },
-    ],
-  }
-}
-
-fn only(year: Int) -> Years { Years { first: year, last: year } }
-
-fn asking(treatment: Str, sets: Int = 1, year: Int = 2030) -> ProposalEntry {
-  ProposalEntry { name: "new", priority: 1, years: only(year), sets, treatments: [treatment] }
-}
+const thin_and_slow_burn: List<TreatmentEntry> = [
+  TreatmentEntry { name: "thin", buffer_m: 0, downhill_m: 0, recovery_years: 2 },
+  TreatmentEntry { name: "burn", buffer_m: 50, downhill_m: 0, recovery_years: 9 },
+]
 
 test "all of an experiment's plots are protected until its slowest treatment has recovered" {
-  var request = request_for([(0, "dry"), (500, "dry"), (1000, "dry"), (1500, "dry")])
+  map = [small_plot("A", 0), small_plot("B", 500), small_plot("C", 1000), small_plot("D", 1500)]
   var treated: List<TreatedPlot> = [
     TreatedPlot { plot: "A", treatment: "thin" },
     TreatedPlot { plot: "B", treatment: "burn" },
   ]
 
   if each(false, true) { treated.reverse() }
+  var request = request_on(map, thin_and_slow_burn, [asking("new", "thin", 2029)])
   request.experiments = [
-    ExperimentEntry { name: "old", years: only(2020), treated, controls: ["C"] },
+    ExperimentEntry { name: "old", years: years(2020, 2020), treated, controls: ["C"] },
   ]
 
-  request.proposals = [asking("thin", year: 2029)]
   expect decide(request).refusals.map(refusal => refusal.blocked_by)
     == [[BlockerEntry { study: "old", plots: ["A", "B", "C"] }]]
 
-  request.proposals = [asking("thin", sets: 2, year: 2030)]
+  request.proposals = [asking("new", "thin", 2030, sets: 2)]
   expect decide(request).grants.size == 1
 }
 
 test "plots that differ only in drainage don't match" {
-  var request = request_for([(0, "dry"), (120, "wet")])
-  request.proposals = [asking("thin")]
-  expect decide(request).refusals.map(refusal => refusal.reason) == [:no_suitable_ground]
+  var map = row(["loam"; 3])
+  map[1].drainage = "wet"
+  proposals = [asking("new", "thin")]
+  expect decide(request_on(map[..2], burn_and_thin, proposals)).refusals
+    == [bare_refusal("new", :no_suitable_ground)]
 
-  request.plots = request_for([(0, "dry"), (120, "wet"), (240, "dry")]).plots
-  expect decide(request).grants[0].sets == [
+  expect decide(request_on(map, burn_and_thin, proposals)).grants[0].sets == [
     PlotSet {
       soil: "loam",
       trees: "oak",
       drainage: "dry",
-      treated: [TreatedPlot { plot: "A", treatment: "thin" }],
-      controls: ["C"],
+      treated: [TreatedPlot { plot: "P1", treatment: "thin" }],
+      controls: ["P3"],
     },
   ]
 }
 
-fn watching(name: Str, plot: Str) -> ExperimentEntry {
-  ExperimentEntry { name, years: only(2030), controls: [plot] }
-}
-
 test "no study is blamed if the search can't tell whether the proposal could ever fit" {
-  var request = request_for(List.filled_by(6, at => (at * 120, "dry")))
-  request.experiments = [watching("owls", "A")]
-  request.proposals = [asking("burn", sets: 3)]
-  refusal = RefusalEntry {
-    study: "new",
-    reason: :unexplained,
-    blocked_by: [],
-    lists_every_blocker: false,
-    would_fit_without: [],
-    each_must_give_way: true,
-    would_fit_dropping: [],
-    lists_every_condition: true,
-    waits_on: [],
-  }
-
-  expect decide(request, 0).refusals == [refusal]
-  expect decide(request).refusals
-    == [RefusalEntry { ..refusal, reason: :no_suitable_ground, lists_every_blocker: true }]
+  var request = row_too_short_for_three_burns([three_burns("new")])
+  request.experiments = [watching("owls", ["P1"])]
+  expect decide(request, 0).refusals
+    == [RefusalEntry { ..bare_refusal("new", :unexplained), lists_every_blocker: false }]
+  expect decide(request).refusals == [bare_refusal("new", :no_suitable_ground)]
 }
 
 test "a refusal that's certain but unexplained leaves later grants firm" {
-  var request = request_for(List.filled_by(6, at => (at * 120, "dry")))
-  request.experiments = [watching("owls", "A")]
-  request.proposals = [asking("burn", sets: 3), ProposalEntry { ..asking("thin"), name: "next" }]
+  var request = row_too_short_for_three_burns([three_burns("new"), asking("next", "thin")])
+  request.experiments = [watching("owls", ["P1"])]
   report = decide(request, 0)
   expect report.refusals.map(refusal => refusal.reason) == [:unexplained]
   expect report.grants.map(grant => grant.waits_on) == [[]]
 }
 
 test "a provisional grant holds its ground like any other" {
-  var request = request_for(List.filled_by(6, at => (at * 120, "dry")))
-  request.proposals = [
-    ProposalEntry { ..asking("burn", sets: 3), name: "first" },
-    ProposalEntry { ..asking("thin", sets: 3), name: "second" },
-    ProposalEntry { ..asking("thin"), name: "third" },
-  ]
+  request = row_too_short_for_three_burns([
+    three_burns("first"),
+    asking("second", "thin", sets: 3),
+    asking("third", "thin"),
+  ])
 
   report = decide(request, 0)
   expect report.grants.map(grant => (grant.study, grant.waits_on)) == [("second", ["first"])]
@@ -191,30 +141,29 @@ test "a provisional grant holds its ground like any other" {
 }
 
 test "a study isn't named for ground on which no set could go" {
-  var request = request_for([(0, "dry"), (500, "dry"), (5000, "dry"), (5110, "dry")])
-  for edit plot in request.plots[2..] { plot.soil = "clay" }
-  request.experiments = [watching("owls", "A"), watching("moss", "C")]
-  request.proposals = [asking("burn")]
+  // A burn on either clay plot would reach the other.
+  map = [
+    small_plot("A", 0),
+    small_plot("B", 500),
+    small_plot("C", 5000, soil: "clay"),
+    small_plot("D", 5030, soil: "clay"),
+  ]
+
+  var request = request_on(map, burn_and_thin, [asking("new", "burn")])
+  request.experiments = [watching("owls", ["A"]), watching("moss", ["C"])]
   expect decide(request).refusals == [
     RefusalEntry {
-      study: "new",
-      reason: :blocked,
+      ..bare_refusal("new", :blocked),
       blocked_by: [BlockerEntry { study: "owls", plots: ["A"] }],
-      lists_every_blocker: true,
       would_fit_without: ["owls"],
-      each_must_give_way: true,
-      would_fit_dropping: [],
-      lists_every_condition: true,
-      waits_on: [],
     },
   ]
 }
 
 test "the manager is told if a study may have been asked to give way for nothing" {
-  var request =
-    request_for(List.filled_by(6, at => (at * 120, if at == 3 { "wet" } else { "dry" })))
-  request.experiments = [watching("owls", "A"), watching("moss", "C")]
-  request.proposals = [asking("burn", sets: 2)]
+  map = row(["loam", "loam", "loam", "peat", "loam", "loam"])
+  var request = request_on(map, burn_and_thin, [asking("new", "burn", sets: 2)])
+  request.experiments = [watching("owls", ["P1"]), watching("moss", ["P3"])]
   thorough = decide(request)
   expect thorough.refusals[0].would_fit_without == ["moss"]
   expect not summary.of(thorough).contains("a higher search limit")
@@ -224,47 +173,12 @@ test "the manager is told if a study may have been asked to give way for nothing
   expect summary.of(hurried).contains("a higher search limit")
 }
 
-// Each letter is a 100 m plot, 10 m from the next, and names its soil. Both treatments reach the
-// eight plots around them.
-fn request_for_map(rows: [Str]) -> Request {
-  var plots = List<PlotEntry>()
-  for y, row in rows {
-    for x, letter in row.char_list() {
-      if letter == ' ' { continue }
-      plots.push(PlotEntry {
-        name: "{x}-{y}",
-        bounds: Rectangle {
-          west: x * 110,
-          south: y * 110,
-          east: x * 110 + 100,
-          north: y * 110 + 100,
-        },
-        soil: "{letter}",
-        trees: "oak",
-        drainage: "dry",
-      })
-    }
-  }
-
-  thin = TreatmentEntry { name: "thin", buffer_m: 20, downhill_m: 0, recovery_years: 3 }
-  Request { plots, treatments: [thin, TreatmentEntry { ..thin, name: "burn" }] }
-}
-
-// The stands have room for 3, 1, 2 and 0 sets of both treatments.
-const four_stands: [Str] = ["a aaa   bbb  c c c  ddd", "a         b  c ccc  ddd", "a aaa  bb b"]
-
-fn asking_for_both(sets: Int) -> ProposalEntry {
-  ProposalEntry { ..asking("thin", sets), treatments: ["thin", "burn"] }
-}
-
 test "the first priority gets the sets that four small stands have room for" {
-  var request = request_for_map(four_stands)
-  request.proposals = [
-    ProposalEntry { ..asking_for_both(6), name: "first" },
-    ProposalEntry { ..asking_for_both(1), name: "last", priority: 9 },
-  ]
-
-  expect decide(request).grants.map(grant => grant.study) == ["first"]
+  // The stands have room for 3, 1, 2 and 0 sets of both treatments.
+  map = drawn_map(["a aaa   bbb  c c c  ddd", "a         b  c ccc  ddd", "a aaa  bb b"])
+  proposals = [asking_for_both("first", 6), asking_for_both("last", 1)]
+  expect decide(request_on(map, wide_thin_and_burn, proposals)).grants.map(grant => grant.study)
+    == ["first"]
 }
 
 fn warnings_for(request: Request) -> List<Text> {
@@ -289,7 +203,7 @@ test "just the words that no plot has are warned of, once each and as listed" (
   habitats: Habitats,
   wishes: Wishes,
 ) {
-  var request = request_for(List.filled_by(habitats.size, at => (at * 120, "dry")))
+  var request = request_on(row(habitats.map(_ => "loam")), burn_and_thin)
   for at, (soil, trees, drainage) in habitats {
     request.plots[at] = PlotEntry {
       ..request.plots[at],
@@ -302,8 +216,7 @@ test "just the words that no plot has are warned of, once each and as listed" (
   var expected = List<Text>()
   for at, wish in wishes {
     request.proposals.push(ProposalEntry {
-      ..asking("thin"),
-      name: "new {at}",
+      ..asking("new {at}", "thin"),
       priority: if wish.is_urgent { 1 } else { 2 },
       soils: spelled(wish.soils),
       trees: spelled(wish.trees),
@@ -327,14 +240,12 @@ test "just the words that no plot has are warned of, once each and as listed" (
 }
 
 test "spoiled comparison plots go in the map's order, and only the printed list is shortened" {
-  var request = request_for_map(["aaaaaaaaaaaa"])
+  var request = request_on(drawn_map(["aaaaaaaaaaaa"]), wide_thin_and_burn)
   request.treatments[0].buffer_m = 5000
   others = request.plots[1..].map(plot => plot.name)
   request.experiments = [
     ExperimentEntry {
-      name: "old",
-      years: only(2020),
-      treated: [TreatedPlot { plot: "0-0", treatment: "thin" }],
+      ..treating("old", years(2020, 2020), "thin", "0-0"),
       controls: others.reversed(),
     },
   ]
@@ -347,8 +258,8 @@ test "spoiled comparison plots go in the map's order, and only the printed list 
 
 test "a condition that the limit leaves in doubt isn't named" {
   // No plot is large enough, and finding that three burns wouldn't fit anyway takes a search.
-  var request = request_for(List.filled_by(6, at => (at * 120, "dry")))
-  request.proposals = [ProposalEntry { ..asking("burn", sets: 3), min_area_m2: 10_001 }]
+  request =
+    row_too_short_for_three_burns([ProposalEntry { ..three_burns("new"), min_area_m2: 10_001 }])
   (limit, is_settled) = each((0, false), (default_work_limit, true))
   refusal = decide(request, limit).refusals[0]
   expect refusal.reason == :no_suitable_ground and refusal.would_fit_dropping.is_empty()
@@ -356,12 +267,11 @@ test "a condition that the limit leaves in doubt isn't named" {
 }
 
 test "a provisional grant keeps its plots undisturbed too" {
-  var request = request_for(List.filled_by(6, at => (at * 120, "dry")))
-  request.proposals = [
-    ProposalEntry { ..asking("burn", sets: 3), name: "first" },
-    ProposalEntry { ..asking("thin", sets: 3), name: "second", undisturbed: true },
-    ProposalEntry { ..asking("thin", year: 2000), name: "third" },
-  ]
+  request = row_too_short_for_three_burns([
+    three_burns("first"),
+    ProposalEntry { ..asking("second", "thin", sets: 3), undisturbed: true },
+    asking("third", "thin", 2000),
+  ])
 
   report = decide(request, 0)
   expect report.grants.map(grant => (grant.study, grant.waits_on)) == [("second", ["first"])]
@@ -369,16 +279,14 @@ test "a provisional grant keeps its plots undisturbed too" {
 }
 
 test "a width of 0 takes plots that share an edge or just a corner" {
-  var request = request_for([(0, "dry"), (100, "dry")])
-  (south, grants) = each((0, 1), (100, 1), (101, 0))
-  request.plots[1].bounds = Rectangle { west: 100, south, east: 200, north: south + 100 }
-  request.proposals = [ProposalEntry { ..asking("thin"), set_within_m: 0 }]
-  expect decide(request).grants.size == grants
+  (south, grants) = each((0, 1), (20, 1), (21, 0))
+  map = [small_plot("A", 0), small_plot("B", 20, south)]
+  touching = ProposalEntry { ..asking("new", "thin"), set_within_m: 0 }
+  expect decide(request_on(map, burn_and_thin, [touching])).grants.size == grants
 }
 
 test "a condition's number may be as large as the largest map needs, or larger" {
   edge = 100_000_000
-  var request = request_for([(-edge, "dry"), (edge - 100, "dry")])
   (width, area, grants) = each(
     (2 * edge - 200, 0, 1),
     (2 * edge - 201, 0, 0),
@@ -386,50 +294,46 @@ test "a condition's number may be as large as the largest map needs, or larger" 
     (Int.max_value(), Int.max_value(), 0),
   )
 
-  for edit plot in request.plots {
-    plot.bounds = Rectangle { ..plot.bounds, south: -edge, north: edge }
-  }
-
-  request.proposals = [ProposalEntry { ..asking("thin"), set_within_m: width, min_area_m2: area }]
-  expect decide(request).grants.size == grants
+  var map = row(["loam"; 2])
+  map[0].bounds = Rectangle { west: -edge, south: -edge, east: 100 - edge, north: edge }
+  map[1].bounds = Rectangle { west: edge - 100, south: -edge, east: edge, north: edge }
+  wanted = ProposalEntry { ..asking("new", "thin"), set_within_m: width, min_area_m2: area }
+  expect decide(request_on(map, burn_and_thin, [wanted])).grants.size == grants
 }
 
 test "many close sets don't crowd out each other's comparison plots" {
-  var request = request_for_map(["aaaaaaaaaaaaaaa"; 15])
+  var request = request_on(drawn_map(["aaaaaaaaaaaaaaa"; 15]), wide_thin_and_burn)
   request.treatments[0].buffer_m = 0
   request.proposals = [
-    ProposalEntry { ..asking("thin", sets: 20), controls_per_set: 3, set_within_m: 250 },
+    ProposalEntry { ..asking("new", "thin", sets: 20), controls_per_set: 3, set_within_m: 250 },
   ]
   expect decide(request, 1_000_000).grants.size == 1
 }
 
 test "stands of one habitat that are too far apart to share a set are counted separately" {
-  var request = request_for_map(["aaaaaa   ".repeat(12)])
+  var request = request_on(drawn_map(["aaaaaa   ".repeat(12)]), wide_thin_and_burn)
   (sets, reasons): (Int, List<Reason>) = each((24, []), (25, [:no_suitable_ground]))
-  request.proposals = [ProposalEntry { ..asking("thin", sets), set_within_m: 300 }]
+  request.proposals = [ProposalEntry { ..asking("new", "thin", sets: sets), set_within_m: 300 }]
   expect decide(request, 1_000_000).refusals.map(refusal => refusal.reason) == reasons
 }
 
 test "plots that no close set could use don't join the stands on each side" {
-  var request = request_for_map(["aaaaaaaaa   a   ".repeat(10)])
+  var request = request_on(drawn_map(["aaaaaaaaa   a   ".repeat(10)]), wide_thin_and_burn)
   (sets, reasons): (Int, List<Reason>) = each((10, []), (11, [:no_suitable_ground]))
-  request.proposals = [ProposalEntry { ..asking_for_both(sets), set_within_m: 340 }]
+  request.proposals = [ProposalEntry { ..asking_for_both("new", sets), set_within_m: 340 }]
   expect decide(request, 1_000_000).refusals.map(refusal => refusal.reason) == reasons
 }
 
 test "a protected_until that's no later than an experiment's recovery doesn't shorten it" {
-  var request = request_for([(0, "dry"), (500, "dry")])
+  var request = request_on([small_plot("A", 0), small_plot("B", 500)], thin_and_slow_burn)
   request.experiments = [
     ExperimentEntry {
-      name: "old",
-      years: only(2020),
-      treated: [TreatedPlot { plot: "A", treatment: "burn" }],
-      controls: ["B"],
+      ..treating("old", years(2020, 2020), "burn", "A", controls: ["B"]),
       protected_until: each(2020, 2028),
     },
   ]
 
-  request.proposals = [asking("thin", year: 2029)]
+  request.proposals = [asking("new", "thin", 2029)]
   expect decide(request).refusals.map(refusal => refusal.blocked_by)
     == [[BlockerEntry { study: "old", plots: ["A", "B"] }]]
 }
@@ -443,10 +347,10 @@ test "a grant is protected until it has recovered, or until its year if that's l
     (9998, 9999, 10_007),
   )
 
-  var request = request_for([(0, "dry"), (500, "dry")])
+  var request = request_on([small_plot("A", 0), small_plot("B", 500)], thin_and_slow_burn)
   request.proposals = [
-    ProposalEntry { ..asking("burn", year: year), protected_until },
-    ProposalEntry { ..asking("thin", year: min(end, 9999)), name: "next" },
+    ProposalEntry { ..asking("new", "burn"), years: years(year, year), protected_until },
+    ProposalEntry { ..asking("next", "thin"), years: years(min(end, 9999), min(end, 9999)) },
   ]
 
   report = decide(request)
@@ -455,14 +359,13 @@ test "a grant is protected until it has recovered, or until its year if that's l
 }
 
 test "an unexplained refusal is provisional too, and waits on each undecided proposal before it" {
-  var request = request_for(List.filled_by(6, at => (at * 120, "dry")))
-  request.proposals = [
-    ProposalEntry { ..asking("burn", sets: 3), name: "first" },
-    ProposalEntry { ..asking("thin"), name: "second" },
-    ProposalEntry { ..asking("burn", sets: 3, year: 2060), name: "third" },
-    ProposalEntry { ..asking("burn", sets: 3), name: "fourth" },
-    ProposalEntry { ..asking("burn", sets: 3, year: 2090), name: "fifth" },
-  ]
+  request = row_too_short_for_three_burns([
+    three_burns("first"),
+    asking("second", "thin"),
+    three_burns("third", 2060),
+    three_burns("fourth"),
+    three_burns("fifth", 2090),
+  ])
 
   report = decide(request, 0)
   expect report.refusals.map(refusal => refusal.waits_on) == [[], [], ["first", "third"], []]

@@ -1,3 +1,4 @@
+import ./cases/parts { bare_refusal }
 import ./report { BlockerEntry }
 import ./request { TreatedPlot }
 import ./studies { Years }
@@ -10,55 +11,42 @@ const empty_report = Report {
   unknown_ground: [],
 }
 
-test "what a search left open is said" {
-  grant = GrantEntry {
-    study: "a",
-    years: Years { first: 2030, last: 2031 },
-    protected_until: 2033,
-    sets: [],
-    undisturbed_plots_treated: 2,
-    is_least_disturbing: false,
-    waits_on: [],
-  }
+const grant_in_doubt = GrantEntry {
+  study: "a",
+  years: Years { first: 2030, last: 2031 },
+  protected_until: 2033,
+  sets: [],
+  undisturbed_plots_treated: 2,
+  is_least_disturbing: false,
+  waits_on: [],
+}
 
+test "what a search left open is said" {
   blocker = BlockerEntry { study: "a", plots: List.filled_by(10, at => "p{at}") }
   refusal = RefusalEntry {
-    study: "b",
-    reason: :blocked,
+    ..bare_refusal("b", :blocked),
     blocked_by: [blocker],
     lists_every_blocker: false,
     would_fit_without: ["a"],
     each_must_give_way: false,
-    would_fit_dropping: [],
-    lists_every_condition: true,
-    waits_on: [],
   }
 
-  unexplained = RefusalEntry {
-    study: "c",
-    reason: :unexplained,
-    blocked_by: [],
-    lists_every_blocker: false,
-    would_fit_without: [],
-    each_must_give_way: true,
-    would_fit_dropping: [],
-    lists_every_condition: true,
-    waits_on: [],
-  }
+  unexplained = RefusalEntry { ..bare_refusal("c", :unexplained), lists_every_blocker: false }
 
-  expect of(Report { ..empty_report, grants: [grant], refusals: [refusal, unexplained] }) == """
-    GRANTED a, 2030-2031, protected until the end of 2033
-      treats 2 undisturbed plots
-      a grant that uses less undisturbed ground might exist
-    REFUSED b: other studies are in the way
-      blocked by a at p0, p1, p2, p3, p4, p5, p6, p7 and 2 more
-      a higher search limit might find more that's in its way
-      would fit without a
-      a higher search limit might find that one of those can stay
-    REFUSED c: it doesn't fit, and the search reached its limit before finding why
-      a higher search limit might find more that's in its way
-    1 granted, 2 not granted
-    """
+  expect of(Report { ..empty_report, grants: [grant_in_doubt], refusals: [refusal, unexplained] })
+    == """
+      GRANTED a, 2030-2031, protected until the end of 2033
+        treats 2 undisturbed plots
+        a grant that uses less undisturbed ground might exist
+      REFUSED b: other studies are in the way
+        blocked by a at p0, p1, p2, p3, p4, p5, p6, p7 and 2 more
+        a higher search limit might find more that's in its way
+        would fit without a
+        a higher search limit might find that one of those can stay
+      REFUSED c: it doesn't fit, and the search reached its limit before finding why
+        a higher search limit might find more that's in its way
+      1 granted, 2 not granted
+      """
 }
 
 test "a name can't forge a line" {
@@ -85,16 +73,7 @@ test "a set's line has each of its plots" {
 }
 
 test "a provisional grant ends with those that it waits on" {
-  grant = GrantEntry {
-    study: "c",
-    years: Years { first: 2030, last: 2031 },
-    protected_until: 2033,
-    sets: [],
-    undisturbed_plots_treated: 2,
-    is_least_disturbing: false,
-    waits_on: ["b", "a", "d"],
-  }
-
+  grant = GrantEntry { ..grant_in_doubt, study: "c", waits_on: ["b", "a", "d"] }
   expect grant_lines(grant) == [
     "PROVISIONAL c, 2030-2031, protected until the end of 2033",
     "  treats 2 undisturbed plots",
@@ -105,15 +84,12 @@ test "a provisional grant ends with those that it waits on" {
 
 test "a refusal ends with the conditions to drop, and then any doubt about them" {
   refusal = RefusalEntry {
-    study: "b",
-    reason: :blocked,
+    ..bare_refusal("b", :blocked),
     blocked_by: [BlockerEntry { study: "a", plots: ["p"] }],
-    lists_every_blocker: true,
     would_fit_without: ["a"],
     each_must_give_way: false,
     would_fit_dropping: [:independent, :min_area_m2],
     lists_every_condition: false,
-    waits_on: [],
   }
 
   expect refusal_lines(refusal) == [

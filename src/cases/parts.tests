@@ -1,7 +1,8 @@
 // The parts that the tests of the library and the command build their requests from.
 
 import plots {
-  ExperimentEntry, PlotEntry, ProposalEntry, Rectangle, Request, TreatedPlot, TreatmentEntry, Years,
+  ExperimentEntry, PlotEntry, ProposalEntry, Reason, Rectangle, RefusalEntry, Request, TreatedPlot,
+  TreatmentEntry, Years,
 }
 
 pub const creek: [u8] = embed "../../examples/creek.json"
@@ -38,10 +39,28 @@ pub fn row(soils: [Str]) -> List<PlotEntry> {
   List.filled_by(soils.size, at => grid_plot("P{at + 1}", at, 0, soils[at]))
 }
 
+// Each letter is a plot of the grid, and gives its soil. Plots are named by position, as in 3-0.
+pub fn drawn_map(rows: [Str]) -> List<PlotEntry> {
+  var map = List<PlotEntry>()
+  for y, letters in rows {
+    for x, letter in letters.char_list() {
+      if letter != ' ' { map.push(grid_plot("{x}-{y}", x, y, "{letter}")) }
+    }
+  }
+
+  map
+}
+
 // On the grid, a burn reaches the next plot on each side, and thinning reaches no other.
 pub const burn_and_thin: List<TreatmentEntry> = [
   TreatmentEntry { name: "burn", buffer_m: 10, downhill_m: 0, recovery_years: 5 },
   TreatmentEntry { name: "thin", buffer_m: 0, downhill_m: 0, recovery_years: 2 },
+]
+
+// On the grid, each of these reaches the eight plots around it.
+pub const wide_thin_and_burn: List<TreatmentEntry> = [
+  TreatmentEntry { name: "thin", buffer_m: 20, downhill_m: 0, recovery_years: 3 },
+  TreatmentEntry { name: "burn", buffer_m: 20, downhill_m: 0, recovery_years: 3 },
 ]
 
 pub fn years(first: Int, last: Int) -> Years { Years { first, last } }
@@ -61,9 +80,18 @@ pub fn treating(
   }
 }
 
+// An experiment that treats nothing, and is under way in a proposal's usual years.
+pub fn watching(name: Str, plots: [Str]) -> ExperimentEntry {
+  ExperimentEntry { name, years: years(2020, 2035), controls: plots.map(plot => plot) }
+}
+
 // A proposal for three years, with the first priority.
 pub fn asking(name: Str, treatment: Str, first: Int = 2027, sets: Int = 1) -> ProposalEntry {
   ProposalEntry { name, priority: 1, years: years(first, first + 2), sets, treatments: [treatment] }
+}
+
+pub fn asking_for_both(name: Str, sets: Int) -> ProposalEntry {
+  ProposalEntry { ..asking(name, "thin", sets: sets), treatments: ["thin", "burn"] }
 }
 
 // Gives the proposals their priorities in the order listed.
@@ -77,4 +105,29 @@ pub fn request_on(
   proposals: [ProposalEntry] = [],
 ) -> Request {
   Request { plots: map, treatments, proposals: ranked(proposals) }
+}
+
+// Three burns and their comparison plots need seven plots of a row, since a burn reaches the next.
+// Counting plots shows room for them here, so only a search that takes a step back finds that they
+// don't fit, and limit 0 allows none.
+pub fn row_too_short_for_three_burns(proposals: [ProposalEntry]) -> Request {
+  request_on(row(["loam"; 6]), burn_and_thin, proposals)
+}
+
+pub fn three_burns(name: Str, first: Int = 2027) -> ProposalEntry { asking(name, "burn", first, 3) }
+
+// A refusal that names nothing, and leaves nothing in doubt. A test overrides the fields that it's
+// about.
+pub fn bare_refusal(study: Str, reason: Reason) -> RefusalEntry {
+  RefusalEntry {
+    study,
+    reason,
+    blocked_by: [],
+    lists_every_blocker: true,
+    would_fit_without: [],
+    each_must_give_way: true,
+    would_fit_dropping: [],
+    lists_every_condition: true,
+    waits_on: [],
+  }
 }
