@@ -3,7 +3,7 @@
 
 import plots { ProposalEntry, Report, Request }
 import server/scenarios { CommandResult, run_command }
-import ./cases/parts { creek }
+import ./cases/parts { asking, creek, request_on, small_plot, thin_burn_and_feed }
 
 pub fn with_tool(scene: fn()) {
   files: [(Str, [u8])] = [("creek.json", creek)]
@@ -85,4 +85,10 @@ test "an experiment with no plots is refused" with scenarios {
   asked.experiments[0].controls = []
   asked.proposals = [ProposalEntry { ..asked.proposals[1], sets: 1 }]
   expect_invalid(json.encode(asked), "'salamanders' has no plots")
+}
+
+test "plots that overlap by a square meter are refused" with scenarios {
+  map = [small_plot("A", 0), small_plot("B", 19, 19)]
+  asked = request_on(map, thin_burn_and_feed, [asking("gaps", "thin")])
+  expect_invalid(json.encode(asked), "the plots 'A' and 'B' overlap")
 }

@@ -28,6 +28,11 @@ pub fn small_plot(
   }
 }
 
+// Small plots named P1, P2 and so on, that begin this many meters from each other.
+pub fn small_row(count: Size, step: Int) -> List<PlotEntry> {
+  List.filled_by(count, at => small_plot("P{at + 1}", at * step))
+}
+
 // A 100 m square, on a grid that leaves 10 m between neighbors.
 fn grid_plot(name: Str, x: Int, y: Int, soil: Str) -> PlotEntry {
   bounds = Rectangle { west: x * 110, south: y * 110, east: x * 110 + 100, north: y * 110 + 100 }
@@ -61,6 +66,13 @@ pub const burn_and_thin: List<TreatmentEntry> = [
 pub const wide_thin_and_burn: List<TreatmentEntry> = [
   TreatmentEntry { name: "thin", buffer_m: 20, downhill_m: 0, recovery_years: 3 },
   TreatmentEntry { name: "burn", buffer_m: 20, downhill_m: 0, recovery_years: 3 },
+]
+
+// For small plots. A burn only reaches across its buffer, and feeding only reaches downhill.
+pub const thin_burn_and_feed: List<TreatmentEntry> = [
+  TreatmentEntry { name: "thin", buffer_m: 0, downhill_m: 0, recovery_years: 2 },
+  TreatmentEntry { name: "burn", buffer_m: 50, downhill_m: 0, recovery_years: 3 },
+  TreatmentEntry { name: "feed", buffer_m: 0, downhill_m: 130, recovery_years: 1 },
 ]
 
 pub fn years(first: Int, last: Int) -> Years { Years { first, last } }
