@@ -3,8 +3,8 @@
 
 import random
 
-from grids import grid, proposal
-from seasons import run
+from forests import grid, proposal
+from program import run
 
 
 def crowded(side, experiment_count, wanted, seed=0):

@@ -4,43 +4,45 @@ prints how often the search gives up, which README.md gives."""
 
 import random
 
-from grids import grid, proposal
-from seasons import TREATMENTS, distance, plain_season, run
+from forests import TREATMENT_NAMES, grid, plain_season, proposal
+from program import run
+from reach import Map
+
+SIDE = 15
+forest = Map(grid(SIDE))
+names = list(forest.plots)
 
 
-def undisturbed_plots_treated(request, disturbed, sets):
-    for plot in disturbed:
-        plot["disturbed"] = True
+def undisturbed_plots_treated(disturbed, sets):
+    request = grid(SIDE)
+    for plot in request["plots"]:
+        if plot["name"] in disturbed:
+            plot["disturbed"] = True
     report, _ = run(request | {"proposals": [proposal(sets)]})
     return report["grants"][0]["undisturbed_plots_treated"]
 
 
+# With these seeds, the search once gave up too soon, and treated undisturbed ground.
 for seed in [3, 18, 27]:
-    request = grid(15)
-    disturbed = random.Random(seed).sample(request["plots"], 18)
-    assert undisturbed_plots_treated(request, disturbed, sets=5) == 0, f"seed {seed}"
+    disturbed = random.Random(seed).sample(names, 18)
+    assert undisturbed_plots_treated(disturbed, sets=5) == 0, f"seed {seed}"
 
 
-def reaches(treatment, source, target):
-    a, b = source["bounds"], target["bounds"]
-    is_downhill = a["west"] == b["west"] and a["south"] > b["south"]
-    limits, apart = TREATMENTS[treatment], distance(source, target)
-    return apart <= limits["buffer_m"] or (is_downhill and apart <= limits["downhill_m"])
-
-
-def random_grant(rng, plots, sets):
+def random_grant(rng, sets):
     """Returns the treated plots of a whole grant. A comparison plot's treatment is None."""
 
+    def reaches(one, other):
+        treatment, plot = one
+        return treatment is not None and other[1] in forest.reach(plot, treatment)
+
     def interfere(one, other):
-        return one[1] is other[1] or (
-            one[0] != other[0] and any(a[0] and reaches(*a, b[1]) for a, b in [(one, other), (other, one)])
-        )
+        return one[1] == other[1] or (one[0] != other[0] and (reaches(one, other) or reaches(other, one)))
 
     chosen = []
-    for treatment in [*TREATMENTS, None] * sets:
-        free = [plot for plot in plots if not any(interfere((treatment, plot), other) for other in chosen)]
+    for treatment in [*TREATMENT_NAMES, None] * sets:
+        free = [plot for plot in names if not any(interfere((treatment, plot), other) for other in chosen)]
         if not free:
-            return random_grant(rng, plots, sets)
+            return random_grant(rng, sets)
         chosen.append((treatment, rng.choice(free)))
     return [plot for treatment, plot in chosen if treatment]
 
@@ -48,10 +50,10 @@ def random_grant(rng, plots, sets):
 # Each forest hides a grant on disturbed ground, among a few more disturbed plots that may mislead.
 missed = []
 for seed in range(300):
-    rng, request = random.Random(seed), grid(15)
+    rng = random.Random(seed)
     sets = rng.randint(3, 5)
-    disturbed = random_grant(rng, request["plots"], sets) + rng.sample(request["plots"], rng.randint(0, 5))
-    if undisturbed_plots_treated(request, disturbed, sets) > 0:
+    disturbed = random_grant(rng, sets) + rng.sample(names, rng.randint(0, 5))
+    if undisturbed_plots_treated(disturbed, sets) > 0:
         missed.append(seed)
 assert not missed, f"{len(missed)} grants treat undisturbed ground that they don't need: {missed}"
 
