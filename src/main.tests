@@ -26,7 +26,27 @@ pub fn expect_invalid(input: Str, reason: Str) {
   })
 }
 
-test "the example is decided as the README shows" with scenarios {
+const readme: Str = embed "../README.md"
+const small: Str = embed "../examples/small.json"
+const provisional: Str = embed "../examples/provisional.json"
+
+test "README.md's examples run as shown" with scenarios {
+  expect readme.contains("```json\n{small}```")
+  (arguments, exit_code) =
+    each(("examples/small.json", 0), ("examples/provisional.json --search-limit 0", 3))
+
+  files: [(Str, [u8])] = [
+    ("examples/small.json", small),
+    ("examples/provisional.json", provisional),
+  ]
+  scenarios.run(main, autostart: false, files: files, () => {
+    result = run_command(arguments)
+    expect result.exit_code == exit_code
+    expect readme.contains("$ tmp/main {arguments}\n{result.stdout}```")
+  })
+}
+
+test "the creek's report is printed" with scenarios {
   expected = """
     GRANTED pine fire, 2027-2029, protected until the end of 2035
       set 1 (sand, pine, dry): burn R5; compare with R2

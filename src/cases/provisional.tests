@@ -30,7 +30,14 @@ test "a grant that's decided after an undecided proposal is provisional" with sc
   expect_report(fire_and_gaps(), expected, "--search-limit 0", exit_code: 3)
 }
 
-test "it waits on each that came before it, whatever their years" with scenarios {
+test "a higher limit may refuse a provisional grant" {
+  report = decide(fire_and_gaps())
+  expect report.grants.map(grant => (grant.study, grant.waits_on)) == [("fire", [])]
+  expect report.refusals.map(refusal => (refusal.study, refusal.reason)) == [("gaps", :blocked)]
+}
+
+test "a grant waits on each undecided proposal that came before it, whatever their years"
+    with scenarios {
   var asked = fire_and_gaps()
   fire = asked.proposals[0]
   gaps = asked.proposals[1]
