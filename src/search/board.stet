@@ -70,8 +70,10 @@ internal fn Board.best_open(
   prefers_disturbed: Bool,
 ) -> ChoiceId? {
   var best: (Bool, Int, ChoiceId)? = none
-  for id, choice in @puzzle.choices {
-    if not @is_open_as(role, id) { continue }
+  for id, state in @states {
+    if state is not :open { continue }
+    choice = @puzzle.choices[id]
+    if choice.role != role { continue }
     if habitat is some(needed) and choice.habitat != needed { continue }
     rank = @rank(id, prefers_disturbed)
     if best is not some(other) or rank < other { best = rank }
