@@ -42,16 +42,21 @@ fn fit_close_sets(puzzle: Puzzle, limit: WorkLimit, without: [ChoiceId]) -> Atte
 // Searches just the choices that some set could use. Without the others, the stock is nearer the
 // truth, and more stands come apart.
 fn fit_usable(puzzle: Puzzle, limit: WorkLimit, without: [ChoiceId]) -> Attempt {
+  (usable, work) = usable_choices(puzzle, limit, without)
+  var smaller = Subpuzzle(puzzle, usable, puzzle.sets)
+  smaller.puzzle.split_habitats()
+  var attempt = fit_in_each_order(edit smaller.puzzle, limit)
+  if edit attempt.outcome is :found(answer) { answer = smaller.to_whole(answer) }
+  attempt.after(work)
+}
+
+// Returns each choice that a set might use, and the work that it took to rule out the others.
+fn usable_choices(puzzle: Puzzle, limit: WorkLimit, without: [ChoiceId]) -> (List<ChoiceId>, Int) {
   closed = Set.of(without)
   one_set = Subpuzzle(puzzle, puzzle.ids().filter(id => not closed.has(id)), sets: 1)
   var probe = Probe.new(one_set.puzzle, limit)
   usable = one_set.puzzle.ids().filter(id => probe.fit_around(id) is not :impossible)
-
-  var smaller = Subpuzzle(puzzle, one_set.to_whole(usable), puzzle.sets)
-  smaller.puzzle.split_habitats()
-  var attempt = fit_in_each_order(edit smaller.puzzle, limit)
-  if edit attempt.outcome is :found(answer) { answer = smaller.to_whole(answer) }
-  attempt.after(probe.work)
+  (one_set.to_whole(usable), probe.work)
 }
 
 fn fit_in_each_order(edit puzzle: Puzzle, limit: WorkLimit) -> Attempt {
